@@ -1,0 +1,28 @@
+fn first_conditions(count: Size) -> List<Formula> {
+  List.filled_by(count, index => Formula.condition(index))
+}
+
+test "with no conditions there's one combination, unless the rule is false" {
+  expect allowed(:constant(true), 0) == [[]]
+  expect allowed(:constant(false), 0).is_empty()
+}
+
+test "combinations come once each, with off before on" {
+  expect allowed(:either(:condition(0), :condition(1)), 2)
+    == [[false, true], [true, false], [true, true]]
+}
+
+test "a contradiction allows nothing" {
+  expect allowed(:both(:condition(1), :negation(:condition(1))), 3).is_empty()
+}
+
+test "one_of holds when exactly one choice does" {
+  count = each(0..6)
+  for combination in allowed(:constant(true), count) {
+    expect one_of(first_conditions(count)).holds(combination) == (combination.count(on => on) == 1)
+  }
+}
+
+test "a choice of one in forty is listed without trying every combination" {
+  expect allowed(one_of(first_conditions(40)), 40).size == 40
+}
