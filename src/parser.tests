@@ -1,0 +1,72 @@
+import ./screen { Point }
+
+const sample = `
+  # A comment.
+  screen home {
+    condition member fixed
+    condition asking
+    require asking implies member
+    row menu at -5,10 size 100x40 gap 8 {
+      button search size 40x40
+      button account when member
+    }
+    dialog ask when asking { button yes at 0,0 size 9x9 }
+    grid films at 0,100 size 50x70 columns 2 { button film repeat 3 }
+    column side at 900,0 {}
+  }
+  `
+
+fn refusal(body: Str) -> Text {
+  _ = parse("screen s \{\n{body}\n}") catch e { return "{e.line}:{e.column}: {e.message}" }
+  "accepted"
+}
+
+test "a layout is read into layers, groups and buttons" {
+  home = parse(sample)
+  expect home.conditions.map(c => (c.name, c.is_fixed)) == [("member", true), ("asking", false)]
+  expect home.rule.holds([true, true]) and not home.rule.holds([false, true])
+  expect home.layers[1].item.when == :condition(1)
+  expect home.groups.map(group => group.columns) == [none, none, 2, 1]
+  expect home.groups[0].origin == Point { x: -5, y: 10 } and home.groups[0].gap == 8
+  expect home.buttons.map(b => "{b.item.name}:{b.item.line}:{b.extent.width}").join(" ")
+    == "search:7:40 account:8:100 yes:10:9 film1:11:50 film2:11:50 film3:11:50"
+  expect List.filled_by(6, button => home.layer_of(button)) == [0, 0, 1, 0, 0, 0]
+}
+
+test "a button may be named like a keyword" {
+  expect refusal(`row row at 0,0 size 1x1 { button back button size button button }`) == "accepted"
+}
+
+test "an option that's missing, misplaced or repeated is refused" {
+  expect refusal(`row r {}`) == "2:5: row r needs `at X,Y`"
+  expect refusal(`grid g at 0,0 {}`) == "2:6: grid g needs `columns N`"
+  expect refusal(`button b size 1x1`) == "2:8: button b needs `at X,Y`"
+  expect refusal(`row r at 0,0 { button b }`) == "2:23: button b needs `size WxH`"
+  expect refusal(`row r columns 2 {}`) == "2:7: a row can't have `columns`"
+  expect refusal(`row r at 0,0 { button b at 1,1 }`) == "2:23: a button in a row can't have `at`"
+  expect refusal(`button b at 0,0 at 1,1`) == "2:17: `at` is given twice"
+  expect refusal(`button b at 0,0 repeat 2`)
+    == "2:8: only a button in a row, a column or a grid can have `repeat`"
+}
+
+test "a number out of range is refused" {
+  expect refusal(`button b size 0x1`) == "2:15: expected a whole number from 1 to 2147483647"
+  expect refusal(`row r gap -1`) == "2:11: expected a whole number from 0 to 2147483647"
+  expect refusal(`grid g columns 99999999999999999999`)
+    == "2:16: expected a whole number from 1 to 65535"
+}
+
+test "a name means one thing" {
+  expect refusal(`button s`) == "2:8: the name s is used twice"
+  expect refusal(`row r at 0,0 size 1x1 { button b2 button b repeat 2 }`)
+    == "2:42: the name b2 is used twice"
+  expect refusal(`condition a condition a`) == "2:23: the condition a is declared twice"
+  expect refusal(`condition not`) == "2:11: `not` can't name a condition"
+}
+
+test "a file holds one screen, and dialogs don't nest" {
+  expect parse("") fails ParseError { message: "expected `screen`", .. }
+  expect refusal(`} screen t {`) == "2:3: expected the end"
+  expect refusal(`dialog d { dialog e {} }`)
+    == "2:12: expected row, column, grid, button or `}`, but found dialog"
+}

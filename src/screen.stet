@@ -1,0 +1,38 @@
+// A screen as its layout file describes it. Its parts refer to each other by their indexes.
+import ./conditions { Formula }
+
+pub data Screen {
+  conditions: List<Condition> = [],
+  rule: Formula = :constant(true),  // This holds in the combinations that are allowed.
+  layers: List<Layer> = [],  // The screen itself comes first, and then its dialogs, back to front.
+  groups: List<Group> = [],
+  buttons: List<Button> = [],
+}
+
+// A fixed condition can't change while the screen is showing.
+pub data Condition { name: Text, is_fixed: Bool }
+
+// What layers, groups and buttons have in common.
+pub data Item { name: Text, line: Int, when: Formula = :constant(true) }
+
+pub data Layer { item: Item }
+
+// A row, a column or a grid. A button that stands by itself has a group of its own.
+pub data Group {
+  item: Item,
+  layer: Size,
+  origin: Point,
+  gap: Int,
+  columns: Int?,  // A row has none, since it never wraps.
+}
+
+pub data Button { item: Item, group: Size, extent: Extent }
+
+pub data Point { x: Int, y: Int }
+pub data Extent { width: Int, height: Int }
+
+pub fn Screen.condition_names(self) -> List<Text> { @conditions.map(condition => condition.name) }
+
+pub fn Screen.layer_of(self, button: Size) -> Size { @groups[@buttons[button].group].layer }
+
+pub fn Screen.name_of(self, button: Size) -> Str { @buttons[button].item.name }
