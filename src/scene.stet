@@ -1,0 +1,85 @@
+// A screen as it looks in one combination of conditions.
+import ./conditions { Combination, is_true }
+import ./geometry { Rect }
+import ./screen { Extent, Group, Screen }
+
+pub spec fn is_open(screen: Screen, combination: [Bool], layer: Size) -> Bool {
+  screen.layers.get(layer) is some(found) and is_true(found.item.when, combination)
+}
+
+// A button is shown if its own `when` holds, and its group's, and its layer's.
+pub spec fn is_shown(screen: Screen, combination: [Bool], button: Size) -> Bool {
+  screen.buttons.get(button) is some(found)
+    and is_true(found.item.when, combination)
+    and screen.groups.get(found.group) is some(group)
+    and is_true(group.item.when, combination)
+    and is_open(screen, combination, group.layer)
+}
+
+pub type Scene {
+  pub readonly screen: read Screen,
+  pub readonly combination: Combination,
+  pub readonly rects: List<Rect?>,  // Where each button is, or none if it's hidden.
+}
+  claim @rects.size == @screen.buttons.size
+  claim every button, rect in @rects {
+    (rect is not none) == is_shown(@screen, @combination, button)
+  }
+
+// Where a group's next button goes, measured from the group's origin.
+type Pen { x: Int = 0, y: Int = 0, line_height: Int = 0, line_count: Int = 0 }
+
+fn Pen.place(edit self, group: Group, extent: Extent) -> Rect {
+  if @line_count == group.columns { self = Pen { y: @y + @line_height + group.gap } }
+
+  left = group.origin.x + @x
+  top = group.origin.y + @y
+  @x += extent.width + group.gap
+  @line_height = max(@line_height, extent.height)
+  @line_count += 1
+  Rect { left, top, right: left + extent.width, bottom: top + extent.height }
+}
+
+// A hidden button takes no room, so the rest of its group closes up.
+pub fn Scene.new(screen: Screen, combination: [Bool]) -> Scene {
+  claim identical(result.screen, screen) and result.combination == combination
+
+  var pens = List.filled(screen.groups.size, Pen {}), rects = List<Rect?>()
+  for index, button in screen.buttons {
+    invariant rects.size == index
+    invariant every done, rect in rects {
+      (rect is not none) == is_shown(screen, combination, done)
+    }
+
+    group = screen.groups[button.group]
+    shown = button.item.when.holds(combination)
+      and group.item.when.holds(combination)
+      and screen.layers[group.layer].item.when.holds(combination)
+    rects.push(if shown { pens[button.group].place(group, button.extent) } else { none })
+  }
+
+  Scene { screen, combination, rects }
+}
+
+// Whether the highlight may be on this button while `layer` is in front.
+pub fn Scene.can_focus(self, button: Size, layer: Size) -> Bool {
+  claim result == (is_shown(@screen, @combination, button) and @screen.layer_of(button) == layer)
+
+  @rects[button] is not none and @screen.layer_of(button) == layer
+}
+
+// The layer that comes to the front once this one, and any in front of it, have closed.
+pub fn Scene.layer_behind(self, layer: Size) -> Size {
+  claim result < layer and is_open(@screen, @combination, result)
+  claim every between in result + 1..layer { not is_open(@screen, @combination, between) }
+
+  for behind in reverse 0..layer {
+    invariant every between in behind..layer { not is_open(@screen, @combination, between) }
+
+    if @screen.layers[behind].item.when.holds(@combination) { return behind }
+  }
+
+  panic("the screen itself is always open, and can't be closed")
+}
+
+pub fn Scene.front_layer(self) -> Size { @layer_behind(@screen.layers.size) }
