@@ -1,5 +1,17 @@
 // A screen as its layout file describes it. Its parts refer to each other by their indexes.
 import ./conditions { Formula }
+import ./geometry { Direction }
+
+// The keys of the remote control. Of two equally short routes, we report the one that comes first
+// in this order.
+pub table Press | direction: Direction? {
+  up            | :up
+  down          | :down
+  left          | :left
+  right         | :right
+  back          | none
+  ok            | none
+}
 
 pub data Screen {
   conditions: List<Condition> = [],
