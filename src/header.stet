@@ -1,21 +1,18 @@
 // Reads the name and the options that follow a keyword such as `row` or `button`.
-import scan { Scanner }
-import ./formula_parser
-import ./screen { Extent, Item, Point }
-import ./words { Word }
+part of parser
 
-pub table Kind | options: Str {
-  screen       | ""
-  dialog       | "when"
-  row          | "when at size gap"
-  column       | "when at size gap"
-  grid         | "when at size gap columns"
-  button       | "when at size repeat"
+table Kind | options: Str {
+  screen   | "start"
+  dialog   | "when start"
+  row      | "when at size gap"
+  column   | "when at size gap"
+  grid     | "when at size gap columns"
+  button   | "when at size repeat"
 }
 
-type Option = when | at | size | gap | columns | repeat
+type Option = when | at | size | gap | columns | repeat | start
 
-pub data Header {
+data Header {
   kind: Kind,
   name: Word,
   item: Item,
@@ -24,6 +21,7 @@ pub data Header {
   gap: Int = 0,
   columns: Int? = none,
   repeat: Int? = none,
+  start: List<Size> = [],
 }
 
 // Pixels have 32 bits and counts have 16, so that no sum of them comes near to overflowing.
@@ -50,29 +48,88 @@ fn eat_option(edit input: Scanner) -> Option? {
   none
 }
 
-pub fn read_header(edit input: Scanner, kind: Kind, line: Int, conditions: [Text]) -> Header {
-  name = words.read_word(edit input, "a name for the {kind.name}")
-  var header = Header { kind, name, item: Item { name: name.text, line } }, seen = List<Option>()
-  loop {
-    offset = words.next_offset(edit input)
-    option = eat_option(edit input) else return header
-    if not kind.options.words().has(option.name) {
-      fail input.error_at(offset, "a {kind.name} can't have `{option.name}`")
-    }
-
-    if seen.has(option) {
-      fail input.error_at(offset, "`{option.name}` is given twice")
-    }
-
-    seen.push(option)
-
-    match option {
-      :when => header.item.when = formula_parser.read_formula(edit input, conditions)
-      :at => header.origin = read_point(edit input)
-      :size => header.extent = read_extent(edit input)
-      :gap => header.gap = words.read_number(edit input, 0, max_pixels)
-      :columns => header.columns = words.read_number(edit input, 1, max_count)
-      :repeat => header.repeat = words.read_number(edit input, 1, max_count)
-    }
+fn eat_press(edit input: Scanner) -> Press? {
+  for press in Press.all {
+    if words.eat_keyword(edit input, press.name) { return press }
   }
+
+  none
+}
+
+fn Parser.read_region(edit self) -> Size {
+  @names.refer_to(words.read_word(edit @input, "the name of a button, a row, a column or a grid"))
+}
+
+fn Parser.read_regions(edit self) -> List<Size> {
+  var regions: List<Size> = [@read_region()]
+  while words.eat_keyword(edit @input, "or") { regions.push(@read_region()) }
+  regions
+}
+
+// The special targets begin with @, so that a button can be named close.
+fn Parser.read_target(edit self, layer: Size) -> Target {
+  if not @input.eat_token("@") { return :region(@read_region()) }
+
+  expected = "nearest, stay, close or leave after `@`"
+  word = words.read_word(edit @input, expected)
+  match word.text {
+    "nearest" => :nearest
+    "stay" => :stay
+    "close" if layer == 0 => fail @error_at(word, "there's no dialog to close here")
+    "close" => :close
+    "leave" => :leave
+    else => fail @error_at(word, "expected {expected}")
+  }
+}
+
+fn Parser.read_override(edit self, press: Press, layer: Size) -> Override {
+  line = @lines.line_at(@input.offset())
+  var targets: List<Target> = [@read_target(layer)]
+  while words.eat_keyword(edit @input, "or") { targets.push(@read_target(layer)) }
+  Override { line, press, targets }
+}
+
+// Reads one option or override into the header, and returns its keyword, or none if there isn't
+// one.
+fn Parser.read_option(edit self, edit header: Header, layer: Size) -> Word? {
+  offset = words.next_offset(edit @input)
+  if eat_press(edit @input) is some(press) {
+    header.item.overrides.push(@read_override(press, layer))
+    return Word { text: press.name, offset }
+  }
+
+  option = try eat_option(edit @input)
+  if not header.kind.options.words().has(option.name) {
+    fail @input.error_at(offset, "a {header.kind.name} can't have `{option.name}`")
+  }
+
+  match option {
+    :when => header.item.when = @read_formula()
+    :at => header.origin = read_point(edit @input)
+    :size => header.extent = read_extent(edit @input)
+    :gap => header.gap = words.read_number(edit @input, 0, max_pixels)
+    :columns => header.columns = words.read_number(edit @input, 1, max_count)
+    :repeat => header.repeat = words.read_number(edit @input, 1, max_count)
+    :start => header.start = @read_regions()
+  }
+
+  Word { text: option.name, offset }
+}
+
+fn Parser.read_header(edit self, kind: Kind, layer: Size) -> Header {
+  line = @lines.line_at(@input.offset())
+  name = words.read_word(edit @input, "a name for the {kind.name}")
+  if kind is :screen | :dialog {
+    @names.declare_layer(@input, name)
+  } else {
+    @names.declare(@input, name)
+  }
+
+  var header = Header { kind, name, item: Item { name: name.text, line } }, seen = List<Text>()
+  while @read_option(edit header, layer) is some(keyword) {
+    if seen.has(keyword.text) { fail @error_at(keyword, "`{keyword.text}` is given twice") }
+    seen.push(keyword.text)
+  }
+
+  header
 }

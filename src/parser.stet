@@ -1,16 +1,16 @@
 // Reads a layout file. README.md describes the format.
 import scan { LineIndex, ParseError, Scanner }
+import ./conditions { Formula }
 import ./formula_parser
-import ./header { Header, Kind, read_header }
-import ./screen { Button, Condition, Extent, Group, Item, Layer, Screen }
+import ./names { Names }
+import ./screen {
+  Button, Condition, Extent, Group, Item, Layer, Override, Point, Press, Screen, Target,
+}
 import ./words { Word }
 
-type Parser {
-  input: Scanner,
-  lines: LineIndex,
-  screen: Screen = Screen {},
-  names: Set<Text> = Set(),
-}
+part header
+
+type Parser { input: Scanner, lines: LineIndex, screen: Screen = Screen {}, names: Names = Names() }
 
 pub fn parse(text: Str) -> Screen {
   var parser = Parser { input: words.scanner(text), lines: LineIndex(text) }
@@ -20,7 +20,7 @@ pub fn parse(text: Str) -> Screen {
 
   parser.read_layer(:screen)
   parser.input.expect_end()
-  parser.screen
+  Screen { ..parser.screen, regions: parser.names.regions(parser.input) }
 }
 
 fn Parser.error_at(self, word: Word, message: Str) -> ParseError {
@@ -31,22 +31,14 @@ fn Parser.missing(self, head: Header, option: Str) -> ParseError {
   @error_at(head.name, "{head.kind.name} {head.name.text} needs `{option}`")
 }
 
-fn Parser.declare(edit self, name: Word) {
-  if @names.has(name.text) { fail @error_at(name, "the name {name.text} is used twice") }
-  @names.add(name.text)
-}
-
-fn Parser.read_head(edit self, kind: Kind) -> Header {
-  line = @lines.line_at(@input.offset())
-  head = read_header(edit @input, kind, line, @screen.condition_names())
-  @declare(head.name)
-  head
+fn Parser.read_formula(edit self) -> Formula {
+  formula_parser.read_formula(edit @input, @screen.condition_names())
 }
 
 fn Parser.read_layer(edit self, kind: Kind) {
-  head = @read_head(kind)
   layer = @screen.layers.size
-  @screen.layers.push(Layer { item: head.item })
+  head = @read_header(kind, layer)
+  @screen.layers.push(Layer { item: head.item, start: head.start })
 
   is_screen = kind == :screen
   extras = if is_screen { "condition, require, dialog, " } else { "" }
@@ -82,31 +74,34 @@ fn Parser.read_condition(edit self) {
 }
 
 fn Parser.read_requirement(edit self) {
-  formula = formula_parser.read_formula(edit @input, @screen.condition_names())
+  formula = @read_formula()
   @screen.rule = :both(@screen.rule, formula)
 }
 
 fn Parser.read_group(edit self, kind: Kind, layer: Size) {
-  head = @read_head(kind)
+  head = @read_header(kind, layer)
   origin = head.origin else fail @missing(head, "at X,Y")
   if kind == :grid and head.columns is none { fail @missing(head, "columns N") }
   columns = if kind == :column { some(1) } else { head.columns }
   @screen.groups.push(Group { item: head.item, layer, origin, gap: head.gap, columns })
 
+  first = @screen.buttons.size
   @input.expect_token("\{")
   while not @input.eat_token("}") {
     if not words.eat_keyword(edit @input, "button") { fail @input.error("expected button or `}`") }
-    member = @read_head(:button)
+    member = @read_header(:button, layer)
     if member.origin is not none {
       fail @error_at(member.name, "a button in a {kind.name} can't have `at`")
     }
 
     @add_buttons(member, head.extent)
   }
+
+  @names.assign(head.name.text, first, @screen.buttons.size)
 }
 
 fn Parser.read_lone_button(edit self, layer: Size) {
-  head = @read_head(:button)
+  head = @read_header(:button, layer)
   origin = head.origin else fail @missing(head, "at X,Y")
   if head.repeat is not none {
     fail @error_at(head.name, "only a button in a row, a column or a grid can have `repeat`")
@@ -121,10 +116,17 @@ fn Parser.read_lone_button(edit self, layer: Size) {
 fn Parser.add_buttons(edit self, head: Header, group_extent: Extent?) {
   extent = head.extent else group_extent else fail @missing(head, "size WxH")
   group = @screen.groups.size - 1
-  copies = head.repeat else return @screen.buttons.push(Button { item: head.item, group, extent })
-  for number in 1..=copies {
-    name = "{head.name.text}{number}"
-    @declare(Word { ..head.name, text: name })
-    @screen.buttons.push(Button { item: Item { ..head.item, name }, group, extent })
+  first = @screen.buttons.size
+  if head.repeat is some(copies) {
+    for index in 0..copies {
+      name = "{head.name.text}{index + 1}"
+      @names.declare(@input, Word { ..head.name, text: name })
+      @names.assign(name, first + index, first + index + 1)
+      @screen.buttons.push(Button { item: Item { ..head.item, name }, group, extent })
+    }
+  } else {
+    @screen.buttons.push(Button { item: head.item, group, extent })
   }
+
+  @names.assign(head.name.text, first, @screen.buttons.size)
 }

@@ -1,5 +1,3 @@
-import ./screen { Point }
-
 const sample = `
   # A comment.
   screen home {
@@ -69,4 +67,28 @@ test "a file holds one screen, and dialogs don't nest" {
   expect refusal(`} screen t {`) == "2:3: expected the end"
   expect refusal(`dialog d { dialog e {} }`)
     == "2:12: expected row, column, grid, button or `}`, but found dialog"
+}
+
+test "a target may name a button, its copies or a group, even further down" {
+  layout = parse(`
+    screen s start tile2 or r {
+      button close at 0,0 size 1x1
+        down tile or close or @nearest
+      row r at 0,9 size 1x1 { button first button tile repeat 2 }
+    }
+    `)
+  expect layout.layers[0].start.map(region => layout.regions[region].buttons) == [[3], [1, 2, 3]]
+  expect layout.buttons[0].item.overrides is [Override { line: 3, press: :down, targets }]
+    and targets is [:region(tiles), :region(close), :nearest]
+    and layout.regions[tiles].buttons == [2, 3]
+    and layout.regions[close].buttons == [0]
+}
+
+test "a target that could never work is refused" {
+  expect refusal(`row r at 0,0 up typo {}`) == "2:17: nothing is named typo"
+  expect refusal(`row r at 0,0 ok d {} dialog d {}`)
+    == "2:17: d isn't a button, a row, a column or a grid"
+  expect refusal(`row r back @close`) == "2:13: there's no dialog to close here"
+  expect refusal(`row r back @quit`) == "2:13: expected nearest, stay, close or leave after `@`"
+  expect refusal(`row r up r up r`) == "2:12: `up` is given twice"
 }

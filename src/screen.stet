@@ -19,15 +19,22 @@ pub data Screen {
   layers: List<Layer> = [],  // The screen itself comes first, and then its dialogs, back to front.
   groups: List<Group> = [],
   buttons: List<Button> = [],
+  regions: List<Region> = [],
 }
 
 // A fixed condition can't change while the screen is showing.
 pub data Condition { name: Text, is_fixed: Bool }
 
 // What layers, groups and buttons have in common.
-pub data Item { name: Text, line: Int, when: Formula = :constant(true) }
+pub data Item {
+  name: Text,
+  line: Int,
+  when: Formula = :constant(true),
+  overrides: List<Override> = [],
+}
 
-pub data Layer { item: Item }
+// `start` lists the regions where the highlight may begin, best first.
+pub data Layer { item: Item, start: List<Size> }
 
 // A row, a column or a grid. A button that stands by itself has a group of its own.
 pub data Group {
@@ -39,6 +46,14 @@ pub data Group {
 }
 
 pub data Button { item: Item, group: Size, extent: Extent }
+
+// The buttons that a name stands for. Aiming at it means the first of them that's shown.
+pub data Region { name: Text, buttons: List<Size> }
+
+// A key goes to the first of its targets that's available.
+pub data Override { line: Int, press: Press, targets: List<Target> }
+
+pub type Target = region(Size) | nearest | stay | close | leave
 
 pub data Point { x: Int, y: Int }
 pub data Extent { width: Int, height: Int }
