@@ -85,7 +85,14 @@ fn Parser.read_target(edit self, layer: Size) -> Target {
 fn Parser.read_override(edit self, press: Press, layer: Size) -> Override {
   line = @lines.line_at(@input.offset())
   var targets: List<Target> = [@read_target(layer)]
-  while words.eat_keyword(edit @input, "or") { targets.push(@read_target(layer)) }
+  while words.eat_keyword(edit @input, "or") {
+    if targets.last() is not some(:region(_)) {
+      fail @input.error("a target with `@` is always available, so it has to come last")
+    }
+
+    targets.push(@read_target(layer))
+  }
+
   Override { line, press, targets }
 }
 

@@ -1,12 +1,14 @@
 // The movement graph of a scene, which says what each key does on each button.
 import ./geometry
 import ./scene { Scene, is_open, is_shown }
-import ./screen { Press }
+import ./screen { Override, Press, Screen, Target }
 
 pub type Move =
   | stay
   | focus(Size)
   | close(Size?)  // The dialog closes. This holds none if the next layer has nothing to highlight.
+  | leave  // The viewer goes to another screen.
+  | misaimed(Override)  // None of its targets is available, so the highlight stays.
 
 pub data Movement {
   start: Size?,             // This is none if the front layer has nothing to highlight.
@@ -33,13 +35,17 @@ pub spec fn is_safe(scene: Scene, layer: Size, move: Move) -> Bool {
     :focus(to) =>
       is_shown(scene.screen, scene.combination, to) and scene.screen.layer_of(to) == layer
     :close(some(to)) => is_in_front(scene, to, layer)
-    :stay | :close(none) => true
+    :stay | :close(none) | :leave | :misaimed(_) => true
   }
 }
 
 // The button that's highlighted when a layer comes to the front.
 pub fn entry(scene: Scene, layer: Size) -> Size? {
   claim if result is some(button) { is_safe(scene, layer, :focus(button)) }
+
+  if scene.first_focusable(scene.screen.layers[layer].start, layer) is some(button) {
+    return button
+  }
 
   for button in 0..scene.rects.size {
     if scene.can_focus(button, layer) { return button }
@@ -53,13 +59,48 @@ fn neighbor(rects: [geometry.Rect?], from: Size, press: Press) -> Size? {
   geometry.nearest(try rects[from], try press.direction, rects)
 }
 
+// A button's override always applies. Its group's applies at the group's edge, and its layer's
+// where geometry finds nothing.
+fn override_for(screen: Screen, from: Size, press: Press, nearest: Size?) -> Override? {
+  button = screen.buttons[from]
+  if button.item.override_for(press) is some(own) { return own }
+  if nearest is some(to) and screen.buttons[to].group == button.group { return none }
+
+  group = screen.groups[button.group]
+  if group.item.override_for(press) is some(inherited) { return inherited }
+  if nearest is not none { return none }
+
+  screen.layers[group.layer].item.override_for(press)
+}
+
+fn close(scene: Scene, layer: Size) -> Move { :close(entry(scene, scene.layer_behind(layer))) }
+
+// Returns none if the target isn't available from this layer.
+fn aim(scene: Scene, layer: Size, target: Target, nearest: Size?) -> Move? {
+  match target {
+    :region(region) => :focus(try scene.first_focusable([region], layer))
+    :nearest => if nearest is some(to) { :focus(to) } else { :stay }
+    :stay => :stay
+    :close => close(scene, layer)
+    :leave => :leave
+  }
+}
+
 fn decide(scene: Scene, from: Size, press: Press, nearest: Size?) -> Move {
   proved require if nearest is some(to) { is_safe(scene, scene.screen.layer_of(from), :focus(to)) }
   claim is_safe(scene, scene.screen.layer_of(from), result)
 
   layer = scene.screen.layer_of(from)
+  if override_for(scene.screen, from, press, nearest) is some(override) {
+    for target in override.targets {
+      if aim(scene, layer, target, nearest) is some(move) { return move }
+    }
+
+    return :misaimed(override)
+  }
+
   if nearest is some(to) { return :focus(to) }
-  if press == :back and layer > 0 { return :close(entry(scene, scene.layer_behind(layer))) }
+  if press == :back and layer > 0 { return close(scene, layer) }
 
   :stay
 }

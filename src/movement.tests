@@ -12,6 +12,8 @@ fn play(layout_text: Str, is_on: Bool, keys: Str) -> Text {
       :stay => {}
       :focus(to) | :close(some(to)) => at = to
       :close(none) => return "{trail} nothing"
+      :leave => return "{trail} gone"
+      :misaimed(override) => return "{trail} misaimed:{override.line}"
     }
 
     trail += " {layout.name_of(at)}"
@@ -56,4 +58,50 @@ test "a dialog with no buttons doesn't let the highlight fall through it" {
     `
   expect play(layout, false, "") == "nothing"
   expect play(layout, true, "back") == "yes nothing"
+}
+
+test "a button's override beats its group's, which beats the screen's" {
+  layout = `
+    screen s right c left d back a {
+      condition on
+      row r at 0,0 size 10x10 right a { button a button b back @leave button c left @stay }
+      button d at 90,0 size 10x10
+    }
+    `
+  expect play(layout, true, "right right right left left left back") == "a b c a d c c a"
+  expect play(layout, true, "left right") == "a d c"
+  expect play(layout, true, "right back") == "a b gone"
+}
+
+test "an override takes its first available target, and never a hidden one" {
+  layout = `
+    screen s {
+      condition on
+      button a at 0,0 size 10x10 up extra down extra or c right extra or @nearest ok r
+      row r at 20,0 size 10x10 { button extra when on button b button c }
+    }
+    `
+  expect play(layout, true, each("up", "down", "right", "ok")) == "a extra"
+  expect play(layout, false, "up") == "a misaimed:3"
+  expect play(layout, false, "down") == "a c"
+  expect play(layout, false, "right") == "a b"
+  expect play(layout, false, "ok") == "a b"
+}
+
+test "no override or start leads behind a dialog, or into one that has closed" {
+  layout = `
+    screen s {
+      condition on
+      button page at 0,0 size 10x10 right yes
+      dialog d start page back @stay { button yes at 20,0 size 10x10 left page ok @close }
+    }
+    `
+  expect play(layout, true, "back left") == "yes yes misaimed:4"
+  expect play(layout, true, "ok right") == "yes page misaimed:3"
+}
+
+test "the highlight starts on the first start that's shown" {
+  layout = `screen s start c or b { condition on row r at 0,0 size 9x9 { button a button b button c when on } }`
+  expect play(layout, true, "") == "c"
+  expect play(layout, false, "") == "b"
 }

@@ -90,5 +90,7 @@ test "a target that could never work is refused" {
     == "2:17: d isn't a button, a row, a column or a grid"
   expect refusal(`row r back @close`) == "2:13: there's no dialog to close here"
   expect refusal(`row r back @quit`) == "2:13: expected nearest, stay, close or leave after `@`"
+  expect refusal(`row r up @stay or r`)
+    == "2:18: a target with `@` is always available, so it has to come last"
   expect refusal(`row r up r up r`) == "2:12: `up` is given twice"
 }

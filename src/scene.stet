@@ -68,6 +68,21 @@ pub fn Scene.can_focus(self, button: Size, layer: Size) -> Bool {
   @rects[button] is not none and @screen.layer_of(button) == layer
 }
 
+// The first button of these regions that may be highlighted while `layer` is in front.
+pub fn Scene.first_focusable(self, regions: [Size], layer: Size) -> Size? {
+  claim if result is some(button) {
+    is_shown(@screen, @combination, button) and @screen.layer_of(button) == layer
+  }
+
+  for region in regions {
+    for button in @screen.regions[region].buttons {
+      if @can_focus(button, layer) { return button }
+    }
+  }
+
+  none
+}
+
 // The layer that comes to the front once this one, and any in front of it, have closed.
 pub fn Scene.layer_behind(self, layer: Size) -> Size {
   claim result < layer and is_open(@screen, @combination, result)

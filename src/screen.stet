@@ -58,6 +58,10 @@ pub type Target = region(Size) | nearest | stay | close | leave
 pub data Point { x: Int, y: Int }
 pub data Extent { width: Int, height: Int }
 
+pub fn Item.override_for(self, press: Press) -> Override? {
+  @overrides.first_where(override => override.press == press)
+}
+
 pub fn Screen.condition_names(self) -> List<Text> { @conditions.map(condition => condition.name) }
 
 pub fn Screen.layer_of(self, button: Size) -> Size { @groups[@buttons[button].group].layer }
