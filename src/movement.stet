@@ -17,6 +17,32 @@ pub data Movement {
 
 pub fn Movement.move(self, from: Size, press: Press) -> Move { @moves[from][Int(press)] }
 
+// Where the highlight is after a press, or none if it's no longer on any button.
+pub spec fn Movement.step(self, from: Size, press: Press) -> Size? {
+  match try (try @moves.get(from)).get(Int(press)) {
+    :stay | :misaimed(_) => from
+    :focus(to) | :close(some(to)) => to
+    :close(none) | :leave => none
+  }
+}
+
+// Where the highlight is after a viewer makes these presses from the start.
+pub spec fn Movement.follow(self, presses: [Press]) -> Size? {
+  last = presses.last() else return @start
+  @step(try @follow(presses[..presses.size - 1]), last)
+}
+
+pub fn Movement.after(self, from: Size, press: Press) -> Size? {
+  claim result == @step(from, press)
+
+  match @move(from, press) {
+    :stay | :misaimed(_) => from
+    :focus(to) => to
+    :close(to) => to
+    :leave => none
+  }
+}
+
 // Whether a viewer can see the button, with no dialog over it, once the layers from `closed` on
 // are gone.
 pub spec fn is_in_front(scene: Scene, button: Size, closed: Int) -> Bool {

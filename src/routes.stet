@@ -1,0 +1,190 @@
+// The shortest route from the start to each button, by breadth-first search.
+import ./movement { Movement }
+import ./screen { Press }
+
+// How a button was first reached. `last` is the button before it and the key that was pressed
+// there, which the start doesn't have.
+data Arrival { count: Size, last: (Size, Press)? }
+
+spec fn count_at(arrivals: [Arrival?], button: Int) -> Int? { (try try arrivals.get(button)).count }
+
+// Each arrival is the start, or one real press on from another.
+spec fn are_real(movement: Movement, arrivals: [Arrival?]) -> Bool {
+  every button, found in arrivals {
+    if found is some(arrival) {
+      if arrival.last is some((from, press)) {
+        movement.step(from, press) == button and count_at(arrivals, from) == arrival.count - 1
+      } else {
+        movement.start == button and arrival.count == 0
+      }
+    }
+  }
+}
+
+spec fn is_within(arrivals: [Arrival?], button: Size?, limit: Int) -> Bool {
+  if button is some(index) { count_at(arrivals, index) is some(count) and count <= limit }
+}
+
+// No press on this button is a shortcut.
+spec fn is_explored(movement: Movement, arrivals: [Arrival?], from: Size) -> Bool {
+  if count_at(arrivals, from) is some(count) {
+    every press: Press { is_within(arrivals, movement.step(from, press), count + 1) }
+  }
+}
+
+pub type Routes { pub readonly movement: read Movement, arrivals: List<Arrival?> }
+  claim are_real(@movement, @arrivals)
+  claim is_within(@arrivals, @movement.start, 0)
+  claim every from in 0..@arrivals.size { is_explored(@movement, @arrivals, from) }
+
+pub fn Routes.new(movement: Movement) -> Routes {
+  claim result.movement == movement
+
+  var arrivals: List<Arrival?> = List.filled(movement.moves.size, none)
+  start = movement.start else return Routes { movement, arrivals }
+  arrivals[start] = Arrival { count: 0, last: none }
+
+  var frontier: List<Size> = [start], count: Size = 0
+  while not frontier.is_empty() {
+    invariant are_real(movement, arrivals) and is_within(arrivals, start, 0)
+    invariant every found in arrivals {
+      if found is some(arrival) { arrival.count <= count }
+    }
+
+    invariant every button in frontier { count_at(arrivals, button) == count }
+    invariant every button in 0..arrivals.size {
+      is_explored(movement, arrivals, button) or frontier.has(button)
+    }
+
+    var next = List<Size>()
+    for done, from in frontier {
+      invariant are_real(movement, arrivals) and is_within(arrivals, start, 0)
+      invariant every found in arrivals {
+        if found is some(arrival) { arrival.count <= count + 1 }
+      }
+
+      invariant every button in frontier { count_at(arrivals, button) == count }
+      invariant every button in next { count_at(arrivals, button) == count + 1 }
+      invariant every button in 0..arrivals.size {
+        is_explored(movement, arrivals, button) or frontier[done..].has(button) or next.has(button)
+      }
+
+      explore(movement, edit arrivals, edit next, from, count + 1)
+    }
+
+    frontier = next
+    count += 1
+  }
+
+  Routes { movement, arrivals }
+}
+
+// Tries every key on `from`, and adds the buttons that are new to `next`, as `count` presses away.
+fn explore(
+  movement: Movement,
+  edit arrivals: List<Arrival?>,
+  edit next: List<Size>,
+  from: Size,
+  count: Size,
+) {
+  proved require are_real(movement, arrivals) and count_at(arrivals, from) == count - 1
+  proved require every found in arrivals {
+    if found is some(arrival) { arrival.count <= count }
+  }
+
+  proved require every button in next { count_at(arrivals, button) == count }
+  claim are_real(movement, arrivals) and is_explored(movement, arrivals, from)
+  claim only_adds(old arrivals, arrivals, old next, next, count)
+
+  for tried, press in Press.all {
+    invariant are_real(movement, arrivals)
+    invariant only_adds(old arrivals, arrivals, old next, next, count)
+    invariant every earlier: Press {
+      if Int(earlier) < tried { is_within(arrivals, movement.step(from, earlier), count) }
+    }
+
+    to = movement.after(from, press) else continue
+    if arrivals[to] is none {
+      arrivals[to] = Arrival { count, last: (from, press) }
+      next.push(to)
+    }
+  }
+}
+
+// No arrival is changed, and each new one has this count and joins the queue.
+spec fn only_adds(
+  before: [Arrival?],
+  arrivals: [Arrival?],
+  queued: [Size],
+  next: [Size],
+  count: Int,
+) -> Bool {
+  arrivals.size == before.size
+    and every button in queued { next.has(button) }
+    and every button in next { count_at(arrivals, button) == count }
+    and every button in 0..arrivals.size {
+      arrivals[button] == before[button] or (before[button] is none and next.has(button))
+    }
+}
+
+// The last `count` presses of the route to a button.
+spec fn route(arrivals: [Arrival?], button: Size, count: Int) -> [Press] {
+  decreases count
+
+  if count > 0
+      and arrivals.get(button) is some(some(arrival))
+      and arrival.last is some((from, press)) {
+    route(arrivals, from, count - 1) + [press]
+  } else {
+    []
+  }
+}
+
+proof fn route_arrives(routes: Routes, button: Size, count: Int) {
+  require count_at(routes.arrivals, button) == count
+  claim route(routes.arrivals, button, count).size == count
+  claim routes.movement.follow(route(routes.arrivals, button, count)) == button
+  decreases count
+
+  if routes.arrivals[button] is some(arrival) and arrival.last is some((from, _)) {
+    route_arrives(routes, from, count - 1)
+  }
+}
+
+proof fn nothing_is_shorter(routes: Routes, presses: [Press]) {
+  claim is_within(routes.arrivals, routes.movement.follow(presses), presses.size)
+
+  if presses.size > 0 { nothing_is_shorter(routes, presses[..presses.size - 1]) }
+}
+
+// The fewest presses that reach a button, or none if it can't be reached.
+pub fn Routes.count_to(self, button: Size) -> Size? { (try @arrivals[button]).count }
+
+pub fn Routes.presses_to(self, button: Size) -> List<Press>? {
+  claim result?.size == @count_to(button)
+  claim if result is some(presses) { @movement.follow(presses) == button }
+
+  // If a viewer can get there at all, there's a route, and theirs is no shorter.
+  claim every theirs: List<Press> {
+    if @movement.follow(theirs) == button {
+      result is some(presses) and presses.size <= theirs.size
+    }
+  } by {
+    nothing_is_shorter(self, theirs)
+  }
+
+  var arrival = try @arrivals[button], presses = List<Press>()
+  spec whole = route(@arrivals, button, arrival.count)
+  spec var at = button
+  proof route_arrives(self, button, arrival.count)
+  while arrival.last is some((from, press)) {
+    invariant at < @arrivals.size and @arrivals[at] == arrival
+    invariant route(@arrivals, at, arrival.count) + presses.reversed() == whole
+
+    spec at = from
+    presses.push(press)
+    arrival = @arrivals[from] else panic("a route only passes through buttons that were reached")
+  }
+
+  presses.reversed()
+}
