@@ -1,0 +1,33 @@
+import ./graphs { movement_of }
+import ./movement { Move }
+
+// 0 leads one way to 1, and 1 to a pair of buttons. Back on the far one makes the given move.
+fn corridor(way_out: Move) -> Movement {
+  movement_of(5, [
+    (0, :down, :focus(1)),
+    (1, :right, :focus(3)),
+    (3, :up, :focus(2)),
+    (2, :down, :focus(3)),
+    (2, :back, way_out),
+  ])
+}
+
+test "a trap comes with the presses to its nearest button, and one that can't be entered isn't reported" {
+  movement = corridor(:stay)
+  expect find(Routes(movement), 0) == [Trap { buttons: [2, 3], presses: [:down, :right] }]
+}
+
+test "a way out that doesn't lead home only makes the trap larger" {
+  movement = corridor(:focus(1))
+  expect find(Routes(movement), 0) == [Trap { buttons: [1, 2, 3], presses: [:down] }]
+}
+
+test "going home, or off the screen, is a way out" {
+  movement = corridor(each(Move.focus(0), Move.close(0), Move.leave))
+  expect find(Routes(movement), 0).is_empty()
+}
+
+test "a dialog that can't be closed is a trap that takes no presses" {
+  movement = movement_of(2, [])
+  expect find(Routes(movement), 1) == [Trap { buttons: [0], presses: [] }]
+}
