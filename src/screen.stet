@@ -67,3 +67,17 @@ pub fn Screen.condition_names(self) -> List<Text> { @conditions.map(condition =>
 pub fn Screen.layer_of(self, button: Size) -> Size { @groups[@buttons[button].group].layer }
 
 pub fn Screen.name_of(self, button: Size) -> Str { @buttons[button].item.name }
+
+pub fn Screen.name(self) -> Str { @layers[0].item.name }
+
+pub fn Screen.describe_condition(self, condition: Size, is_on: Bool) -> Text {
+  name = @conditions[condition].name
+  if is_on { name } else { "not {name}" }
+}
+
+// Writes a combination as a formula, which can be pasted after `graph --when`.
+pub fn Screen.describe(self, combination: [Bool]) -> Text {
+  List
+    .filled_by(combination.size, index => @describe_condition(index, combination[index]))
+    .join(" and ")
+}
