@@ -1,0 +1,79 @@
+// Looks for problems in one combination of conditions.
+import ./findings { Route, Sighting }
+import ./movement
+import ./routes { Routes }
+import ./scene { Scene }
+import ./screen { Press }
+import ./traps { Trap }
+
+// A button is covered if it's behind a dialog that the viewer can't get rid of.
+pub type Status = hidden | covered | unreachable | reached
+
+pub data Inspection { statuses: List<Status>, sightings: List<Sighting> }
+
+fn comes_to_front(scene: Scene, routes: Routes, layer: Size) -> Bool {
+  movement.entry(scene, layer) is some(button) and routes.count_to(button) is not none
+}
+
+fn status_of(scene: Scene, routes: Routes, button: Size, is_in_front: Bool) -> Status {
+  if routes.count_to(button) is not none { return :reached }
+  if scene.rects[button] is none { return :hidden }
+
+  if is_in_front { :unreachable } else { :covered }
+}
+
+fn from_start(routes: Routes, presses: [Press]) -> Route {
+  Route { start: routes.movement.start else panic("presses only lead from a start"), presses }
+}
+
+pub fn route_to(routes: Routes, button: Size) -> Route {
+  from_start(routes, routes.presses_to(button) else panic("the caller saw that it's reached"))
+}
+
+// Finds the keys on a button that are aimed at nothing available, or that lose the highlight.
+fn faulty_keys(scene: Scene, routes: Routes, button: Size, status: Status) -> List<Sighting> {
+  if status is :hidden | :covered { return [] }
+
+  layer = scene.screen.layer_of(button)
+  Press.all.filter_map(press => match routes.movement.move(button, press) {
+    :misaimed(override) => some(Sighting { problem: :misaimed(layer, override) })
+    :close(none) if status == :reached => {
+      var route = route_to(routes, button)
+      route.presses.push(press)
+      some(Sighting { problem: :nothing_to_highlight(scene.layer_behind(layer)), route })
+    }
+    :stay | :focus(_) | :close(_) | :leave => none
+  })
+}
+
+pub fn inspect(scene: Scene, routes: Routes) -> Inspection {
+  screen = scene.screen
+  in_front = List.filled_by(screen.layers.size, layer => comes_to_front(scene, routes, layer))
+  statuses = List.filled_by(
+    screen.buttons.size,
+    button => status_of(scene, routes, button, in_front[screen.layer_of(button)]),
+  )
+
+  var sightings = List<Sighting>()
+  if routes.movement.start is none {
+    sightings.push(Sighting { problem: :nothing_to_highlight(scene.front_layer()) })
+  }
+
+  for index, layer in screen.layers {
+    if not in_front[index] or layer.start.is_empty() { continue }
+    if scene.first_focusable(layer.start, index) is none {
+      sightings.push(Sighting { problem: :misaimed_start(index) })
+    }
+  }
+
+  for button, status in statuses { sightings.append(faulty_keys(scene, routes, button, status)) }
+
+  for trap in traps.find(routes, movement.entry(scene, 0)) {
+    sightings.push(Sighting {
+      problem: :trap(trap.buttons),
+      route: from_start(routes, trap.presses),
+    })
+  }
+
+  Inspection { statuses, sightings }
+}
