@@ -1,0 +1,68 @@
+// Inspects every combination, and gathers the sightings of each problem into one finding.
+import ./conditions { Combination }
+import ./findings { Finding, Problem, Sighting }
+import ./inspect { Status }
+import ./movement
+import ./routes { Routes }
+import ./scene { Scene }
+import ./screen { Screen }
+
+pub data Survey { findings: List<Finding> }
+
+// A button's status in each combination.
+type History = List<Status>
+
+// A trap's buttons come and go with the conditions. Traps with the same first button count as one,
+// or else ten conditions could turn one mistake into a thousand findings.
+fn identity(problem: Problem) -> Problem {
+  if problem is :trap(buttons) { :trap([buttons[0]]) } else { problem }
+}
+
+fn combinations_where(history: History, wanted: Status) -> List<Size> {
+  var found = List<Size>()
+  for combination, status in history {
+    if status == wanted { found.push(combination) }
+  }
+
+  found
+}
+
+// Buttons of one group that are out of reach in the same combinations share a finding.
+fn out_of_reach(screen: Screen, histories: [History]) -> List<Finding> {
+  var alike = Map<(Size, List<Size>), List<Size>>()
+  for button, history in histories {
+    combinations = combinations_where(history, :unreachable)
+    if combinations.is_empty() and history.has(:reached) { continue }
+
+    alike.get_or_insert((screen.buttons[button].group, combinations), []).push(button)
+  }
+
+  alike.map(((_, combinations), buttons) => {
+    problem: Problem = if combinations.is_empty() {
+      :never_in_front(buttons)
+    } else {
+      :unreachable(buttons)
+    }
+
+    Finding { example: Sighting { problem }, combinations }
+  })
+}
+
+pub fn survey(screen: Screen, combinations: [Combination]) -> Survey {
+  var seen = Map<Problem, Finding>(), histories = List.filled(screen.buttons.size, List<Status>())
+  for index, combination in combinations {
+    scene = Scene(screen, combination)
+    graph = movement.derive(scene)
+    routes = Routes(graph)
+    inspection = inspect.inspect(scene, routes)
+    for button, status in inspection.statuses { histories[button].push(status) }
+    for example in inspection.sightings {
+      edit finding =
+        seen.get_or_insert(identity(example.problem), Finding { example, combinations: [] })
+      if finding.combinations.last() != index { finding.combinations.push(index) }
+    }
+  }
+
+  found = out_of_reach(screen, histories) + seen.values()
+  Survey { findings: found.sorted_by(finding => finding.example.problem.line(screen)) }
+}
