@@ -1,15 +1,20 @@
 // The command line. Only this module reads files or prints.
 import cli
 import io
+import ./check_report
 import ./conditions { Combination }
 import ./formula_parser
 import ./graph_report
 import ./parser
 import ./screen { Screen }
+import ./survey
 
 // Checks that a television screen can be used with a remote control.
 type Command =
+  | check(files: Files)                  // report problems, and exit with 1 if there are any
   | graph(file: cli.File, GraphOptions)  // print where each key leads from each button
+
+type Files = List<cli.File> where it.size > 0
 
 data GraphOptions {
   when: Text?,  // show only the combinations in which this holds
@@ -21,6 +26,7 @@ GraphOptions is cli.Cli { when as "--when FORMULA" }
 type BadInput { message: Text }
 
 const exit_clean: u8 = 0
+const exit_problems: u8 = 1
 const exit_bad_input: u8 = 2
 
 data Layout { screen: Screen, combinations: List<Combination> }
@@ -73,9 +79,28 @@ fn refuse(problem: BadInput) -> u8 {
   exit_bad_input
 }
 
+fn check_file(file: cli.File) -> u8 {
+  layout = load(file)
+  found = survey.survey(layout.screen, layout.combinations)
+  Console.print(check_report.render(file.text(), layout.screen, layout.combinations, found))
+  if found.findings.is_empty() { exit_clean } else { exit_problems }
+}
+
+// A file that can't be read doesn't stop the rest from being checked. The worst code is returned.
+fn check_files(files: [cli.File]) -> u8 {
+  var worst = exit_clean
+  for file in files {
+    code = check_file(file) catch e { refuse(e) }
+    worst = max(worst, code)
+  }
+
+  worst
+}
+
 fn main() -> u8 {
   command = cli.read<Command>("reachable") catch e { return cli.report(e) }
   match command {
+    :check(files) => check_files(files)
     :graph(file, options) => print_graphs(file, options) catch e { refuse(e) }
   }
 }

@@ -1,11 +1,13 @@
 // These tests run the real main on a simulated machine.
 import server/scenarios { CommandResult, run_command, write_file }
 
+const home: [u8] = embed "../examples/home.tv"
 const player: [u8] = embed "../examples/player.tv"
 
 fn with_tool(scene: fn()) {
   scenarios.run(main, autostart: false, () => {
     write_file("player.tv", player)
+    write_file("home.tv", home)
     scene()
   })
 }
@@ -53,5 +55,35 @@ test "bad input is refused with its place" with scenarios {
       == refusal("--when: column 1: no condition named asleep has been declared")
     expect run_command("graph player.tv --when 'idle and not idle'")
       == refusal("--when: no allowed combination matches")
+  })
+}
+
+test "check reports the mistakes in the home screen" with scenarios {
+  expected = `
+    home.tv:15: unreachable: no presses lead to voice
+      when: signed_in (4 of 5 combinations)
+    home.tv:17: hidden target: up is aimed at profile (hidden)
+      when: not signed_in (1 of 5 combinations)
+    home.tv:33: trap: the region around terms has no exit
+      when: payment_due (2 of 5 combinations)
+      example: signed_in and not watching and payment_due
+      presses: down, starting on pay
+      region: terms, privacy
+    home.tv: 3 problems in 23 buttons and 5 combinations
+    `
+  with_tool(() => {
+    expect run_command("check home.tv") == CommandResult { exit_code: 1, stdout: "{expected}\n" }
+  })
+}
+
+test "check goes through every file, and exits with the worst code" with scenarios {
+  with_tool(() => {
+    clean = run_command("check player.tv")
+    expect clean.exit_code == 0
+      and clean.stdout.ends_with("player.tv: 0 problems in 7 buttons and 4 combinations\n")
+    expect run_command("check home.tv player.tv").exit_code == 1
+    expect run_command("check gone.tv player.tv")
+      == CommandResult { ..refusal("gone.tv: no such file or folder"), stdout: clean.stdout }
+    expect run_command("check").exit_code == 2
   })
 }

@@ -1,0 +1,85 @@
+// Puts a survey into words.
+import ./conditions { Combination }
+import ./findings { Finding, Problem, Route }
+import ./screen { Screen }
+import ./summary
+import ./survey { Survey }
+
+fn list_names(screen: Screen, buttons: [Size]) -> Text {
+  buttons.map(button => screen.name_of(button)).join(", ")
+}
+
+// Names a region that isn't available from `layer`, and says why it isn't.
+fn unavailable(screen: Screen, layer: Size, index: Size) -> Text {
+  region = screen.regions[index]
+  reason = match region.buttons.first().map(button => screen.layer_of(button)) {
+    some(other) if other < layer => "behind the dialog {screen.layers[layer].item.name}"
+    some(other) if other > layer => "in the closed dialog {screen.layers[other].item.name}"
+    else => "hidden"
+  }
+
+  "{region.name} ({reason})"
+}
+
+fn misaimed(screen: Screen, key: Str, layer: Size, regions: [Size]) -> Text {
+  "hidden target: {key} is aimed at {regions.map(region => unavailable(screen, layer, region)).join(" or ")}"
+}
+
+fn headline(screen: Screen, problem: Problem) -> Text {
+  match problem {
+    :unreachable(buttons) => "unreachable: no presses lead to {list_names(screen, buttons)}"
+    :never_in_front(buttons) =>
+      "unreachable: every combination hides or covers {list_names(screen, buttons)}"
+    :trap(buttons) => "trap: the region around {screen.name_of(buttons[0])} has no exit"
+    :misaimed(layer, override) => {
+      regions = override.targets.filter_map(target => if target is :region(index) {
+        some(index)
+      } else {
+        none
+      })
+
+      misaimed(screen, override.press.name, layer, regions)
+    }
+    :misaimed_start(layer) => misaimed(screen, "start", layer, screen.layers[layer].start)
+    :nothing_to_highlight(layer) =>
+      "vanishing selection: {screen.layers[layer].item.name} has no button to highlight"
+  }
+}
+
+fn describe_route(screen: Screen, route: Route) -> Text {
+  start = screen.name_of(route.start)
+  if route.presses.is_empty() { return "none, since the highlight starts on {start}" }
+
+  "{route.presses.map(press => press.name).join(" ")}, starting on {start}"
+}
+
+// The indented lines below a finding's headline.
+fn details(screen: Screen, allowed: [Combination], finding: Finding) -> List<Text> {
+  var lines = List<Text>()
+  example = finding.example
+  if not screen.conditions.is_empty() and finding.combinations.first() is some(first) {
+    when = summary.summarize(screen, allowed, finding.combinations)
+    lines.push("when: {when.text}")
+    if not when.is_exact or example.route is not none {
+      lines.push("example: {screen.describe(allowed[first])}")
+    }
+  }
+
+  if example.route is some(route) { lines.push("presses: {describe_route(screen, route)}") }
+  if example.problem is :trap(buttons) { lines.push("region: {list_names(screen, buttons)}") }
+
+  lines
+}
+
+pub fn render(file_name: Str, screen: Screen, allowed: [Combination], survey: Survey) -> Text {
+  var report = ""
+  for finding in survey.findings {
+    problem = finding.example.problem
+    report += "{file_name}:{problem.line(screen)}: {headline(screen, problem)}\n"
+    for line in details(screen, allowed, finding) { report += "  {line}\n" }
+  }
+
+  problems = survey.findings.size.with_noun("problem")
+  buttons = screen.buttons.size.with_noun("button")
+  report + "{file_name}: {problems} in {buttons} and {allowed.size.with_noun("combination")}"
+}

@@ -1,0 +1,52 @@
+import ./parser
+
+fn report_for(text: Str) -> Text {
+  layout = parser.parse(text)
+  allowed = conditions.allowed(layout.rule, layout.conditions.size)
+  render("f", layout, allowed, survey.survey(layout, allowed))
+}
+
+test "a target in another layer is explained" {
+  layout = `
+    screen s {
+      button page at 0,0 size 9x9 right yes
+      dialog d start page {
+        button yes at 20,0 size 9x9
+          left page or empty
+      }
+      row empty at 0,0 {}
+    }
+    `
+  expect report_for(layout) == `
+    f:2: hidden target: right is aimed at yes (in the closed dialog d)
+    f:3: hidden target: start is aimed at page (behind the dialog d)
+    f:5: hidden target: left is aimed at page (behind the dialog d) or empty (hidden)
+    f: 3 problems in 2 buttons and 1 combination
+    `
+}
+
+test "a dialog that never closes is a trap, and covers the screen for good" {
+  layout = `
+    screen s {
+      button page at 0,0 size 9x9
+      dialog d back @stay { button yes at 0,0 size 9x9 }
+    }
+    `
+  expect report_for(layout) == `
+    f:2: unreachable: every combination hides or covers page
+    f:3: trap: the region around yes has no exit
+      presses: none, since the highlight starts on yes
+      region: yes
+    f: 2 problems in 2 buttons and 1 combination
+    `
+}
+
+test "a finding with no exact summary has an example" {
+  layout = `screen s { condition a fixed condition b fixed button x at 0,0 size 9x9 when a and b }`
+  expect report_for(layout) == `
+    f:1: vanishing selection: s has no button to highlight
+      when: sometimes (3 of 4 combinations)
+      example: not a and not b
+    f: 1 problem in 1 button and 4 combinations
+    `
+}
