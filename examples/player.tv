@@ -3,7 +3,7 @@ screen player start pause back pause {
   condition in_intro
   condition idle
 
-  button skip_intro at 1500,780 size 280x70 when in_intro
+  button skip_intro at 1500,780 size 280x70 when in_intro fallback pause
 
   row controls at 760,900 size 120x80 gap 20 up skip_intro or @stay {
     button rewind

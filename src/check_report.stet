@@ -43,6 +43,8 @@ fn headline(screen: Screen, problem: Problem) -> Text {
     :misaimed_start(layer) => misaimed(screen, "start", layer, screen.layers[layer].start)
     :nothing_to_highlight(layer) =>
       "vanishing selection: {screen.layers[layer].item.name} has no button to highlight"
+    :vanishes(buttons, _) =>
+      "vanishing selection: {list_names(screen, buttons)} can be hidden with no fallback in view"
   }
 }
 
@@ -51,6 +53,17 @@ fn describe_route(screen: Screen, route: Route) -> Text {
   if route.presses.is_empty() { return "none, since the highlight starts on {start}" }
 
   "{route.presses.map(press => press.name).join(" ")}, starting on {start}"
+}
+
+fn describe_change(screen: Screen, before: [Bool], after: [Bool]) -> Text {
+  var changes = List<Text>()
+  for index, is_on in after {
+    if is_on == before[index] { continue }
+
+    changes.push("{screen.conditions[index].name} turns {if is_on { "on" } else { "off" }}")
+  }
+
+  changes.join(" and ")
 }
 
 // The indented lines below a finding's headline.
@@ -67,6 +80,10 @@ fn details(screen: Screen, allowed: [Combination], finding: Finding) -> List<Tex
 
   if example.route is some(route) { lines.push("presses: {describe_route(screen, route)}") }
   if example.problem is :trap(buttons) { lines.push("region: {list_names(screen, buttons)}") }
+  if example.problem is :vanishes(_, after) {
+    before = finding.combinations[0]
+    lines.push("then: {describe_change(screen, allowed[before], allowed[after])}")
+  }
 
   lines
 }

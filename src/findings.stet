@@ -8,6 +8,7 @@ pub type Problem =
   | misaimed(layer: Size, override: Override)
   | misaimed_start(layer: Size)
   | nothing_to_highlight(layer: Size)
+  | vanishes(buttons: List<Size>, after: Size)  // `after` is the combination that hides them.
 
 pub data Route { start: Size, presses: List<Press> }
 
@@ -21,6 +22,7 @@ pub fn Problem.line(self, screen: Screen) -> Int {
   match self {
     :unreachable(buttons) | :never_in_front(buttons) | :trap(buttons) =>
       screen.buttons[buttons[0]].item.line
+    :vanishes(buttons, _) => screen.buttons[buttons[0]].item.line
     :misaimed(_, override) => override.line
     :misaimed_start(layer) | :nothing_to_highlight(layer) => screen.layers[layer].item.line
   }

@@ -2,15 +2,15 @@
 part of parser
 
 table Kind | options: Str {
-  screen   | "start"
-  dialog   | "when start"
-  row      | "when at size gap"
-  column   | "when at size gap"
-  grid     | "when at size gap columns"
-  button   | "when at size repeat"
+  screen   | "start fallback"
+  dialog   | "when start fallback"
+  row      | "when at size gap fallback"
+  column   | "when at size gap fallback"
+  grid     | "when at size gap columns fallback"
+  button   | "when at size repeat fallback"
 }
 
-type Option = when | at | size | gap | columns | repeat | start
+type Option = when | at | size | gap | columns | repeat | start | fallback
 
 data Header {
   kind: Kind,
@@ -118,6 +118,7 @@ fn Parser.read_option(edit self, edit header: Header, layer: Size) -> Word? {
     :columns => header.columns = words.read_number(edit @input, 1, max_count)
     :repeat => header.repeat = words.read_number(edit @input, 1, max_count)
     :start => header.start = @read_regions()
+    :fallback => header.item.fallback = @read_regions()
   }
 
   Word { text: option.name, offset }

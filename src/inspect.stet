@@ -7,7 +7,19 @@ import ./screen { Press }
 import ./traps { Trap }
 
 // A button is covered if it's behind a dialog that the viewer can't get rid of.
-pub type Status = hidden | covered | unreachable | reached
+pub type Status = hidden | hidden_without_fallback | covered | unreachable | reached
+
+// A button's status in each combination.
+pub type History = List<Status>
+
+pub fn combinations_where(history: History, wanted: Status) -> List<Size> {
+  var found = List<Size>()
+  for combination, status in history {
+    if status == wanted { found.push(combination) }
+  }
+
+  found
+}
 
 pub data Inspection { statuses: List<Status>, sightings: List<Sighting> }
 
@@ -15,9 +27,24 @@ fn comes_to_front(scene: Scene, routes: Routes, layer: Size) -> Bool {
   movement.entry(scene, layer) is some(button) and routes.count_to(button) is not none
 }
 
+// A button that's gone with its whole dialog needs no fallback, since the next layer takes over.
+fn hidden_status(scene: Scene, index: Size) -> Status {
+  button = scene.screen.buttons[index]
+  group = scene.screen.groups[button.group]
+  layer = scene.screen.layers[group.layer]
+  if not layer.item.when.holds(scene.combination) { return :hidden }
+
+  fallbacks = button.item.fallback + group.item.fallback + layer.item.fallback
+  if scene.first_focusable(fallbacks, group.layer) is none {
+    :hidden_without_fallback
+  } else {
+    :hidden
+  }
+}
+
 fn status_of(scene: Scene, routes: Routes, button: Size, is_in_front: Bool) -> Status {
   if routes.count_to(button) is not none { return :reached }
-  if scene.rects[button] is none { return :hidden }
+  if scene.rects[button] is none { return hidden_status(scene, button) }
 
   if is_in_front { :unreachable } else { :covered }
 }
@@ -32,7 +59,7 @@ pub fn route_to(routes: Routes, button: Size) -> Route {
 
 // Finds the keys on a button that are aimed at nothing available, or that lose the highlight.
 fn faulty_keys(scene: Scene, routes: Routes, button: Size, status: Status) -> List<Sighting> {
-  if status is :hidden | :covered { return [] }
+  if status is not :reached | :unreachable { return [] }
 
   layer = scene.screen.layer_of(button)
   Press.all.filter_map(press => match routes.movement.move(button, press) {

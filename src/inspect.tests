@@ -30,7 +30,7 @@ test "a start or an override is misaimed only while its target is hidden" {
   expect inspect_text(text, [true]).sightings.is_empty()
 
   found = inspect_text(text, [false])
-  expect found.statuses == [:reached, :hidden]
+  expect found.statuses == [:reached, :hidden_without_fallback]
   expect found.sightings.map(sighting => sighting.problem) is [:misaimed_start(0), :misaimed(0, _)]
 }
 

@@ -64,12 +64,17 @@ test "check reports the mistakes in the home screen" with scenarios {
       when: signed_in (4 of 5 combinations)
     home.tv:17: hidden target: up is aimed at profile (hidden)
       when: not signed_in (1 of 5 combinations)
+    home.tv:18: vanishing selection: resume can be hidden with no fallback in view
+      when: watching (2 of 5 combinations)
+      example: signed_in and watching and not payment_due
+      presses: none, since the highlight starts on resume
+      then: watching turns off
     home.tv:33: trap: the region around terms has no exit
       when: payment_due (2 of 5 combinations)
       example: signed_in and not watching and payment_due
       presses: down, starting on pay
       region: terms, privacy
-    home.tv: 3 problems in 23 buttons and 5 combinations
+    home.tv: 4 problems in 23 buttons and 5 combinations
     `
   with_tool(() => {
     expect run_command("check home.tv") == CommandResult { exit_code: 1, stdout: "{expected}\n" }

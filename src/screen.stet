@@ -31,6 +31,7 @@ pub data Item {
   line: Int,
   when: Formula = :constant(true),
   overrides: List<Override> = [],
+  fallback: List<Size> = [],  // The regions that can take the highlight from a button that hides.
 }
 
 // `start` lists the regions where the highlight may begin, best first.

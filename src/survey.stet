@@ -1,16 +1,14 @@
 // Inspects every combination, and gathers the sightings of each problem into one finding.
 import ./conditions { Combination }
 import ./findings { Finding, Problem, Sighting }
-import ./inspect { Status }
+import ./inspect { History, Status }
 import ./movement
 import ./routes { Routes }
 import ./scene { Scene }
 import ./screen { Screen }
+import ./vanishing
 
 pub data Survey { findings: List<Finding> }
-
-// A button's status in each combination.
-type History = List<Status>
 
 // A trap's buttons come and go with the conditions. Traps with the same first button count as one,
 // or else ten conditions could turn one mistake into a thousand findings.
@@ -18,20 +16,11 @@ fn identity(problem: Problem) -> Problem {
   if problem is :trap(buttons) { :trap([buttons[0]]) } else { problem }
 }
 
-fn combinations_where(history: History, wanted: Status) -> List<Size> {
-  var found = List<Size>()
-  for combination, status in history {
-    if status == wanted { found.push(combination) }
-  }
-
-  found
-}
-
 // Buttons of one group that are out of reach in the same combinations share a finding.
 fn out_of_reach(screen: Screen, histories: [History]) -> List<Finding> {
   var alike = Map<(Size, List<Size>), List<Size>>()
   for button, history in histories {
-    combinations = combinations_where(history, :unreachable)
+    combinations = inspect.combinations_where(history, :unreachable)
     if combinations.is_empty() and history.has(:reached) { continue }
 
     alike.get_or_insert((screen.buttons[button].group, combinations), []).push(button)
@@ -63,6 +52,8 @@ pub fn survey(screen: Screen, combinations: [Combination]) -> Survey {
     }
   }
 
-  found = out_of_reach(screen, histories) + seen.values()
+  found = out_of_reach(screen, histories)
+    + seen.values()
+    + vanishing.find(screen, combinations, histories)
   Survey { findings: found.sorted_by(finding => finding.example.problem.line(screen)) }
 }

@@ -9,7 +9,7 @@ fn problems(text: Str) -> List<(Problem, List<Size>)> {
 test "a row that's cut off is one finding, in just the combinations where it is" {
   expect problems(`
     screen s {
-      condition bridged
+      condition bridged fixed
       button a at 0,0 size 9x9
       button bridge at 20,0 size 9x9 when bridged left b
       row r at 5,5 size 1x1 left a { button b repeat 2 }
