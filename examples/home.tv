@@ -6,7 +6,7 @@ screen home start resume or play {
   require watching or payment_due implies signed_in
 
   row menu at 60,40 size 200x60 gap 20 {
-    button search
+    button search important within 3
     button profile when signed_in
     button sign_in when not signed_in
   }

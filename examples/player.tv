@@ -11,7 +11,7 @@ screen player start pause back pause {
     button forward
   }
 
-  button subtitles at 1660,900 size 120x80
+  button subtitles at 1660,900 size 120x80 important within 3
 
   dialog still_watching when idle {
     row answers at 650,540 size 300x80 gap 20 {

@@ -1,6 +1,7 @@
 // Puts a survey into words.
 import ./conditions { Combination }
 import ./findings { Finding, Problem, Route }
+import ./press_counts { PressCount }
 import ./screen { Screen }
 import ./summary
 import ./survey { Survey }
@@ -31,6 +32,8 @@ fn headline(screen: Screen, problem: Problem) -> Text {
     :never_in_front(buttons) =>
       "unreachable: every combination hides or covers {list_names(screen, buttons)}"
     :trap(buttons) => "trap: the region around {screen.name_of(buttons[0])} has no exit"
+    :too_far(button, budget) =>
+      "too far: {screen.name_of(button)} takes more than {budget.with_noun("press", "presses")}"
     :misaimed(layer, override) => {
       regions = override.targets.filter_map(target => if target is :region(index) {
         some(index)
@@ -88,12 +91,38 @@ fn details(screen: Screen, allowed: [Combination], finding: Finding) -> List<Tex
   lines
 }
 
+// A headline, and then its details.
+fn describe_count(screen: Screen, allowed: [Combination], count: PressCount) -> List<Text> {
+  name = screen.name_of(count.button)
+  spread = count.spread else return ["press count: {name} is never reached"]
+  most = spread.longest.presses.size
+  from = if spread.fewest == most { "" } else { "{spread.fewest.with_commas()} to " }
+
+  var lines: List<Text> = ["press count: {name} takes {from}{most.with_noun("press", "presses")}"]
+  if not screen.conditions.is_empty() {
+    lines.push("reached: {summary.summarize(screen, allowed, count.reached_in).text}")
+    lines.push("worst case: {screen.describe(allowed[spread.worst_combination])}")
+  }
+
+  lines.push("presses: {describe_route(screen, spread.longest)}")
+  lines
+}
+
+fn paragraph(file_name: Str, line: Int, lines: [Text]) -> Text {
+  "{file_name}:{line}: {lines.join("\n  ")}\n"
+}
+
 pub fn render(file_name: Str, screen: Screen, allowed: [Combination], survey: Survey) -> Text {
   var report = ""
   for finding in survey.findings {
     problem = finding.example.problem
-    report += "{file_name}:{problem.line(screen)}: {headline(screen, problem)}\n"
-    for line in details(screen, allowed, finding) { report += "  {line}\n" }
+    lines = [headline(screen, problem)] + details(screen, allowed, finding)
+    report += paragraph(file_name, problem.line(screen), lines)
+  }
+
+  for count in survey.press_counts {
+    line = screen.buttons[count.button].item.line
+    report += paragraph(file_name, line, describe_count(screen, allowed, count))
   }
 
   problems = survey.findings.size.with_noun("problem")

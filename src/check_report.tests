@@ -50,3 +50,39 @@ test "a finding with no exact summary has an example" {
     f: 1 problem in 1 button and 4 combinations
     `
 }
+
+test "a press count gives its range and its worst case, and is a problem only over its budget" {
+  layout = `
+    screen s {
+      condition extras fixed
+      row r at 0,0 size 9x9 {
+        button first
+        button extra repeat 2 when extras
+        button goal important within 1
+      }
+    }
+    `
+  expect report_for(layout) == `
+    f:6: too far: goal takes more than 1 press
+      when: extras (1 of 2 combinations)
+      example: extras
+      presses: right right right, starting on first
+    f:6: press count: goal takes 1 to 3 presses
+      reached: always
+      worst case: extras
+      presses: right right right, starting on first
+    f: 1 problem in 4 buttons and 2 combinations
+    `
+  expect report_for(layout.replace("within 1", each("within 3", ""))).contains("f: 0 problems")
+}
+
+test "a button that's never reached has no count" {
+  layout = `screen s { button a at 0,0 size 9x9 important button b at 0,0 size 9x9 important }`
+  expect report_for(layout) == `
+    f:1: unreachable: no presses lead to b
+    f:1: press count: a takes 0 presses
+      presses: none, since the highlight starts on a
+    f:1: press count: b is never reached
+    f: 1 problem in 2 buttons and 1 combination
+    `
+}

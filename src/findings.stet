@@ -7,6 +7,7 @@ pub type Problem =
   | trap(buttons: List<Size>)
   | misaimed(layer: Size, override: Override)
   | misaimed_start(layer: Size)
+  | too_far(button: Size, budget: Int)
   | nothing_to_highlight(layer: Size)
   | vanishes(buttons: List<Size>, after: Size)  // `after` is the combination that hides them.
 
@@ -23,6 +24,7 @@ pub fn Problem.line(self, screen: Screen) -> Int {
     :unreachable(buttons) | :never_in_front(buttons) | :trap(buttons) =>
       screen.buttons[buttons[0]].item.line
     :vanishes(buttons, _) => screen.buttons[buttons[0]].item.line
+    :too_far(button, _) => screen.buttons[button].item.line
     :misaimed(_, override) => override.line
     :misaimed_start(layer) | :nothing_to_highlight(layer) => screen.layers[layer].item.line
   }

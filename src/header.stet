@@ -7,10 +7,10 @@ table Kind | options: Str {
   row      | "when at size gap fallback"
   column   | "when at size gap fallback"
   grid     | "when at size gap columns fallback"
-  button   | "when at size repeat fallback"
+  button   | "when at size repeat fallback important"
 }
 
-type Option = when | at | size | gap | columns | repeat | start | fallback
+type Option = when | at | size | gap | columns | repeat | start | fallback | important
 
 data Header {
   kind: Kind,
@@ -22,6 +22,7 @@ data Header {
   columns: Int? = none,
   repeat: Int? = none,
   start: List<Size> = [],
+  importance: Importance = :ordinary,
 }
 
 // Pixels have 32 bits and counts have 16, so that no sum of them comes near to overflowing.
@@ -38,6 +39,14 @@ fn read_extent(edit input: Scanner) -> Extent {
   width = words.read_number(edit input, 1, max_pixels)
   input.expect_token("x")
   Extent { width, height: words.read_number(edit input, 1, max_pixels) }
+}
+
+fn read_budget(edit input: Scanner) -> Int? {
+  if words.eat_keyword(edit input, "within") {
+    words.read_number(edit input, 0, max_count)
+  } else {
+    none
+  }
 }
 
 fn eat_option(edit input: Scanner) -> Option? {
@@ -119,6 +128,7 @@ fn Parser.read_option(edit self, edit header: Header, layer: Size) -> Word? {
     :repeat => header.repeat = words.read_number(edit @input, 1, max_count)
     :start => header.start = @read_regions()
     :fallback => header.item.fallback = @read_regions()
+    :important => header.importance = :important(read_budget(edit @input))
   }
 
   Word { text: option.name, offset }

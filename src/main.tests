@@ -60,6 +60,10 @@ test "bad input is refused with its place" with scenarios {
 
 test "check reports the mistakes in the home screen" with scenarios {
   expected = `
+    home.tv:9: too far: search takes more than 3 presses
+      when: payment_due (2 of 5 combinations)
+      example: signed_in and not watching and payment_due
+      presses: right ok up left, starting on pay
     home.tv:15: unreachable: no presses lead to voice
       when: signed_in (4 of 5 combinations)
     home.tv:17: hidden target: up is aimed at profile (hidden)
@@ -74,7 +78,11 @@ test "check reports the mistakes in the home screen" with scenarios {
       example: signed_in and not watching and payment_due
       presses: down, starting on pay
       region: terms, privacy
-    home.tv: 4 problems in 23 buttons and 5 combinations
+    home.tv:9: press count: search takes 2 to 4 presses
+      reached: always
+      worst case: signed_in and not watching and payment_due
+      presses: right ok up left, starting on pay
+    home.tv: 5 problems in 23 buttons and 5 combinations
     `
   with_tool(() => {
     expect run_command("check home.tv") == CommandResult { exit_code: 1, stdout: "{expected}\n" }

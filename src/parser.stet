@@ -4,7 +4,7 @@ import ./conditions { Formula }
 import ./formula_parser
 import ./names { Names }
 import ./screen {
-  Button, Condition, Extent, Group, Item, Layer, Override, Point, Press, Screen, Target,
+  Button, Condition, Extent, Group, Importance, Item, Layer, Override, Point, Press, Screen, Target,
 }
 import ./words { Word }
 
@@ -116,16 +116,17 @@ fn Parser.read_lone_button(edit self, layer: Size) {
 fn Parser.add_buttons(edit self, head: Header, group_extent: Extent?) {
   extent = head.extent else group_extent else fail @missing(head, "size WxH")
   group = @screen.groups.size - 1
+  button = Button { item: head.item, group, extent, importance: head.importance }
   first = @screen.buttons.size
   if head.repeat is some(copies) {
     for index in 0..copies {
       name = "{head.name.text}{index + 1}"
       @names.declare(@input, Word { ..head.name, text: name })
       @names.assign(name, first + index, first + index + 1)
-      @screen.buttons.push(Button { item: Item { ..head.item, name }, group, extent })
+      @screen.buttons.push(Button { ..button, item: Item { ..head.item, name } })
     }
   } else {
-    @screen.buttons.push(Button { item: head.item, group, extent })
+    @screen.buttons.push(button)
   }
 
   @names.assign(head.name.text, first, @screen.buttons.size)

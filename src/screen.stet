@@ -46,7 +46,10 @@ pub data Group {
   columns: Int?,  // A row has none, since it never wraps.
 }
 
-pub data Button { item: Item, group: Size, extent: Extent }
+pub data Button { item: Item, group: Size, extent: Extent, importance: Importance }
+
+// An important button has its presses counted, and may have a budget for them.
+pub type Importance = ordinary | important(budget: Int?)
 
 // The buttons that a name stands for. Aiming at it means the first of them that's shown.
 pub data Region { name: Text, buttons: List<Size> }

@@ -3,12 +3,13 @@ import ./conditions { Combination }
 import ./findings { Finding, Problem, Sighting }
 import ./inspect { History, Status }
 import ./movement
+import ./press_counts { PressCount }
 import ./routes { Routes }
 import ./scene { Scene }
 import ./screen { Screen }
 import ./vanishing
 
-pub data Survey { findings: List<Finding> }
+pub data Survey { findings: List<Finding>, press_counts: List<PressCount> }
 
 // A trap's buttons come and go with the conditions. Traps with the same first button count as one,
 // or else ten conditions could turn one mistake into a thousand findings.
@@ -37,23 +38,38 @@ fn out_of_reach(screen: Screen, histories: [History]) -> List<Finding> {
   })
 }
 
+fn record(edit seen: Map<Problem, Finding>, example: Sighting, combination: Size) {
+  edit finding =
+    seen.get_or_insert(identity(example.problem), Finding { example, combinations: [] })
+  if finding.combinations.last() != combination { finding.combinations.push(combination) }
+}
+
+fn important_buttons(screen: Screen) -> List<PressCount> {
+  var counts = List<PressCount>()
+  for index, button in screen.buttons {
+    if button.importance is :important(budget) { counts.push(PressCount { button: index, budget }) }
+  }
+
+  counts
+}
+
 pub fn survey(screen: Screen, combinations: [Combination]) -> Survey {
-  var seen = Map<Problem, Finding>(), histories = List.filled(screen.buttons.size, List<Status>())
+  var seen = Map<Problem, Finding>(), counts = important_buttons(screen)
+  var histories = List.filled(screen.buttons.size, List<Status>())
   for index, combination in combinations {
     scene = Scene(screen, combination)
     graph = movement.derive(scene)
     routes = Routes(graph)
     inspection = inspect.inspect(scene, routes)
     for button, status in inspection.statuses { histories[button].push(status) }
-    for example in inspection.sightings {
-      edit finding =
-        seen.get_or_insert(identity(example.problem), Finding { example, combinations: [] })
-      if finding.combinations.last() != index { finding.combinations.push(index) }
+    for sighting in inspection.sightings { record(edit seen, sighting, index) }
+    for edit count in counts {
+      if count.measure(routes, index) is some(sighting) { record(edit seen, sighting, index) }
     }
   }
 
-  found = out_of_reach(screen, histories)
-    + seen.values()
-    + vanishing.find(screen, combinations, histories)
-  Survey { findings: found.sorted_by(finding => finding.example.problem.line(screen)) }
+  var found = out_of_reach(screen, histories) + seen.values()
+  found += vanishing.find(screen, combinations, histories)
+  found.sort_by(finding => finding.example.problem.line(screen))
+  Survey { findings: found, press_counts: counts }
 }
