@@ -3,7 +3,7 @@ import ./parser
 
 fn summary_of(requirement: Str, formula_text: Str) -> Text {
   layout = parser.parse("screen s \{ condition a condition b condition c {requirement} }")
-  allowed = conditions.allowed(layout.rule, 3)
+  allowed = conditions.allowed(layout.rule, layout.conditions.size)
   formula = formula_parser.parse(formula_text, layout.condition_names())
   indexes: List<Size> = List.filled_by(allowed.size, index => index)
   summarize(layout, allowed, indexes.filter(index => formula.holds(allowed[index]))).text

@@ -1,4 +1,6 @@
+import ./model
 import ./parser
+import ./sketches { Sketch }
 
 fn problems(text: Str) -> List<(Problem, List<Size>)> {
   layout = parser.parse(text)
@@ -42,4 +44,57 @@ test "an override that several buttons inherit is one finding" {
     }
     `)
     is [(:misaimed(0, _), [0])]
+}
+
+// Words a problem as the model does.
+fn facts_of(layout: Screen, problem: Problem) -> List<Text> {
+  match problem {
+    :unreachable(buttons) | :never_in_front(buttons) =>
+      buttons.map(button => "unreachable {layout.name_of(button)}")
+    :trap(buttons) => ["trap {layout.name_of(buttons[0])}"]
+    :misaimed(_, override) => ["misaimed {override.press} on line {override.line}"]
+    :misaimed_start(layer) => ["misaimed start {layout.layers[layer].item.name}"]
+    :too_far(button, _) => ["too far {layout.name_of(button)}"]
+    :nothing_to_highlight(layer) => ["empty {layout.layers[layer].item.name}"]
+    :vanishes(buttons, _) => buttons.map(button => "vanishes {layout.name_of(button)}")
+  }
+}
+
+test "findings and press counts match the model's on random layouts" (seed: u64) {
+  sketch = Sketch(seed)
+  layout = parser.parse(sketch.text())
+  allowed = conditions.allowed(layout.rule, layout.conditions.size)
+  found = survey(layout, allowed)
+
+  var facts = Set<Text>(), counts = List.filled(layout.buttons.size, List<Size>())
+  for finding in found.findings {
+    for fact in facts_of(layout, finding.example.problem) {
+      for index in finding.combinations { facts.add("{allowed[index]} {fact}") }
+    }
+  }
+
+  for combination in allowed {
+    graph = movement.derive(Scene(layout, combination))
+    routes = Routes(graph)
+    for button in 0..layout.buttons.size {
+      presses = routes.count_to(button) else continue
+      facts.add("{combination} {layout.name_of(button)} takes {presses}")
+      counts[button].push(presses)
+    }
+  }
+
+  expected = model.expected_facts(sketch)
+  expect facts.difference(expected).keys() == []
+  expect expected.difference(facts).keys() == []
+
+  for button, presses in counts {
+    spread = found.press_counts[button].spread
+    expect spread?.fewest == presses.min() and spread?.longest.presses.size == presses.max()
+
+    is_never_in_front = presses.is_empty()
+      and not expected.any(fact => fact.ends_with("unreachable {layout.name_of(button)}"))
+    expect is_never_in_front == found.findings.any(
+      finding => finding.example.problem is :never_in_front(buttons) and buttons.has(button)
+    )
+  }
 }

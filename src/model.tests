@@ -1,0 +1,180 @@
+// A slow and plain model of the checker, which shares no code with it.
+import ./sketches { Sketch, keys }
+
+// A sketch in one combination. Parts are given by their indexes.
+data World { sketch: Sketch, values: List<Bool> }
+
+// `lost` holds the layer that has nothing to highlight, and `misaimed` the part whose override it
+// is.
+type Outcome = at(Size) | gone | lost(Size) | misaimed(Size)
+
+// A part, and then the parts that it's inside.
+fn World.lineage(self, part: Size) -> List<Size> {
+  [part] + @lineage(@sketch.parts[part].parent else return [part])
+}
+
+fn World.is_shown(self, part: Size) -> Bool {
+  @lineage(part).all(
+    index => @sketch.parts[index].when.map(((condition, is_on)) => @values[condition] == is_on)
+      else true
+  )
+}
+
+fn World.parts(self) -> List<Size> { List.filled_by(@sketch.parts.size, index => index) }
+
+fn World.buttons(self) -> List<Size> { @parts().filter(part => @sketch.parts[part].is_button()) }
+
+fn World.buttons_in(self, layer: Size) -> List<Size> {
+  @buttons().filter(button => @lineage(button)[2] == layer and @is_shown(button))
+}
+
+fn World.named(self, names: [Text], layer: Size) -> Size? {
+  names
+    .flat_map(
+      name => @buttons_in(layer)
+        .filter(button => @lineage(button).any(part => @sketch.parts[part].name == name))
+    )
+    .first()
+}
+
+fn World.entry(self, layer: Size) -> Size? {
+  @named(@sketch.parts[layer].start, layer) else @buttons_in(layer).first()
+}
+
+fn World.enter_before(self, part: Size) -> Outcome {
+  layer = @parts()[..part]
+      .last_where(index => @sketch.parts[index].parent is none and @is_shown(index))
+    else panic("layer0 is open")
+  if @entry(layer) is some(button) { :at(button) } else { :lost(layer) }
+}
+
+fn World.corner(self, button: Size) -> (Int, Int) {
+  parent = @lineage(button)[1]
+  grid = @sketch.parts[parent]
+  cell = @parts()[parent + 1..button].count(other => @is_shown(other))
+  (grid.x + cell % grid.columns * (10 + grid.gap), grid.y + cell / grid.columns * (10 + grid.gap))
+}
+
+fn World.nearest(self, from: Size, key: Str) -> Size? {
+  (x, y) = @corner(from)
+  var ranked = List<List<Int>>()
+  for to in @buttons_in(@lineage(from)[2]) {
+    (to_x, to_y) = @corner(to)
+    (ahead, aside) = match key {
+      "up" => (y - to_y, (to_x - x).abs())
+      "down" => (to_y - y, (to_x - x).abs())
+      "left" => (x - to_x, (to_y - y).abs())
+      "right" => (to_x - x, (to_y - y).abs())
+      else => return none
+    }
+
+    if ahead < 10 or aside > ahead { continue }
+    ranked.push([if aside < 10 { 0 } else { 1 }, ahead + max(aside, 10), aside, to_y, to_x, to])
+  }
+
+  Size((try ranked.sorted().first())[5])
+}
+
+fn World.press(self, from: Size, key: Str) -> Outcome {
+  [_, group, layer] = @lineage(from) else panic("a button is in a group in a layer")
+  nearest = @nearest(from, key)
+  var owners: List<Size> = [from]
+  if nearest.map(to => @lineage(to)[1]) != group { owners.push(group) }
+  if nearest is none { owners.push(layer) }
+  for owner in owners {
+    for target in @sketch.parts[owner].overrides.get(key) else continue {
+      match target {
+        "@stay" => return :at(from)
+        "@nearest" => return :at(nearest else from)
+        "@leave" => return :gone
+        "@close" => return @enter_before(layer)
+        else => if @named([target], layer) is some(to) { return :at(to) }
+      }
+    }
+
+    return :misaimed(owner)
+  }
+
+  if key == "back" and layer > 0 { @enter_before(layer) } else { :at(nearest else from) }
+}
+
+// Finds every button that's within 0 presses, then within 1, and so on.
+fn distances(outcomes: Map<Size, List<Outcome>>, start: Size) -> Map<Size, Int> {
+  var found: Map<Size, Int> = Map.of_pairs([(start, 0)])
+  for presses in 1..outcomes.size {
+    for from in found.keys() {
+      for outcome in outcomes.get(from) else panic("the highlight is on a hidden button") {
+        if outcome is :at(to) and not found.has(to) { found[to] = presses }
+      }
+    }
+  }
+
+  found
+}
+
+// Returns a line for each problem and each press count. `worlds` has all the allowed combinations.
+fn World.facts(self, worlds: [World]) -> List<Text> {
+  outcomes = Map.of(
+    @buttons().filter(button => @is_shown(button)),
+    button => (button, keys.map(key => @press(button, key))),
+  )
+  start = match @enter_before(@sketch.parts.size) {
+    :at(button) => button
+    :lost(layer) => return ["empty layer{layer}"]
+    else => panic("entering a layer has no other outcome")
+  }
+
+  reached = distances(outcomes, start)
+  var facts = List<Text>()
+  for button, results in outcomes {
+    layer = @lineage(button)[2]
+    if not @buttons_in(layer).any(other => reached.has(other)) { continue }
+
+    starts = @sketch.parts[layer].start
+    if not starts.is_empty() and @named(starts, layer) is none {
+      facts.push("misaimed start layer{layer}")
+    }
+
+    for key, outcome in results {
+      if outcome is :misaimed(owner) { facts.push("misaimed {keys[key]} on line {owner + 1}") }
+      if outcome is :lost(empty) and reached.has(button) { facts.push("empty layer{empty}") }
+    }
+
+    if not reached.has(button) { facts.push("unreachable b{button}") }
+  }
+
+  onward = Map.of(reached.keys(), button => (button, distances(outcomes, button).keys().sorted()))
+  for button, region in onward {
+    is_closed = region.all(other => onward.get(other) == region)
+      and outcomes.all(
+        (other, results) => not region.has(other)
+          or results.all(outcome => outcome is :at(_) | :misaimed(_))
+      )
+    if is_closed and not region.any(other => other == @entry(0)) { facts.push("trap b{region[0]}") }
+    if worlds.any(next => next.values[0] == @values[0] and next.loses(button)) {
+      facts.push("vanishes b{button}")
+    }
+  }
+
+  for button, presses in reached {
+    facts.push("b{button} takes {presses}")
+    if presses > sketches.budget { facts.push("too far b{button}") }
+  }
+
+  facts
+}
+
+fn World.loses(self, button: Size) -> Bool {
+  layer = @lineage(button)[2]
+  @is_shown(layer)
+    and not @is_shown(button)
+    and @lineage(button).all(part => @named(@sketch.parts[part].fallback, layer) is none)
+}
+
+// Each fact begins with its combination.
+pub fn expected_facts(sketch: Sketch) -> Set<Text> {
+  worlds = List
+    .filled_by(8, n => World { sketch, values: [n / 4 == 1, n / 2 % 2 == 1, n % 2 == 1] })
+    .filter(world => not sketch.is_exclusive or world.values[1] != world.values[2])
+  Set.of(worlds.flat_map(world => world.facts(worlds).map(fact => "{world.values} {fact}")))
+}
