@@ -54,6 +54,8 @@ fn from_start(routes: Routes, presses: [Press]) -> Route {
 }
 
 pub fn route_to(routes: Routes, button: Size) -> Route {
+  claim routes.movement.start == result.start and routes.movement.follow(result.presses) == button
+
   from_start(routes, routes.presses_to(button) else panic("the caller saw that it's reached"))
 }
 
@@ -74,6 +76,22 @@ fn faulty_keys(scene: Scene, routes: Routes, button: Size, status: Status) -> Li
 }
 
 pub fn inspect(scene: Scene, routes: Routes) -> Inspection {
+  // No presses lead to a button that's called unreachable.
+  claim every button, status in result.statuses {
+    if status == :unreachable {
+      every presses: List<Press> { routes.movement.follow(presses) != button }
+    }
+  }
+
+  // Every trap that's reported has presses that enter it, and no way out.
+  claim every sighting in result.sightings {
+    if sighting.problem is :trap(buttons) {
+      sighting.route is some(route)
+        and routes.movement.start == route.start
+        and traps.is_real(Trap { buttons, presses: route.presses }, routes.movement)
+    }
+  }
+
   screen = scene.screen
   in_front = List.filled_by(screen.layers.size, layer => comes_to_front(scene, routes, layer))
   statuses = List.filled_by(

@@ -158,7 +158,23 @@ proof fn nothing_is_shorter(routes: Routes, presses: [Press]) {
 }
 
 // The fewest presses that reach a button, or none if it can't be reached.
-pub fn Routes.count_to(self, button: Size) -> Size? { (try @arrivals[button]).count }
+pub fn Routes.count_to(self, button: Size) -> Size? {
+  claim if result is some(count) {
+    @movement.follow(route(@arrivals, button, count)) == button
+      and route(@arrivals, button, count).size == count
+  } by {
+    if result is some(count) { route_arrives(self, button, count) }
+  }
+
+  // If a viewer can get there at all, there's a count, and they can't beat it.
+  claim every theirs: List<Press> {
+    if @movement.follow(theirs) == button { result is some(count) and count <= theirs.size }
+  } by {
+    nothing_is_shorter(self, theirs)
+  }
+
+  (try @arrivals[button]).count
+}
 
 pub fn Routes.presses_to(self, button: Size) -> List<Press>? {
   claim result?.size == @count_to(button)
