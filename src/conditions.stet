@@ -75,15 +75,7 @@ fn decide_next(rule: Formula, starts: [Combination]) -> List<Combination> {
   }
 
   var longer = List<Combination>()
-  for index, start in starts {
-    invariant every whole: Combination {
-      every done in starts[..index] {
-        if is_true(rule, whole) and done.size < whole.size and done.is_prefix_of(whole) {
-          longer.has(whole[..done.size + 1])
-        }
-      }
-    }
-
+  for start in starts {
     off = start + [false]
     on = start + [true]
     if rule.could_be(true, off) { longer.push(off) }

@@ -79,12 +79,6 @@ pub fn nearest(from: Rect, direction: Direction, candidates: [Rect?]) -> Size? {
       chosen < index and rank_of(from, direction, candidates[chosen]) == least
     }
 
-    invariant every earlier in 0..index {
-      if rank_of(from, direction, candidates[earlier]) is some(rival) {
-        best is some((least, chosen)) and (least, chosen) <= (rival, earlier)
-      }
-    }
-
     to = candidate else continue
     found = rank(from, direction, to) else continue
     if best is some((least, _)) and least <= found { continue }

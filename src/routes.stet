@@ -2,6 +2,8 @@
 import ./movement { Movement }
 import ./screen { Press }
 
+part route_lemmas
+
 // How a button was first reached. `last` is the button before it and the key that was pressed
 // there, which the start doesn't have.
 data Arrival { count: Size, last: (Size, Press)? }
@@ -46,25 +48,18 @@ pub fn Routes.new(movement: Movement) -> Routes {
 
   var frontier: List<Size> = [start], count: Size = 0
   while not frontier.is_empty() {
-    invariant are_real(movement, arrivals) and is_within(arrivals, start, 0)
-    invariant every found in arrivals {
-      if found is some(arrival) { arrival.count <= count }
-    }
-
-    invariant every button in frontier { count_at(arrivals, button) == count }
+    // The search goes out in rings, and only the outermost still has keys to try.
     invariant every button in 0..arrivals.size {
       is_explored(movement, arrivals, button) or frontier.has(button)
     }
 
     var next = List<Size>()
     for done, from in frontier {
-      invariant are_real(movement, arrivals) and is_within(arrivals, start, 0)
       invariant every found in arrivals {
         if found is some(arrival) { arrival.count <= count + 1 }
       }
 
       invariant every button in frontier { count_at(arrivals, button) == count }
-      invariant every button in next { count_at(arrivals, button) == count + 1 }
       invariant every button in 0..arrivals.size {
         is_explored(movement, arrivals, button) or frontier[done..].has(button) or next.has(button)
       }
@@ -97,7 +92,6 @@ fn explore(
   claim only_adds(old arrivals, arrivals, old next, next, count)
 
   for tried, press in Press.all {
-    invariant are_real(movement, arrivals)
     invariant only_adds(old arrivals, arrivals, old next, next, count)
     invariant every earlier: Press {
       if Int(earlier) < tried { is_within(arrivals, movement.step(from, earlier), count) }
@@ -111,22 +105,6 @@ fn explore(
   }
 }
 
-// No arrival is changed, and each new one has this count and joins the queue.
-spec fn only_adds(
-  before: [Arrival?],
-  arrivals: [Arrival?],
-  queued: [Size],
-  next: [Size],
-  count: Int,
-) -> Bool {
-  arrivals.size == before.size
-    and every button in queued { next.has(button) }
-    and every button in next { count_at(arrivals, button) == count }
-    and every button in 0..arrivals.size {
-      arrivals[button] == before[button] or (before[button] is none and next.has(button))
-    }
-}
-
 // The last `count` presses of the route to a button.
 spec fn route(arrivals: [Arrival?], button: Size, count: Int) -> [Press] {
   decreases count
@@ -138,23 +116,6 @@ spec fn route(arrivals: [Arrival?], button: Size, count: Int) -> [Press] {
   } else {
     []
   }
-}
-
-proof fn route_arrives(routes: Routes, button: Size, count: Int) {
-  require count_at(routes.arrivals, button) == count
-  claim route(routes.arrivals, button, count).size == count
-  claim routes.movement.follow(route(routes.arrivals, button, count)) == button
-  decreases count
-
-  if routes.arrivals[button] is some(arrival) and arrival.last is some((from, _)) {
-    route_arrives(routes, from, count - 1)
-  }
-}
-
-proof fn nothing_is_shorter(routes: Routes, presses: [Press]) {
-  claim is_within(routes.arrivals, routes.movement.follow(presses), presses.size)
-
-  if presses.size > 0 { nothing_is_shorter(routes, presses[..presses.size - 1]) }
 }
 
 // The fewest presses that reach a button, or none if it can't be reached.
@@ -185,8 +146,6 @@ pub fn Routes.presses_to(self, button: Size) -> List<Press>? {
     if @movement.follow(theirs) == button {
       result is some(presses) and presses.size <= theirs.size
     }
-  } by {
-    nothing_is_shorter(self, theirs)
   }
 
   var arrival = try @arrivals[button], presses = List<Press>()

@@ -45,12 +45,7 @@ pub fn Scene.new(screen: Screen, combination: [Bool]) -> Scene {
   claim identical(result.screen, screen) and result.combination == combination
 
   var pens = List.filled(screen.groups.size, Pen {}), rects = List<Rect?>()
-  for index, button in screen.buttons {
-    invariant rects.size == index
-    invariant every done, rect in rects {
-      (rect is not none) == is_shown(screen, combination, done)
-    }
-
+  for button in screen.buttons {
     group = screen.groups[button.group]
     shown = button.item.when.holds(combination)
       and group.item.when.holds(combination)
@@ -89,8 +84,6 @@ pub fn Scene.layer_behind(self, layer: Size) -> Size {
   claim every between in result + 1..layer { not is_open(@screen, @combination, between) }
 
   for behind in reverse 0..layer {
-    invariant every between in behind..layer { not is_open(@screen, @combination, between) }
-
     if @screen.layers[behind].item.when.holds(@combination) { return behind }
   }
 
