@@ -1,0 +1,46 @@
+#!/bin/sh
+# Runs the built program, $PROGRAM, for its exit codes and on large layouts.
+set -eu
+
+# Checks a layout, saves what's printed in the file out, and tests the exit code.
+check() {
+  code=0
+  "$PROGRAM" check "$1" > out 2>&1 || code=$?
+  [ "$code" = "$2" ] || { echo "$1: expected exit code $2, but got $code"; head out; exit 1; }
+}
+
+expect_line() {
+  grep -qxF -- "$1" out || { echo "expected the line '$1', but got:"; head out; exit 1; }
+}
+
+check missing.tv 2
+expect_line 'reachable: missing.tv: no such file or folder'
+
+printf '\377' > binary.tv
+check binary.tv 2
+
+# Every measurement is as large as it may be. The far corner is 99 presses across and 49 down.
+cat > grid.tv <<'END'
+screen catalog {
+  grid films at 2147483647,-2147483647 size 2147483647x2147483647 gap 2147483647 columns 100 {
+    button film repeat 4999
+    button last important
+  }
+}
+END
+check grid.tv 0
+expect_line 'grid.tv:4: press count: last takes 148 presses'
+
+# Each of 14 conditions adds a button to one trap.
+{
+  echo 'screen flags {'
+  for n in $(seq 14); do echo "condition flag$n"; done
+  echo 'row menu at 0,0 size 10x10 fallback first { button first button door left @stay'
+  for n in $(seq 14); do echo "button extra$n when flag$n"; done
+  echo 'button last important } }'
+} > flags.tv
+check flags.tv 1
+expect_line 'flags.tv:16: trap: the region around door has no exit'
+expect_line '  presses: right, starting on first'
+expect_line 'flags.tv:31: press count: last takes 2 to 16 presses'
+expect_line 'flags.tv: 1 problem in 17 buttons and 16,384 combinations'
