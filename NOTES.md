@@ -21,3 +21,18 @@
 5. Each trap comes with presses that really take me into it, and no key takes me out.
 6. A button is called unreachable only if no presses lead to it.
 7. Every combination of conditions that I allow is checked, and no other.
+
+## Other rules
+
+- A key whose override has no available target does nothing. It doesn't fall back to geometry.
+- A `start` with no available target is reported, and the first button that's shown is used.
+- A press count includes the presses that close dialogs, but not the OK that activates the button.
+- Of equally short routes, the first in the order up, down, left, right, back, ok is given.
+- Conditions open dialogs, and keys don't. A dialog that the viewer has closed stays closed.
+- While a dialog can't be closed, nothing behind it is reported for that combination.
+- Traps that have the same first button are one finding, whose presses and region are its example's.
+- Buttons of one group that are unreachable, or vanish, in the same combinations are one finding.
+- Any conditions that aren't `fixed` may change at once, to any allowed combination.
+- A button needs a fallback even if a dialog opens as it hides, but not if its own dialog closes.
+- A file whose `require` lines allow no combination is refused.
+- `check` goes on past a file that it can't read, and exits with the highest code.
