@@ -36,3 +36,4 @@
 - A button needs a fallback even if a dialog opens as it hides, but not if its own dialog closes.
 - A file whose `require` lines allow no combination is refused.
 - `check` goes on past a file that it can't read, and exits with the highest code.
+- If its output can't be written, the program says so and exits with 101.

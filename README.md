@@ -84,9 +84,9 @@ that's in line with it, the smallest gap ahead plus aside, the best centered, th
 leftmost, and the first in the file.
 
 A button's override always applies. A group's applies when the key wouldn't move within the group,
-and a screen's or dialog's when geometry finds nothing. Without an override, back closes a dialog
-and otherwise does nothing, and so needs `back @leave` to count as an exit. OK does nothing without
-one. A later dialog is in front of an earlier one, and closing it goes to the start of the next.
+and a screen's or dialog's when geometry finds nothing. Without an override, OK does nothing, and
+back only closes a dialog. Write `back @leave` if leaving the screen should count as a way out. A
+later dialog is in front of an earlier one, and closing it goes to the start of what's behind it.
 
 The time taken grows with the number of combinations times the square of the number of buttons. 250
 buttons take about 2 seconds with 10 free conditions, and 30 with 14. Each free condition doubles
@@ -105,7 +105,7 @@ These are proved for every screen, once it has been read, and for every run that
   and no other route is shorter. No presses lead to a button that's found unreachable there.
 - Each trap that's found in a combination has presses that enter it, and no key leads out of it.
 
-The rest is only tested: reading the file, placing buttons, the distances in the ranking, which
-override applies, that no trap or other problem is missed, hidden targets, vanishing selections, and
-gathering and printing the results of all the combinations. The tests use examples, and compare the
-findings and counts with a separate, plain model on random layouts.
+The rest is only tested: reading the file, placing buttons, which of them an arrow considers and how
+it measures them, which override applies, that no trap or other problem is missed, hidden targets,
+vanishing selections, and gathering and printing the results of all the combinations. The tests use
+examples, and compare the findings and counts with a separate, plain model on random layouts.
