@@ -19,6 +19,14 @@ test "the smaller gap wins, and then the better centered" {
   expect from_origin(:right, [(30, 25), (40, 12)]) == 1
 }
 
+test "buttons of different sizes are centered by their middles, and not by an edge" {
+  tall = Rect { left: 0, top: 0, right: 10, bottom: 50 }
+  expect nearest(tall, :right, [square(20, 0), square(20, 20), square(20, 40)]) == 1
+
+  wide = Rect { left: -20, top: -30, right: 30, bottom: -20 }
+  expect nearest(square(0, 0), :up, [square(-1, -30), wide, square(1, -30)]) == 1
+}
+
 test "an arrow sees 45 degrees to each side, and nothing that overlaps its button" {
   expect from_origin(:down, [(30, 30)]) == 0
   expect from_origin(:down, [(31, 30), (-31, 30), (0, 9)]) is none

@@ -39,3 +39,13 @@ test "the highlight is lost on an empty screen, or by closing a dialog over one"
   expect inspect_text(`screen s { dialog d { button a at 0,0 size 9x9 } }`).sightings
     == [Sighting { problem: :nothing_to_highlight(0), route: Route { start: 0, presses: [:back] } }]
 }
+
+test "the presses to an empty layer end with the key that closes the dialog" {
+  found = inspect_text(`
+    screen s {
+      dialog d back @stay { row r at 0,0 size 9x9 { button a button b ok @close } }
+    }
+    `)
+  route = Route { start: 0, presses: [:right, :ok] }
+  expect found.sightings == [Sighting { problem: :nothing_to_highlight(0), route }]
+}

@@ -34,6 +34,27 @@ test "graph prints where each key leads" with scenarios {
   })
 }
 
+test "graph marks a misaimed key and an unreachable button, and omits a hidden one" with scenarios {
+  layout = `
+    screen s {
+      condition on
+      button a at 0,0 size 9x9 up c
+      button b at 5,5 size 9x9
+      button c at 0,50 size 9x9 when on
+    }
+    `
+  expected = `
+    s starts on a when not on
+    button  presses  up  down  left  right  back  ok
+    a       0        !   .     .     .      .     .
+    b       -        .   .     .     .      .     .
+    `
+  with_tool(() => {
+    write_file("a.tv", layout)
+    expect run_command("graph a.tv --when 'not on'") == CommandResult { stdout: "{expected}\n" }
+  })
+}
+
 test "a file may have a byte-order mark and Windows line endings" with scenarios {
   with_tool(() => {
     write_file("a.tv", "\u{feff}screen s \{ # é\r\n}\r\n")

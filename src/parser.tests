@@ -64,6 +64,7 @@ test "a name means one thing" {
 
 test "a file holds one screen, and dialogs don't nest" {
   expect parse("") fails ParseError { message: "expected `screen`", .. }
+  expect refusal(`row r at 0,0 { row inner {} }`) == "2:16: expected button or `}`"
   expect refusal(`} screen t {`) == "2:3: expected the end"
   expect refusal(`dialog d { dialog e {} }`)
     == "2:12: expected row, column, grid, button or `}`, but found dialog"

@@ -20,6 +20,17 @@ test "a row that's cut off is one finding, in just the combinations where it is"
     == [(:unreachable([2, 3]), [0])]
 }
 
+test "two rows that are cut off are two findings, each on its own line" {
+  expect problems(`
+    screen s {
+      button a at 0,0 size 9x9
+      row upper at 1,1 size 1x1 { button b repeat 2 }
+      row lower at 5,5 size 1x1 { button c repeat 2 }
+    }
+    `)
+    == [(:unreachable([1, 2]), [0]), (:unreachable([3, 4]), [0])]
+}
+
 test "a button that no allowed combination shows is reported" {
   expect problems(
     `screen s { condition on require not on row r at 0,0 size 9x9 { button a button b when on } }`

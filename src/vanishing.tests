@@ -61,3 +61,16 @@ test "a dialog may close by itself, but its buttons can't fall back behind it" {
     `)
   expect found.map(example => example.problem) == [:vanishes([2], 2)]
 }
+
+test "the change that hides a button leaves the fixed conditions alone, though they'd be quicker" {
+  found = examples_in_row(
+    "condition member fixed condition x condition y",
+    "button b when member and not (x and y)",
+  )
+  expect found.map(example => example.problem) == [:vanishes([1], 7)]
+}
+
+test "the smallest change that hides a button is given" {
+  found = examples_in_row("condition x condition y", "button b when x and y")
+  expect found.map(example => example.problem) == [:vanishes([1], 1)]
+}
