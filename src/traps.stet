@@ -34,9 +34,10 @@ fn as_trap(routes: Routes, buttons: [Size]) -> Trap? {
 
   if not is_sealed(routes.movement, buttons) { return none }
 
-  (_, entrance) =
-    try buttons.filter_map(button => some((try routes.count_to(button), button))).min()
-  Trap { buttons, presses: try routes.presses_to(entrance) }
+  fewest = try buttons.filter_map(button => routes.count_to(button)).min()
+  entrances = buttons.filter(button => routes.count_to(button) == fewest)
+  ways_in = entrances.filter_map(button => routes.presses_to(button))
+  Trap { buttons, presses: try ways_in.min_by(presses => presses.map(press => Int(press))) }
 }
 
 // A trap is a set of buttons that all lead to each other and nowhere else. The one that has `home`,

@@ -17,6 +17,16 @@ test "a trap comes with the presses to its nearest button, and one that can't be
   expect find(Routes(movement), 0) == [Trap { buttons: [2, 3], presses: [:down, :right] }]
 }
 
+test "of two equally near entrances, the one with the earlier key is given" {
+  movement = movement_of(3, [
+    (0, :down, :focus(1)),
+    (0, :up, :focus(2)),
+    (1, :right, :focus(2)),
+    (2, :left, :focus(1)),
+  ])
+  expect find(Routes(movement), 0) == [Trap { buttons: [1, 2], presses: [:up] }]
+}
+
 test "a way out that doesn't lead home only makes the trap larger" {
   movement = corridor(:focus(1))
   expect find(Routes(movement), 0) == [Trap { buttons: [1, 2, 3], presses: [:down] }]
