@@ -14,10 +14,12 @@ fn World.lineage(self, part: Size) -> List<Size> {
 }
 
 fn World.is_shown(self, part: Size) -> Bool {
-  @lineage(part).all(
-    index => @sketch.parts[index].when.map(((condition, is_on)) => @values[condition] == is_on)
-      else true
-  )
+  @lineage(part)
+    .map(index => @sketch.parts[index].when)
+    .all(
+      when => when.is_empty()
+        or when.any(literals => literals.all(((condition, is_on)) => @values[condition] == is_on))
+    )
 }
 
 fn World.parts(self) -> List<Size> { List.filled_by(@sketch.parts.size, index => index) }
@@ -48,28 +50,55 @@ fn World.enter_before(self, part: Size) -> Outcome {
   if @entry(layer) is some(button) { :at(button) } else { :lost(layer) }
 }
 
-fn World.corner(self, button: Size) -> (Int, Int) {
+// The stretch of one axis that a button covers.
+data Span { low: Int, high: Int }
+data Place { x: Span, y: Span }
+
+fn World.size_of(self, button: Size) -> (Int, Int) {
+  @lineage(button).filter_map(part => @sketch.parts[part].size)[0]
+}
+
+fn World.place(self, button: Size) -> Place {
   parent = @lineage(button)[1]
-  grid = @sketch.parts[parent]
-  cell = @parts()[parent + 1..button].count(other => @is_shown(other))
-  (grid.x + cell % grid.columns * (10 + grid.gap), grid.y + cell / grid.columns * (10 + grid.gap))
+  group = @sketch.parts[parent]
+  earlier = @parts()[parent + 1..button].filter(other => @is_shown(other))
+  per_line = match group.kind {
+    :grid => group.columns
+    :column => 1
+    else => earlier.size + 1
+  }
+
+  line_start = earlier.size - earlier.size % per_line
+  left = group.x + earlier[line_start..].sum(other => @size_of(other).0 + group.gap)
+  var top = group.y
+  for line in earlier[..line_start].chunks(per_line) {
+    top += (line.map(other => @size_of(other).1).max() else panic("no line is empty")) + group.gap
+  }
+
+  (width, height) = @size_of(button)
+  Place { x: Span { low: left, high: left + width }, y: Span { low: top, high: top + height } }
 }
 
 fn World.nearest(self, from: Size, key: Str) -> Size? {
-  (x, y) = @corner(from)
+  here = @place(from)
   var ranked = List<List<Int>>()
   for to in @buttons_in(@lineage(from)[2]) {
-    (to_x, to_y) = @corner(to)
-    (ahead, aside) = match key {
-      "up" => (y - to_y, (to_x - x).abs())
-      "down" => (to_y - y, (to_x - x).abs())
-      "left" => (x - to_x, (to_y - y).abs())
-      "right" => (to_x - x, (to_y - y).abs())
+    there = @place(to)
+    (ahead, ours, theirs) = match key {
+      "up" => (here.y.low - there.y.high, here.x, there.x)
+      "down" => (there.y.low - here.y.high, here.x, there.x)
+      "left" => (here.x.low - there.x.high, here.y, there.y)
+      "right" => (there.x.low - here.x.high, here.y, there.y)
       else => return none
     }
 
-    if ahead < 10 or aside > ahead { continue }
-    ranked.push([if aside < 10 { 0 } else { 1 }, ahead + max(aside, 10), aside, to_y, to_x, to])
+    overlap = min(ours.high, theirs.high) - max(ours.low, theirs.low)
+    aside = max(-overlap, 0)
+    if ahead < 0 or aside > ahead { continue }
+
+    off_center = ((ours.low + ours.high) - (theirs.low + theirs.high)).abs()
+    out_of_line = if overlap > 0 { 0 } else { 1 }
+    ranked.push([out_of_line, ahead + aside, off_center, there.y.low, there.x.low, to])
   }
 
   Size((try ranked.sorted().first())[5])
@@ -151,17 +180,33 @@ fn World.facts(self, worlds: [World]) -> List<Text> {
           or results.all(outcome => outcome is :at(_) | :misaimed(_))
       )
     if is_closed and not region.any(other => other == @entry(0)) { facts.push("trap b{region[0]}") }
-    if worlds.any(next => next.values[0] == @values[0] and next.loses(button)) {
+    if worlds.any(next => @can_become(next) and next.loses(button)) {
       facts.push("vanishes b{button}")
     }
   }
 
   for button, presses in reached {
     facts.push("b{button} takes {presses}")
-    if presses > sketches.budget { facts.push("too far b{button}") }
+    if @sketch.parts[button].budget is some(budget) and presses > budget {
+      facts.push("too far b{button}")
+    }
   }
 
   facts
+}
+
+fn World.can_become(self, next: World) -> Bool {
+  [0, 1, 2].all(n => not @sketch.is_fixed[n] or next.values[n] == @values[n])
+}
+
+fn World.is_allowed(self) -> Bool {
+  [c0, c1, c2] = @values else panic("there are three conditions")
+  match @sketch.requirement {
+    :free => true
+    :exclusive => c1 != c2
+    :one_of_three => @values.count(is_on => is_on) == 1
+    :dependent => not c1 or (c0 and not c2)
+  }
 }
 
 fn World.loses(self, button: Size) -> Bool {
@@ -175,6 +220,6 @@ fn World.loses(self, button: Size) -> Bool {
 pub fn expected_facts(sketch: Sketch) -> Set<Text> {
   worlds = List
     .filled_by(8, n => World { sketch, values: [n / 4 == 1, n / 2 % 2 == 1, n % 2 == 1] })
-    .filter(world => not sketch.is_exclusive or world.values[1] != world.values[2])
+    .filter(world => world.is_allowed())
   Set.of(worlds.flat_map(world => world.facts(worlds).map(fact => "{world.values} {fact}")))
 }

@@ -3,52 +3,95 @@ import random { Rng }
 
 pub const keys: List<Text> = ["up", "down", "left", "right", "back", "ok"]
 
+// A button that stands by itself has a parent of the kind `lone`, which isn't written out.
+pub type Kind = screen | dialog | row | column | grid | lone | button
+
+// A condition, and whether it has to be on.
+pub type Literal = (Size, Bool)
+
 // A layer, a group or a button. Groups and buttons have a parent, which comes before them.
 pub data Part {
+  kind: Kind,
   name: Text,
   parent: Size?,
-  when: (Size, Bool)? = none,
+  when: List<List<Literal>> = [],  // If there are any lists, all of one of them have to hold.
   overrides: Map<Text, List<Text>> = Map(),
   start: List<Text> = [],
   fallback: List<Text> = [],
   x: Int = 0,
   y: Int = 0,
+  size: (Int, Int)? = none,
   columns: Int = 1,
   gap: Int = 0,
+  budget: Int? = none,
 }
 
-// There are three conditions, c0 to c2, and c0 is fixed. Every button is 10 by 10, and important.
-pub data Sketch { parts: List<Part>, is_exclusive: Bool }
+pub table Requirement | text: Str {
+  free                | ""
+  exclusive           | "require one_of(c1, c2)"
+  one_of_three        | "require one_of(c0, c1, c2)"
+  dependent           | "require c1 implies c0 require not (c1 and c2)"
+}
 
-pub const budget = 2
+// There are three conditions, c0 to c2. Every button is important.
+pub data Sketch { parts: List<Part>, is_fixed: List<Bool>, requirement: Requirement }
 
-pub fn Part.is_button(self) -> Bool { @name.starts_with("b") }
+pub fn Part.is_button(self) -> Bool { @kind == :button }
 
 fn random_names(edit rng: Rng, names: [Text]) -> List<Text> {
   List.filled_by(1 + rng.below(2), _ => names[rng.below(names.size)])
 }
 
+fn random_size(edit rng: Rng) -> (Int, Int) { (5 + 5 * rng.below(4), 5 + 5 * rng.below(4)) }
+
+fn random_formula(edit rng: Rng) -> List<List<Literal>> {
+  var literals = List<Literal>()
+  for _ in 0..3 { literals.push((rng.below(3), rng.below(2) == 0)) }
+  match rng.below(6) {
+    0 => [[literals[0], literals[1]]]
+    1 => [[literals[0]], [literals[1]]]
+    2 => [[literals[0]], [literals[1], literals[2]]]
+    else => [[literals[0]]]
+  }
+}
+
+// Ties are commonest among buttons of one size, so a uniform layout has no other.
+fn add_group(edit parts: List<Part>, edit rng: Rng, layer: Size, is_uniform: Bool) {
+  group = parts.size
+  kind = [Kind.row, :column, :grid, :grid, :lone][rng.below(5)]
+  (x, y) = (5 * rng.below(9) - 10, 5 * rng.below(9) - 10)
+  (columns, gap) = (1 + rng.below(3), 5 * rng.below(3))
+  shared = if is_uniform { (10, 10) } else { random_size(edit rng) }
+  parts.push(Part { kind, name: "g{group}", parent: layer, x, y, size: shared, columns, gap })
+
+  for _ in 0..=rng.below(if kind == :lone { 1 } else { 4 }) {
+    var button = Part { kind: :button, name: "b{parts.size}", parent: group }
+    if kind == :lone { button.size = shared }
+    if not is_uniform and rng.below(3) == 0 { button.size = random_size(edit rng) }
+    if rng.below(4) > 0 { button.budget = rng.below(5) }
+    parts.push(button)
+  }
+}
+
 pub fn Sketch.new(seed: u64) -> Sketch {
   var rng = random.new(seed), parts = List<Part>()
+  is_uniform = rng.below(3) == 0
   for _ in 0..=rng.below(3) {
     layer = parts.size
-    parts.push(Part { name: "layer{layer}", parent: none })
+    kind: Kind = if layer == 0 { :screen } else { :dialog }
+    parts.push(Part { kind, name: "layer{layer}", parent: none })
     for _ in 0..=rng.below(if layer == 0 { 5 } else { 2 }) {
-      group = parts.size
-      (x, y) = (5 * rng.below(9), 5 * rng.below(9))
-      (columns, gap) = (1 + rng.below(3), 10 * rng.below(2))
-      parts.push(Part { name: "g{group}", parent: layer, x, y, columns, gap })
-      for _ in 0..=rng.below(4) { parts.push(Part { name: "b{parts.size}", parent: group }) }
+      add_group(edit parts, edit rng, layer, is_uniform)
     }
   }
 
-  names = parts.filter(part => part.parent is not none).map(part => part.name)
+  names = parts.filter(part => part.kind is not :screen | :dialog | :lone).map(part => part.name)
   var specials: List<Text> = ["@stay", "@nearest", "@leave"]
-  for index in 0..parts.size {
-    edit part = parts[index]
-    if part.parent is none and index > 0 { specials.push("@close") }
-    if index > 0 and rng.below(if part.parent is none { 1 } else { 3 }) == 0 {
-      part.when = (rng.below(3), rng.below(2) == 0)
+  for edit part in parts {
+    if part.kind == :lone { continue }
+    if part.kind == :dialog { specials.push("@close") }
+    if part.kind == :dialog or (part.kind != :screen and rng.below(3) == 0) {
+      part.when = random_formula(edit rng)
     }
 
     if part.parent is none and rng.below(2) == 0 { part.start = random_names(edit rng, names) }
@@ -62,21 +105,41 @@ pub fn Sketch.new(seed: u64) -> Sketch {
         else => {}
       }
     }
+
+    if part.kind == :dialog and rng.below(3) == 0 {
+      part.overrides["back"] = ["@stay"]
+      if rng.below(3) > 0 { part.overrides["ok"] = ["@close"] }
+    }
   }
 
-  Sketch { parts, is_exclusive: rng.below(3) == 0 }
+  is_fixed = List.filled_by(3, _ => rng.below(3) == 0)
+  Sketch { parts, is_fixed, requirement: Requirement.all[max(rng.below(6) - 2, 0)] }
+}
+
+fn write_all_of(literals: [Literal]) -> Text {
+  literals
+    .map(((condition, is_on)) => "{if is_on { "" } else { "not " }}c{condition}")
+    .join(" and ")
 }
 
 fn Part.options(self) -> Text {
   var text = ""
-  if @when is some((condition, is_on)) {
-    text += " when {if is_on { "" } else { "not " }}c{condition}"
+  if not @when.is_empty() {
+    text += " when {@when.map(all => write_all_of(all)).join(" or ")}"
   }
 
+  if @size is some((width, height)) { text += " size {width}x{height}" }
   if not @start.is_empty() { text += " start {@start.join(" or ")}" }
   if not @fallback.is_empty() { text += " fallback {@fallback.join(" or ")}" }
   for key, targets in @overrides { text += " {key} {targets.join(" or ")}" }
+  if @is_button() { text += " important" }
+  if @budget is some(presses) { text += " within {presses}" }
   text
+}
+
+fn Sketch.declarations(self) -> Text {
+  conditions = List.filled_by(3, n => "condition c{n}{if @is_fixed[n] { " fixed" } else { "" }}")
+  "{conditions.join(" ")} {@requirement.text}"
 }
 
 // Part number n is on line n + 1.
@@ -87,14 +150,14 @@ pub fn Sketch.text(self, index: Size = 0) -> Text {
   }
 
   part = @parts[index]
-  head = "{part.name}{part.options()}"
-  if part.is_button() { return "button {head} important within {budget}" }
-  if part.parent is not none {
-    return "grid {head} at {part.x},{part.y} size 10x10 gap {part.gap} columns {part.columns} \{{body} }"
+  head = "{part.kind} {part.name}{part.options()}"
+  place = "at {part.x},{part.y}"
+  match part.kind {
+    :screen => "{head} \{ {@declarations()}{body} }"
+    :dialog => "{head} \{{body} }"
+    :row | :column => "{head} {place} gap {part.gap} \{{body} }"
+    :grid => "{head} {place} gap {part.gap} columns {part.columns} \{{body} }"
+    :lone => "{body} {place}"
+    :button => head
   }
-
-  if index > 0 { return "dialog {head} \{{body} }" }
-
-  rule = if @is_exclusive { "require one_of(c1, c2)" } else { "" }
-  "screen {head} \{ condition c0 fixed condition c1 condition c2 {rule}{body} }"
 }
