@@ -1,4 +1,7 @@
+import ./model
+import ./model_report { Paragraph }
 import ./parser
+import ./sketches { Sketch }
 
 fn report_for(text: Str) -> Text {
   layout = parser.parse(text)
@@ -85,4 +88,42 @@ test "a button that's never reached has no count" {
     f:1: press count: b is never reached
     f: 1 problem in 2 buttons and 1 combination
     `
+}
+
+// The model leaves the summaries of combinations to the real code, which summary.tests checks.
+fn write_out(sketch: Sketch, expected: Paragraph) -> Text {
+  var lines: List<Text> = ["{expected.part + 1}: {expected.headline}"]
+  if expected.combinations.first() is some(first) {
+    worlds = model.worlds_of(sketch)
+    allowed = worlds.map(world => world.values)
+    when = summary.summarize(parser.parse(sketch.text()), allowed, expected.combinations)
+    if expected.headline.starts_with("press count") {
+      lines.push("reached: {when.text}")
+    } else {
+      lines.push("when: {when.text}")
+      if not when.is_exact or not expected.details.is_empty() {
+        lines.push("example: {model_report.formula_for(worlds[first])}")
+      }
+    }
+  }
+
+  (lines + expected.details).join("\n  ")
+}
+
+// Some slips show in only one layout of a hundred, so each seed makes several.
+test "the whole report matches the model's on random layouts" (seed: u64) {
+  set_time_limit(120s)
+  sketch = Sketch(seed *% 8 +% u64(each(0..8)))
+  expected = model_report.report_for(sketch)
+  problems = expected.problems.map(problem => write_out(sketch, problem))
+  counts = expected.press_counts.map(count => write_out(sketch, count))
+  totals = " {problems.size.with_noun("problem")} in {counts.size.with_noun("button")}"
+    + " and {model.worlds_of(sketch).size.with_noun("combination")}"
+
+  report = "\n{report_for(sketch.text())}"
+  printed = report.split_text("\nf:").map(text => "{text}")[1..]
+  printed_problems = printed.filter(text => not text.contains(": press count: ") and text != totals)
+  expect printed_problems.sorted() == problems.sorted()
+  expect printed_problems.map(text => text.cut(':').0.to_int() else panic("no line")).is_sorted()
+  expect printed == printed_problems + counts + [totals]
 }

@@ -2,14 +2,14 @@
 import ./sketches { Sketch, keys }
 
 // A sketch in one combination. Parts are given by their indexes.
-data World { sketch: Sketch, values: List<Bool> }
+pub data World { sketch: Sketch, values: List<Bool> }
 
 // `lost` holds the layer that has nothing to highlight, and `misaimed` the part whose override it
 // is.
 type Outcome = at(Size) | gone | lost(Size) | misaimed(Size)
 
 // A part, and then the parts that it's inside.
-fn World.lineage(self, part: Size) -> List<Size> {
+pub fn World.lineage(self, part: Size) -> List<Size> {
   [part] + @lineage(@sketch.parts[part].parent else return [part])
 }
 
@@ -24,7 +24,9 @@ fn World.is_shown(self, part: Size) -> Bool {
 
 fn World.parts(self) -> List<Size> { List.filled_by(@sketch.parts.size, index => index) }
 
-fn World.buttons(self) -> List<Size> { @parts().filter(part => @sketch.parts[part].is_button()) }
+pub fn World.buttons(self) -> List<Size> {
+  @parts().filter(part => @sketch.parts[part].is_button())
+}
 
 fn World.buttons_in(self, layer: Size) -> List<Size> {
   @buttons().filter(button => @lineage(button)[2] == layer and @is_shown(button))
@@ -141,35 +143,79 @@ fn distances(outcomes: Map<Size, List<Outcome>>, start: Size) -> Map<Size, Int> 
   found
 }
 
-// Returns a line for each problem and each press count. `worlds` has all the allowed combinations.
-fn World.facts(self, worlds: [World]) -> List<Text> {
-  outcomes = Map.of(
+// Keys are given by their places in `keys`.
+pub data Way { start: Size, keys: List<Size> }
+
+fn World.outcomes(self) -> Map<Size, List<Outcome>> {
+  Map.of(
     @buttons().filter(button => @is_shown(button)),
     button => (button, keys.map(key => @press(button, key))),
   )
+}
+
+// Improves on the ways to the buttons until none can be made shorter, or use earlier keys.
+pub fn World.ways(self) -> Map<Size, Way> {
+  :at(start) = @enter_before(@sketch.parts.size) else return Map()
+  outcomes = @outcomes()
+  var best: Map<Size, Way> = Map.of_pairs([(start, Way { start, keys: [] })])
+  for _ in 0..outcomes.size {
+    for from in best.keys() {
+      for key, outcome in outcomes[from] {
+        :at(to) = outcome else continue
+        way = best[from].then(key)
+        if best.get(to) is some(known) and known.order() <= way.order() { continue }
+        best[to] = way
+      }
+    }
+  }
+
+  best
+}
+
+fn Way.then(self, key: Size) -> Way { Way { ..self, keys: @keys + [key] } }
+
+fn Way.order(self) -> (Int, List<Size>) { (@keys.size, @keys) }
+
+// Something that's true in one combination.
+pub type Fact =
+  | takes(button: Size, presses: Int)
+  | too_far(button: Size, way: Way)
+  | unreachable(button: Size)
+  | trap(region: List<Size>, way: Way)
+  | misaimed(owner: Size, key: Text)
+  | misaimed_start(layer: Size)
+  | empty(layer: Size, way: Way?)
+  | vanishes(button: Size, way: Way)
+
+// `worlds` has all the allowed combinations.
+pub fn World.facts(self, worlds: [World]) -> List<Fact> {
   start = match @enter_before(@sketch.parts.size) {
     :at(button) => button
-    :lost(layer) => return ["empty layer{layer}"]
+    :lost(layer) => return [:empty(layer, none)]
     else => panic("entering a layer has no other outcome")
   }
 
+  outcomes = @outcomes()
   reached = distances(outcomes, start)
-  var facts = List<Text>()
+  ways = @ways()
+  var facts = List<Fact>()
   for button, results in outcomes {
     layer = @lineage(button)[2]
     if not @buttons_in(layer).any(other => reached.has(other)) { continue }
 
     starts = @sketch.parts[layer].start
     if not starts.is_empty() and @named(starts, layer) is none {
-      facts.push("misaimed start layer{layer}")
+      facts.push(:misaimed_start(layer))
     }
 
     for key, outcome in results {
-      if outcome is :misaimed(owner) { facts.push("misaimed {keys[key]} on line {owner + 1}") }
-      if outcome is :lost(empty) and reached.has(button) { facts.push("empty layer{empty}") }
+      if outcome is :misaimed(owner) { facts.push(:misaimed(owner, keys[key])) }
+      if outcome is :lost(empty) and reached.has(button) {
+        facts.push(:empty(empty, ways[button].then(key)))
+      }
     }
 
-    if not reached.has(button) { facts.push("unreachable b{button}") }
+    if not reached.has(button) { facts.push(:unreachable(button)) }
   }
 
   onward = Map.of(reached.keys(), button => (button, distances(outcomes, button).keys().sorted()))
@@ -179,23 +225,26 @@ fn World.facts(self, worlds: [World]) -> List<Text> {
         (other, results) => not region.has(other)
           or results.all(outcome => outcome is :at(_) | :misaimed(_))
       )
-    if is_closed and not region.any(other => other == @entry(0)) { facts.push("trap b{region[0]}") }
+    if is_closed and not region.any(other => other == @entry(0)) {
+      facts.push(:trap(region, region.map(other => ways[other]).sorted_by(way => way.order())[0]))
+    }
+
     if worlds.any(next => @can_become(next) and next.loses(button)) {
-      facts.push("vanishes b{button}")
+      facts.push(:vanishes(button, ways[button]))
     }
   }
 
   for button, presses in reached {
-    facts.push("b{button} takes {presses}")
+    facts.push(:takes(button, presses))
     if @sketch.parts[button].budget is some(budget) and presses > budget {
-      facts.push("too far b{button}")
+      facts.push(:too_far(button, ways[button]))
     }
   }
 
   facts
 }
 
-fn World.can_become(self, next: World) -> Bool {
+pub fn World.can_become(self, next: World) -> Bool {
   [0, 1, 2].all(n => not @sketch.is_fixed[n] or next.values[n] == @values[n])
 }
 
@@ -209,17 +258,35 @@ fn World.is_allowed(self) -> Bool {
   }
 }
 
-fn World.loses(self, button: Size) -> Bool {
+pub fn World.loses(self, button: Size) -> Bool {
   layer = @lineage(button)[2]
   @is_shown(layer)
     and not @is_shown(button)
     and @lineage(button).all(part => @named(@sketch.parts[part].fallback, layer) is none)
 }
 
-// Each fact begins with its combination.
-pub fn expected_facts(sketch: Sketch) -> Set<Text> {
-  worlds = List
+// The allowed combinations, with off before on.
+pub fn worlds_of(sketch: Sketch) -> List<World> {
+  List
     .filled_by(8, n => World { sketch, values: [n / 4 == 1, n / 2 % 2 == 1, n % 2 == 1] })
     .filter(world => world.is_allowed())
-  Set.of(worlds.flat_map(world => world.facts(worlds).map(fact => "{world.values} {fact}")))
+}
+
+fn Fact.words(self) -> Text {
+  match self {
+    :takes(button, presses) => "b{button} takes {presses}"
+    :too_far(button, _) => "too far b{button}"
+    :unreachable(button) => "unreachable b{button}"
+    :trap(region, _) => "trap b{region[0]}"
+    :misaimed(owner, key) => "misaimed {key} on line {owner + 1}"
+    :misaimed_start(layer) => "misaimed start layer{layer}"
+    :empty(layer, _) => "empty layer{layer}"
+    :vanishes(button, _) => "vanishes b{button}"
+  }
+}
+
+// Each fact begins with its combination.
+pub fn expected_facts(sketch: Sketch) -> Set<Text> {
+  worlds = worlds_of(sketch)
+  Set.of(worlds.flat_map(world => world.facts(worlds).map(fact => "{world.values} {fact.words()}")))
 }

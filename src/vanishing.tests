@@ -17,6 +17,17 @@ test "buttons that vanish together are one finding, with the presses to the firs
     == [Sighting { problem: :vanishes([1, 2], 0), route: Route { start: 0, presses: [:right] } }]
 }
 
+test "buttons of different groups that vanish together are separate findings" {
+  found = examples(`
+    screen s {
+      condition on
+      row top at 0,0 size 9x9 { button a button b when on }
+      row bottom at 0,20 size 9x9 when on { button c }
+    }
+    `)
+  expect found.map(example => example.problem) == [:vanishes([1], 0), :vanishes([2], 0)]
+}
+
 test "a fixed condition can't take a button away, nor can one that it holds in place" {
   expect examples_in_row("condition on fixed", "button b when on").is_empty()
   expect examples_in_row(
