@@ -32,10 +32,23 @@ pub fn Formula.holds(self, combination: [Bool]) -> Bool {
   }
 }
 
+spec fn count_true(choices: [Formula], combination: [Bool]) -> Int {
+  choices.count(choice => is_true(choice, combination))
+}
+
 // Returns a formula that holds when exactly one of the choices does.
 pub fn one_of(choices: [Formula]) -> Formula {
+  claim every combination: Combination {
+    is_true(result, combination) == (count_true(choices, combination) == 1)
+  }
+
   var no_choice: Formula = :constant(true), one_choice: Formula = :constant(false)
-  for choice in choices {
+  for done, choice in choices {
+    invariant every combination: Combination {
+      is_true(no_choice, combination) == (count_true(choices[..done], combination) == 0)
+        and is_true(one_choice, combination) == (count_true(choices[..done], combination) == 1)
+    }
+
     one_choice = :either(:both(:negation(choice), one_choice), :both(choice, no_choice))
     no_choice = :both(:negation(choice), no_choice)
   }
@@ -60,6 +73,10 @@ fn Formula.could_be(self, wanted: Bool, decided: [Bool]) -> Bool {
   }
 }
 
+spec fn are_distinct(combinations: [Combination]) -> Bool {
+  combinations.all_distinct(combination => combination)
+}
+
 // Decides one more condition each way, and drops the starts that can no longer meet the rule.
 fn decide_next(rule: Formula, starts: [Combination]) -> List<Combination> {
   claim every next in result {
@@ -74,8 +91,18 @@ fn decide_next(rule: Formula, starts: [Combination]) -> List<Combination> {
     }
   }
 
+  claim if are_distinct(starts) { are_distinct(result) }
+
   var longer = List<Combination>()
-  for start in starts {
+  for done, start in starts {
+    invariant every next in longer {
+      any earlier in starts[..done] {
+        next.size == earlier.size + 1 and next[..earlier.size] == earlier
+      }
+    }
+
+    invariant if are_distinct(starts) { are_distinct(longer) }
+
     off = start + [false]
     on = start + [true]
     if rule.could_be(true, off) { longer.push(off) }
@@ -92,6 +119,8 @@ pub fn allowed(rule: Formula, count: Size) -> List<Combination> {
   claim every whole: Combination {
     if whole.size == count and is_true(rule, whole) { result.has(whole) }
   }
+
+  claim are_distinct(result)
 
   var starts: List<Combination> = [[]]
   for decided in 0..count {
