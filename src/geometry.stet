@@ -26,8 +26,38 @@ pub data Rank {
 
 pub Rank is Ordered
 
+// README.md's rule, written out for each arrow, with the parts of a Rank in order.
+pub spec fn standing(from: Rect, direction: Direction, to: Rect) -> (Bool, Int, Int, Int, Int)? {
+  ahead = match direction {
+    :up => from.top - to.bottom
+    :down => to.top - from.bottom
+    :left => from.left - to.right
+    :right => to.left - from.right
+  }
+
+  (aside, off_center) = if direction is :up | :down {
+    (max(to.left - from.right, from.left - to.right), to.left + to.right - from.left - from.right)
+  } else {
+    (max(to.top - from.bottom, from.top - to.bottom), to.top + to.bottom - from.top - from.bottom)
+  }
+
+  if ahead < 0 or aside > ahead { return none }
+
+  (aside >= 0, ahead + max(aside, 0), max(off_center, -off_center), to.top, to.left)
+}
+
+spec fn Rank.parts(self) -> (Bool, Int, Int, Int, Int) {
+  (@is_out_of_line, @gap, @off_center, @top, @left)
+}
+
 // Returns none unless `to` is wholly ahead of `from`, and no farther to the side than it is ahead.
 pub fn rank(from: Rect, direction: Direction, to: Rect) -> Rank? {
+  claim if result is some(found) {
+    standing(from, direction, to) == found.parts()
+  } else {
+    standing(from, direction, to) is none
+  }
+
   // An arrow never sends the highlight the wrong way.
   claim if result is not none {
     match direction {
@@ -56,8 +86,8 @@ pub fn rank(from: Rect, direction: Direction, to: Rect) -> Rank? {
   }
 }
 
-spec fn rank_of(from: Rect, direction: Direction, candidate: Rect?) -> Rank? {
-  rank(from, direction, try candidate)
+spec fn rank_of(from: Rect, direction: Direction, candidate: Rect?) -> (Bool, Int, Int, Int, Int)? {
+  standing(from, direction, try candidate)
 }
 
 // Returns the index of the candidate that the arrow leads to. A none stands for a hidden button.
@@ -76,7 +106,7 @@ pub fn nearest(from: Rect, direction: Direction, candidates: [Rect?]) -> Size? {
   var best: (Rank, Size)? = none
   for index, candidate in candidates {
     invariant if best is some((least, chosen)) {
-      chosen < index and rank_of(from, direction, candidates[chosen]) == least
+      chosen < index and rank_of(from, direction, candidates[chosen]) == least.parts()
     }
 
     to = candidate else continue

@@ -1,7 +1,7 @@
 // The movement graph of a scene, which says what each key does on each button.
 import ./geometry
 import ./scene { Scene, is_open, is_shown }
-import ./screen { Override, Press, Screen, Target }
+import ./screen { Item, Override, Press, Screen, Target }
 
 pub type Move =
   | stay
@@ -65,9 +65,68 @@ pub spec fn is_safe(scene: Scene, layer: Size, move: Move) -> Bool {
   }
 }
 
+// How well `to` suits a key on `from`, or none if the key doesn't consider it.
+spec fn standing(scene: Scene, from: Size, press: Press, to: Size) -> (Bool, Int, Int, Int, Int)? {
+  here = try try scene.rects.get(from)
+  there = try try scene.rects.get(to)
+  if scene.screen.layer_of(to) != scene.screen.layer_of(from) { return none }
+
+  geometry.standing(here, try press.direction, there)
+}
+
+// `nearest` is the best of the buttons that the key considers, and the first of any that tie. It's
+// none only if there aren't any.
+pub spec fn is_nearest(scene: Scene, from: Size, press: Press, nearest: Size?) -> Bool {
+  if nearest is some(to) {
+    standing(scene, from, press, to) is some(least) and every other in 0..scene.rects.size {
+      if standing(scene, from, press, other) is some(rival) { (least, to) <= (rival, other) }
+    }
+  } else {
+    every other in 0..scene.rects.size { standing(scene, from, press, other) is none }
+  }
+}
+
+// A tie is never left open.
+pub proof fn nearest_is_unique(scene: Scene, from: Size, press: Press, one: Size?, other: Size?) {
+  claim if is_nearest(scene, from, press, one) and is_nearest(scene, from, press, other) {
+    one == other
+  }
+}
+
+spec fn has_override(item: Item, press: Press) -> Bool {
+  any override in item.overrides { override.press == press }
+}
+
+spec fn is_overridden(screen: Screen, from: Size, press: Press, nearest: Size?) -> Bool {
+  button = screen.buttons[from]
+  group = screen.groups[button.group]
+  stays_in_group = nearest is some(to) and screen.buttons[to].group == button.group
+  has_override(button.item, press)
+    or (not stays_in_group and has_override(group.item, press))
+    or (nearest is none and has_override(screen.layers[group.layer].item, press))
+}
+
+// What a key does if no override applies.
+spec fn is_default(layer: Size, press: Press, nearest: Size?, move: Move) -> Bool {
+  if nearest is some(to) { return move == :focus(to) }
+
+  if press == :back and layer > 0 { move is :close(_) } else { move is :stay }
+}
+
+pub spec fn follows_geometry(scene: Scene, from: Size, press: Press, move: Move) -> Bool {
+  any nearest: Size? {
+    is_nearest(scene, from, press, nearest)
+      and (is_overridden(scene.screen, from, press, nearest)
+        or is_default(scene.screen.layer_of(from), press, nearest, move))
+  }
+}
+
 // The button that's highlighted when a layer comes to the front.
 pub fn entry(scene: Scene, layer: Size) -> Size? {
   claim if result is some(button) { is_safe(scene, layer, :focus(button)) }
+  claim if result is none {
+    every button in 0..scene.rects.size { not is_safe(scene, layer, :focus(button)) }
+  }
 
   if scene.first_focusable(scene.screen.layers[layer].start, layer) is some(button) {
     return button
@@ -81,8 +140,20 @@ pub fn entry(scene: Scene, layer: Size) -> Size? {
 }
 
 // `rects` has just the buttons of the layer that `from` is in.
-fn neighbor(rects: [geometry.Rect?], from: Size, press: Press) -> Size? {
-  geometry.nearest(try rects[from], try press.direction, rects)
+fn neighbor(scene: Scene, rects: [geometry.Rect?], from: Size, press: Press) -> Size? {
+  proved require rects.size == scene.rects.size and from < rects.size
+  proved require every to, rect in rects {
+    rect
+      == if scene.screen.layer_of(to) == scene.screen.layer_of(from) {
+        scene.rects[to]
+      } else {
+        none
+      }
+  }
+
+  claim is_nearest(scene, from, press, result)
+
+  geometry.nearest(try scene.rects[from], try press.direction, rects)
 }
 
 // A button's override always applies. Its group's applies at the group's edge, and its layer's
@@ -115,6 +186,8 @@ fn aim(scene: Scene, layer: Size, target: Target, nearest: Size?) -> Move? {
 fn decide(scene: Scene, from: Size, press: Press, nearest: Size?) -> Move {
   proved require if nearest is some(to) { is_safe(scene, scene.screen.layer_of(from), :focus(to)) }
   claim is_safe(scene, scene.screen.layer_of(from), result)
+  claim is_overridden(scene.screen, from, press, nearest)
+    or is_default(scene.screen.layer_of(from), press, nearest, result)
 
   layer = scene.screen.layer_of(from)
   if override_for(scene.screen, from, press, nearest) is some(override) {
@@ -133,6 +206,10 @@ fn decide(scene: Scene, from: Size, press: Press, nearest: Size?) -> Move {
 
 fn moves_from(scene: Scene, from: Size) -> List<Move> {
   claim every move in result { is_safe(scene, scene.screen.layer_of(from), move) }
+  claim result.size == Press.all.size
+  claim if is_shown(scene.screen, scene.combination, from) {
+    every press: Press { follows_geometry(scene, from, press, result[Int(press)]) }
+  }
 
   layer = scene.screen.layer_of(from)
   if scene.rects[from] is none { return Press.all.map(_ => Move.stay) }
@@ -143,13 +220,27 @@ fn moves_from(scene: Scene, from: Size) -> List<Move> {
     none
   })
 
-  Press.all.map(press => decide(scene, from, press, neighbor(rects, from, press)))
+  Press.all.map(press => decide(scene, from, press, neighbor(scene, rects, from, press)))
 }
 
 pub fn derive(scene: Scene) -> Movement {
   claim if result.start is some(button) { is_in_front(scene, button, scene.screen.layers.size) }
   claim every from, moves in result.moves {
     every move in moves { is_safe(scene, scene.screen.layer_of(from), move) }
+  }
+
+  // Unless an override applies, an arrow goes to the nearest button, and back closes a dialog.
+  claim result.moves.size == scene.screen.buttons.size
+  claim every from, moves in result.moves {
+    moves.size == Press.all.size
+      and if is_shown(scene.screen, scene.combination, from) {
+        every press: Press { follows_geometry(scene, from, press, moves[Int(press)]) }
+      }
+  }
+
+  // The highlight starts somewhere, if there's a button in front.
+  claim if result.start is none {
+    every button in 0..scene.rects.size { not is_in_front(scene, button, scene.screen.layers.size) }
   }
 
   Movement {
