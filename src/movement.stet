@@ -32,6 +32,13 @@ pub spec fn Movement.follow(self, presses: [Press]) -> Size? {
   @step(try @follow(presses[..presses.size - 1]), last)
 }
 
+// Any number of presses, with none of the limits that a list in the code has.
+pub spec data Walk { presses: List<Press> }
+
+pub spec fn Movement.reaches(self, button: Int) -> Bool {
+  any walk: Walk { @follow(walk.presses) == button }
+}
+
 pub fn Movement.after(self, from: Size, press: Press) -> Size? {
   claim result == @step(from, press)
 

@@ -1,5 +1,5 @@
 // The shortest route from the start to each button, by breadth-first search.
-import ./movement { Movement }
+import ./movement { Movement, Walk }
 import ./screen { Press }
 
 part route_lemmas
@@ -35,6 +35,7 @@ spec fn is_explored(movement: Movement, arrivals: [Arrival?], from: Size) -> Boo
 }
 
 pub type Routes { pub readonly movement: read Movement, arrivals: List<Arrival?> }
+  claim @arrivals.size == @movement.moves.size
   claim are_real(@movement, @arrivals)
   claim is_within(@arrivals, @movement.start, 0)
   claim every from in 0..@arrivals.size { is_explored(@movement, @arrivals, from) }
@@ -133,6 +134,8 @@ pub fn Routes.count_to(self, button: Size) -> Size? {
   } by {
     nothing_is_shorter(self, theirs)
   }
+
+  claim (result is not none) == @movement.reaches(button) by { reached_if_counted(self, button) }
 
   (try @arrivals[button]).count
 }

@@ -1,18 +1,12 @@
 // Regions that a viewer can get into, but not out of.
 import graph { Graph }
 import ./movement { Movement }
+import ./outlook { Outlook, has_no_exit, is_part_of }
 import ./routes { Routes }
 import ./screen { Press }
 
 // `presses` are the fewest that lead from the start to one of the buttons.
 pub data Trap { buttons: List<Size>, presses: List<Press> }
-
-// Every key on every one of these buttons leaves the highlight among them.
-pub spec fn has_no_exit(movement: Movement, buttons: [Size]) -> Bool {
-  every from in buttons {
-    every press: Press { movement.step(from, press) is some(to) and buttons.has(to) }
-  }
-}
 
 pub spec fn is_real(trap: Trap, movement: Movement) -> Bool {
   movement.follow(trap.presses) is some(entrance)
@@ -20,43 +14,126 @@ pub spec fn is_real(trap: Trap, movement: Movement) -> Bool {
     and has_no_exit(movement, trap.buttons)
 }
 
-fn is_sealed(movement: Movement, buttons: [Size]) -> Bool {
-  claim if result { has_no_exit(movement, buttons) }
-
-  inside = Set.of(buttons)
-  buttons.all(
-    from => Press.all.all(press => movement.after(from, press) is some(to) and inside.has(to))
-  )
+spec fn has_home(buttons: [Size], home: Size?) -> Bool {
+  home is some(button) and buttons.has(button)
 }
 
-fn as_trap(routes: Routes, buttons: [Size]) -> Trap? {
-  claim if result is some(trap) { is_real(trap, routes.movement) }
-
-  if not is_sealed(routes.movement, buttons) { return none }
-
-  fewest = try buttons.filter_map(button => routes.count_to(button)).min()
-  entrances = buttons.filter(button => routes.count_to(button) == fewest)
-  ways_in = entrances.filter_map(button => routes.presses_to(button))
-  Trap { buttons, presses: try ways_in.min_by(presses => presses.map(press => Int(press))) }
+// A viewer can get in among these buttons, and then can neither leave the screen nor go home.
+pub spec fn strands(movement: Movement, home: Size?, buttons: [Size]) -> Bool {
+  has_no_exit(movement, buttons)
+    and not has_home(buttons, home)
+    and any button in buttons { movement.reaches(button) }
 }
 
-// A trap is a set of buttons that all lead to each other and nowhere else. The one that has `home`,
-// the button where the screen itself starts, is where a viewer belongs, and isn't a trap.
-pub fn find(routes: Routes, home: Size?) -> List<Trap> {
-  claim every trap in result { is_real(trap, routes.movement) }
+// Settles the buttons that lead home, or off the screen.
+fn settle_ways_out(movement: Movement, home: Size?) -> Outlook {
+  claim result.movement == movement
+  claim every from, is_settled in result.is_settled {
+    is_settled or (from != home and every press: Press { movement.step(from, press) is not none })
+  }
 
-  movement = routes.movement
+  claim every region: List<Size> {
+    if strands(movement, home, region) {
+      every button in region { not result.is_settled[button] }
+    }
+  }
+
+  var outlook = Outlook(movement)
+  for from in 0..movement.moves.size {
+    if from == home or Press.all.any(press => movement.after(from, press) is none) {
+      outlook.settle(from)
+    }
+  }
+
+  outlook
+}
+
+// Puts each button after those that it leads to, unless they lead back to it.
+fn deepest_first(movement: Movement, buttons: [Size]) -> List<Size> {
+  claim is_permutation(result, buttons)
+
   links = Graph.filled_by(movement.moves.size, (edges, from) => {
     for press in Press.all {
       if movement.after(from, press) is some(to) { edges.add(to) }
     }
   })
 
+  depths = links.strongly_connected_components().labels
+  buttons.sorted_by(button => depths[button])
+}
+
+// The fewest presses that lead to any of the buttons, and of those the ones with the earliest keys.
+fn way_in(routes: Routes, buttons: [Size]) -> List<Press>? {
+  claim (result is not none) == any button in buttons { routes.movement.reaches(button) }
+  claim if result is some(presses) {
+    routes.movement.follow(presses) is some(entrance) and buttons.has(entrance)
+  }
+
+  fewest = try buttons.filter_map(button => routes.count_to(button)).min()
+  entrances = buttons.filter(button => routes.count_to(button) == fewest)
+  ways_in = entrances.filter_map(button => routes.presses_to(button))
+  ways_in.min_by(presses => presses.map(press => Int(press)))
+}
+
+// A trap is a set of buttons that all lead to each other and nowhere else. The one that has `home`,
+// the button where the screen itself starts, is where a viewer belongs, and isn't a trap.
+pub fn find(routes: Routes, home: Size?) -> List<Trap> {
+  claim every trap in result {
+    is_real(trap, routes.movement) and not has_home(trap.buttons, home)
+  }
+
+  // Wherever a viewer can be stranded, a trap is found.
+  claim every region: List<Size> {
+    if strands(routes.movement, home, region) {
+      any trap in result { is_part_of(trap.buttons, region) }
+    }
+  }
+
+  movement = routes.movement
+  var outlook = settle_ways_out(movement, home), suspects = List<Size>()
+  for button, is_settled in outlook.is_settled {
+    invariant every earlier in suspects { movement.reaches(earlier) }
+    invariant every earlier in 0..button {
+      if movement.reaches(earlier) { outlook.is_settled[earlier] or suspects.has(earlier) }
+    }
+
+    if not is_settled and routes.count_to(button) is not none { suspects.push(button) }
+  }
+
+  if suspects.is_empty() { return [] }
+
+  // The claims hold in any order. This one keeps the buttons on the way to a trap out of it.
   var traps = List<Trap>()
-  for members in links.strongly_connected_components().to_lists() {
-    buttons = members.map(member => Size(member)).sorted()
-    if home is some(button) and buttons.has(button) { continue }
-    if as_trap(routes, buttons) is some(trap) { traps.push(trap) }
+  order = deepest_first(movement, suspects)
+  for done, suspect in order {
+    invariant outlook.movement == movement
+    invariant every button in order { movement.reaches(button) }
+    invariant every button, is_settled in outlook.is_settled {
+      if movement.reaches(button) { is_settled or order[done..].has(button) }
+    }
+
+    invariant every from, is_settled in outlook.is_settled {
+      is_settled or (from != home and every press: Press { movement.step(from, press) is not none })
+    }
+
+    invariant every region: List<Size> {
+      if strands(movement, home, region) {
+        (every button in region { not outlook.is_settled[button] })
+          or any trap in traps { is_part_of(trap.buttons, region) }
+      }
+    }
+
+    if outlook.is_settled[suspect] { continue }
+
+    buttons = outlook.region_from(suspect)
+    presses = way_in(routes, buttons)
+    prove presses is not none  // So the claims don't lean on the panic below.
+    traps.push(Trap { buttons, presses: presses else panic("a suspect is reached") })
+    outlook.settle(suspect)
+  }
+
+  prove every button, is_settled in outlook.is_settled {
+    if movement.reaches(button) { is_settled }
   }
 
   traps

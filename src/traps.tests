@@ -32,6 +32,19 @@ test "a way out that doesn't lead home only makes the trap larger" {
   expect find(Routes(movement), 0) == [Trap { buttons: [1, 2, 3], presses: [:down] }]
 }
 
+test "a button that leads to two traps is in neither, wherever it comes in the file" {
+  [fork, one, other] = each([1, 2, 3], [2, 1, 3], [3, 1, 2])
+  movement = movement_of(4, [
+    (0, :down, :focus(fork)),
+    (fork, :left, :focus(one)),
+    (fork, :right, :focus(other)),
+  ])
+  expect find(Routes(movement), 0) == [
+    Trap { buttons: [one], presses: [:down, :left] },
+    Trap { buttons: [other], presses: [:down, :right] },
+  ]
+}
+
 test "going home, or off the screen, is a way out" {
   movement = corridor(each(Move.focus(0), Move.close(0), Move.leave))
   expect find(Routes(movement), 0).is_empty()
