@@ -1,5 +1,7 @@
 // What a check can find. Buttons, layers and combinations are given by their indexes.
+import ./movement { Movement }
 import ./screen { Override, Press, Screen }
+import ./traps { Trap }
 
 pub type Problem =
   | unreachable(buttons: List<Size>)
@@ -18,6 +20,35 @@ pub data Sighting { problem: Problem, route: Route? = none }
 
 // `example` was seen in the first of the combinations.
 pub data Finding { example: Sighting, combinations: List<Size> }
+
+pub spec fn Route.leads_to(self, button: Int, movement: Movement) -> Bool {
+  movement.start == @start and movement.follow(@presses) == button
+}
+
+// Its last key closes a dialog, and there's nothing to highlight behind that.
+spec fn Route.loses_highlight(self, movement: Movement) -> Bool {
+  movement.start == @start
+    and @presses.last() is some(last)
+    and movement.follow(@presses[..@presses.size - 1]) is some(from)
+    and movement.moves.get(from) is some(moves)
+    and moves.get(Int(last)) is some(:close(none))
+}
+
+// Whether a viewer who makes the sighting's presses meets its problem.
+pub spec fn Sighting.is_borne_out(self, movement: Movement) -> Bool {
+  match @problem {
+    :trap(buttons) => @route is some(route)
+      and movement.start == route.start
+      and traps.is_real(Trap { buttons, presses: route.presses }, movement)
+    :nothing_to_highlight(_) => if @route is some(route) {
+      route.loses_highlight(movement)
+    } else {
+      movement.start is none
+    }
+    :misaimed(_, _) | :misaimed_start(_) => @route is none
+    :too_far(_, _) | :unreachable(_) | :never_in_front(_) | :vanishes(_, _) => false
+  }
+}
 
 pub fn Problem.line(self, screen: Screen) -> Int {
   match self {

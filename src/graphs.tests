@@ -2,9 +2,9 @@
 import ./movement { Move, Movement }
 import ./screen { Press }
 
-// Starts on button 0. Any key that isn't listed does nothing.
+// Starts on button 0, which is home. Any key that isn't listed does nothing.
 pub fn movement_of(button_count: Size, edges: [(Size, Press, Move)]) -> Movement {
   var moves = List.filled(button_count, Press.all.map(_ => Move.stay))
   for (from, press, move) in edges { moves[from][Int(press)] = move }
-  Movement { start: 0, moves }
+  Movement { start: 0, home: 0, moves }
 }

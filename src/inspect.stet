@@ -1,10 +1,11 @@
 // Looks for problems in one combination of conditions.
 import ./findings { Route, Sighting }
-import ./movement
+import ./movement { Movement }
+import ./outlook { is_part_of }
 import ./routes { Routes }
-import ./scene { Scene }
-import ./screen { Press }
-import ./traps { Trap }
+import ./scene { Scene, is_shown }
+import ./screen { Press, Screen }
+import ./traps
 
 // A button is covered if it's behind a dialog that the viewer can't get rid of.
 pub type Status = hidden | hidden_without_fallback | covered | unreachable | reached
@@ -23,8 +24,43 @@ pub fn combinations_where(history: History, wanted: Status) -> List<Size> {
 
 pub data Inspection { statuses: List<Status>, sightings: List<Sighting> }
 
-fn comes_to_front(scene: Scene, routes: Routes, layer: Size) -> Bool {
-  movement.entry(scene, layer) is some(button) and routes.count_to(button) is not none
+spec fn comes_to_front(screen: Screen, movement: Movement, layer: Size) -> Bool {
+  any button in 0..screen.buttons.size {
+    screen.layer_of(button) == layer and movement.reaches(button)
+  }
+}
+
+// A viewer can see the button, and can get to others of its screen or dialog, but not to it.
+pub spec fn is_cut_off(
+  screen: Screen,
+  combination: [Bool],
+  movement: Movement,
+  button: Size,
+) -> Bool {
+  is_shown(screen, combination, button)
+    and comes_to_front(screen, movement, screen.layer_of(button))
+    and not movement.reaches(button)
+}
+
+fn layers_in_front(screen: Screen, routes: Routes) -> List<Bool> {
+  claim result.size == screen.layers.size
+  claim every layer, is_in_front in result {
+    is_in_front == comes_to_front(screen, routes.movement, layer)
+  }
+
+  var in_front = List.filled(screen.layers.size, false)
+  for button in 0..screen.buttons.size {
+    invariant every layer, is_in_front in in_front {
+      is_in_front == any earlier in 0..button {
+        screen.layer_of(earlier) == layer and routes.movement.reaches(earlier)
+      }
+    }
+
+    own_layer = screen.layer_of(button)
+    if routes.count_to(button) is not none { in_front[own_layer] = true }
+  }
+
+  in_front
 }
 
 // A button that's gone with its whole dialog needs no fallback, since the next layer takes over.
@@ -54,13 +90,15 @@ fn from_start(routes: Routes, presses: [Press]) -> Route {
 }
 
 pub fn route_to(routes: Routes, button: Size) -> Route {
-  claim routes.movement.start == result.start and routes.movement.follow(result.presses) == button
+  claim result.leads_to(button, routes.movement)
 
   from_start(routes, routes.presses_to(button) else panic("the caller saw that it's reached"))
 }
 
 // Finds the keys on a button that are aimed at nothing available, or that lose the highlight.
 fn faulty_keys(scene: Scene, routes: Routes, button: Size, status: Status) -> List<Sighting> {
+  claim every sighting in result { sighting.is_borne_out(routes.movement) }
+
   if status is not :reached | :unreachable { return [] }
 
   layer = scene.screen.layer_of(button)
@@ -76,24 +114,33 @@ fn faulty_keys(scene: Scene, routes: Routes, button: Size, status: Status) -> Li
 }
 
 pub fn inspect(scene: Scene, routes: Routes) -> Inspection {
-  // No presses lead to a button that's called unreachable.
+  // No presses lead to a button that's called unreachable, or covered, or hidden.
   claim every button, status in result.statuses {
-    if status == :unreachable {
+    if status != :reached {
       every presses: List<Press> { routes.movement.follow(presses) != button }
     }
   }
 
-  // Every trap that's reported has presses that enter it, and no way out.
-  claim every sighting in result.sightings {
-    if sighting.problem is :trap(buttons) {
-      sighting.route is some(route)
-        and routes.movement.start == route.start
-        and traps.is_real(Trap { buttons, presses: route.presses }, routes.movement)
+  // Nor is a button with no route let off.
+  claim result.statuses.size == scene.screen.buttons.size
+  claim every button, status in result.statuses {
+    (status == :reached) == routes.movement.reaches(button)
+      and (status == :unreachable)
+        == is_cut_off(scene.screen, scene.combination, routes.movement, button)
+  }
+
+  // Every trap that's reported has presses that enter it, and no way out. And none is missed.
+  claim every sighting in result.sightings { sighting.is_borne_out(routes.movement) }
+  claim every region: List<Size> {
+    if traps.strands(routes.movement, region) {
+      any sighting in result.sightings {
+        sighting.problem is :trap(buttons) and is_part_of(buttons, region)
+      }
     }
   }
 
   screen = scene.screen
-  in_front = List.filled_by(screen.layers.size, layer => comes_to_front(scene, routes, layer))
+  in_front = layers_in_front(screen, routes)
   statuses = List.filled_by(
     screen.buttons.size,
     button => status_of(scene, routes, button, in_front[screen.layer_of(button)]),
@@ -113,7 +160,7 @@ pub fn inspect(scene: Scene, routes: Routes) -> Inspection {
 
   for button, status in statuses { sightings.append(faulty_keys(scene, routes, button, status)) }
 
-  for trap in traps.find(routes, movement.entry(scene, 0)) {
+  for trap in traps.find(routes) {
     sightings.push(Sighting {
       problem: :trap(trap.buttons),
       route: from_start(routes, trap.presses),

@@ -12,6 +12,7 @@ pub type Move =
 
 pub data Movement {
   start: Size?,             // This is none if the front layer has nothing to highlight.
+  home: Size?,              // Where the screen itself starts, once no dialog is over it.
   moves: List<List<Move>>,  // These are indexed by button, and then by press.
 }
 
@@ -236,6 +237,8 @@ pub fn derive(scene: Scene) -> Movement {
     every move in moves { is_safe(scene, scene.screen.layer_of(from), move) }
   }
 
+  claim if result.home is some(button) { is_in_front(scene, button, 1) }
+
   // Unless an override applies, an arrow goes to the nearest button, and back closes a dialog.
   claim result.moves.size == scene.screen.buttons.size
   claim every from, moves in result.moves {
@@ -252,6 +255,7 @@ pub fn derive(scene: Scene) -> Movement {
 
   Movement {
     start: entry(scene, scene.front_layer()),
+    home: entry(scene, 0),
     moves: List.filled_by(scene.rects.size, from => moves_from(scene, from)),
   }
 }

@@ -8,39 +8,41 @@ import ./screen { Press }
 // `presses` are the fewest that lead from the start to one of the buttons.
 pub data Trap { buttons: List<Size>, presses: List<Press> }
 
+spec fn has_home(movement: Movement, buttons: [Size]) -> Bool {
+  movement.home is some(button) and buttons.has(button)
+}
+
 pub spec fn is_real(trap: Trap, movement: Movement) -> Bool {
   movement.follow(trap.presses) is some(entrance)
     and trap.buttons.has(entrance)
     and has_no_exit(movement, trap.buttons)
-}
-
-spec fn has_home(buttons: [Size], home: Size?) -> Bool {
-  home is some(button) and buttons.has(button)
+    and not has_home(movement, trap.buttons)
 }
 
 // A viewer can get in among these buttons, and then can neither leave the screen nor go home.
-pub spec fn strands(movement: Movement, home: Size?, buttons: [Size]) -> Bool {
+pub spec fn strands(movement: Movement, buttons: [Size]) -> Bool {
   has_no_exit(movement, buttons)
-    and not has_home(buttons, home)
+    and not has_home(movement, buttons)
     and any button in buttons { movement.reaches(button) }
 }
 
 // Settles the buttons that lead home, or off the screen.
-fn settle_ways_out(movement: Movement, home: Size?) -> Outlook {
+fn settle_ways_out(movement: Movement) -> Outlook {
   claim result.movement == movement
   claim every from, is_settled in result.is_settled {
-    is_settled or (from != home and every press: Press { movement.step(from, press) is not none })
+    is_settled
+      or (from != movement.home and every press: Press { movement.step(from, press) is not none })
   }
 
   claim every region: List<Size> {
-    if strands(movement, home, region) {
+    if strands(movement, region) {
       every button in region { not result.is_settled[button] }
     }
   }
 
   var outlook = Outlook(movement)
   for from in 0..movement.moves.size {
-    if from == home or Press.all.any(press => movement.after(from, press) is none) {
+    if from == movement.home or Press.all.any(press => movement.after(from, press) is none) {
       outlook.settle(from)
     }
   }
@@ -75,22 +77,20 @@ fn way_in(routes: Routes, buttons: [Size]) -> List<Press>? {
   ways_in.min_by(presses => presses.map(press => Int(press)))
 }
 
-// A trap is a set of buttons that all lead to each other and nowhere else. The one that has `home`,
-// the button where the screen itself starts, is where a viewer belongs, and isn't a trap.
-pub fn find(routes: Routes, home: Size?) -> List<Trap> {
-  claim every trap in result {
-    is_real(trap, routes.movement) and not has_home(trap.buttons, home)
-  }
+// A trap is a set of buttons that all lead to each other and nowhere else. The one that has the
+// home button is where a viewer belongs, and isn't a trap.
+pub fn find(routes: Routes) -> List<Trap> {
+  claim every trap in result { is_real(trap, routes.movement) }
 
   // Wherever a viewer can be stranded, a trap is found.
   claim every region: List<Size> {
-    if strands(routes.movement, home, region) {
+    if strands(routes.movement, region) {
       any trap in result { is_part_of(trap.buttons, region) }
     }
   }
 
   movement = routes.movement
-  var outlook = settle_ways_out(movement, home), suspects = List<Size>()
+  var outlook = settle_ways_out(movement), suspects = List<Size>()
   for button, is_settled in outlook.is_settled {
     invariant every earlier in suspects { movement.reaches(earlier) }
     invariant every earlier in 0..button {
@@ -113,11 +113,12 @@ pub fn find(routes: Routes, home: Size?) -> List<Trap> {
     }
 
     invariant every from, is_settled in outlook.is_settled {
-      is_settled or (from != home and every press: Press { movement.step(from, press) is not none })
+      is_settled
+        or (from != movement.home and every press: Press { movement.step(from, press) is not none })
     }
 
     invariant every region: List<Size> {
-      if strands(movement, home, region) {
+      if strands(movement, region) {
         (every button in region { not outlook.is_settled[button] })
           or any trap in traps { is_part_of(trap.buttons, region) }
       }

@@ -14,7 +14,7 @@ fn corridor(way_out: Move) -> Movement {
 
 test "a trap comes with the presses to its nearest button, and one that can't be entered isn't reported" {
   movement = corridor(:stay)
-  expect find(Routes(movement), 0) == [Trap { buttons: [2, 3], presses: [:down, :right] }]
+  expect find(Routes(movement)) == [Trap { buttons: [2, 3], presses: [:down, :right] }]
 }
 
 test "of two equally near entrances, the one with the earlier key is given" {
@@ -24,12 +24,12 @@ test "of two equally near entrances, the one with the earlier key is given" {
     (1, :right, :focus(2)),
     (2, :left, :focus(1)),
   ])
-  expect find(Routes(movement), 0) == [Trap { buttons: [1, 2], presses: [:up] }]
+  expect find(Routes(movement)) == [Trap { buttons: [1, 2], presses: [:up] }]
 }
 
 test "a way out that doesn't lead home only makes the trap larger" {
   movement = corridor(:focus(1))
-  expect find(Routes(movement), 0) == [Trap { buttons: [1, 2, 3], presses: [:down] }]
+  expect find(Routes(movement)) == [Trap { buttons: [1, 2, 3], presses: [:down] }]
 }
 
 test "a button that leads to two traps is in neither, wherever it comes in the file" {
@@ -39,7 +39,7 @@ test "a button that leads to two traps is in neither, wherever it comes in the f
     (fork, :left, :focus(one)),
     (fork, :right, :focus(other)),
   ])
-  expect find(Routes(movement), 0) == [
+  expect find(Routes(movement)) == [
     Trap { buttons: [one], presses: [:down, :left] },
     Trap { buttons: [other], presses: [:down, :right] },
   ]
@@ -47,10 +47,10 @@ test "a button that leads to two traps is in neither, wherever it comes in the f
 
 test "going home, or off the screen, is a way out" {
   movement = corridor(each(Move.focus(0), Move.close(0), Move.leave))
-  expect find(Routes(movement), 0).is_empty()
+  expect find(Routes(movement)).is_empty()
 }
 
 test "a dialog that can't be closed is a trap that takes no presses" {
-  movement = movement_of(2, [])
-  expect find(Routes(movement), 1) == [Trap { buttons: [0], presses: [] }]
+  movement = Movement { ..movement_of(2, []), home: 1 }
+  expect find(Routes(movement)) == [Trap { buttons: [0], presses: [] }]
 }
