@@ -21,8 +21,10 @@ pub data Sighting { problem: Problem, route: Route? = none }
 // `example` was seen in the first of the combinations.
 pub data Finding { example: Sighting, combinations: List<Size> }
 
-pub spec fn Route.leads_to(self, button: Int, movement: Movement) -> Bool {
-  movement.start == @start and movement.follow(@presses) == button
+pub spec fn Route.is_shortest_to(self, button: Int, movement: Movement) -> Bool {
+  movement.start == @start
+    and movement.follow(@presses) == button
+    and movement.takes(@presses.size, button)
 }
 
 // Its last key closes a dialog, and there's nothing to highlight behind that.
@@ -46,7 +48,10 @@ pub spec fn Sighting.is_borne_out(self, movement: Movement) -> Bool {
       movement.start is none
     }
     :misaimed(_, _) | :misaimed_start(_) => @route is none
-    :too_far(_, _) | :unreachable(_) | :never_in_front(_) | :vanishes(_, _) => false
+    :too_far(button, budget) => @route is some(route)
+      and route.is_shortest_to(button, movement)
+      and route.presses.size > budget
+    :unreachable(_) | :never_in_front(_) | :vanishes(_, _) => false
   }
 }
 

@@ -90,7 +90,7 @@ fn from_start(routes: Routes, presses: [Press]) -> Route {
 }
 
 pub fn route_to(routes: Routes, button: Size) -> Route {
-  claim result.leads_to(button, routes.movement)
+  claim result.is_shortest_to(button, routes.movement)
 
   from_start(routes, routes.presses_to(button) else panic("the caller saw that it's reached"))
 }

@@ -40,6 +40,18 @@ pub spec fn Movement.reaches(self, button: Int) -> Bool {
   any walk: Walk { @follow(walk.presses) == button }
 }
 
+// A viewer can get to the button in `count` presses, and in no fewer.
+pub spec fn Movement.takes(self, count: Int, button: Int) -> Bool {
+  opaque
+
+  (any walk: Walk {
+    @follow(walk.presses) == button and walk.presses.size == count
+  })
+    and every walk: Walk {
+      if @follow(walk.presses) == button { walk.presses.size >= count }
+    }
+}
+
 pub fn Movement.after(self, from: Size, press: Press) -> Size? {
   claim result == @step(from, press)
 

@@ -53,3 +53,25 @@ proof fn walk_reaches(movement: Movement, walk: Walk, button: Size) {
   require movement.follow(walk.presses) == button
   claim movement.reaches(button)
 }
+
+proof fn counts_are_fewest(routes: Routes, button: Size, count: Size) {
+  claim routes.movement.takes(count, button) == (count_at(routes.arrivals, button) == count)
+
+  prove every walk: Walk {
+    is_within(routes.arrivals, routes.movement.follow(walk.presses), walk.presses.size)
+  } by {
+    nothing_is_shorter(routes, walk.presses)
+  }
+
+  if count_at(routes.arrivals, button) is some(found) {
+    route_arrives(routes, button, found)
+    walk_takes(routes.movement, Walk { presses: route(routes.arrivals, button, found) }, button)
+  }
+}
+
+proof fn walk_takes(movement: Movement, walk: Walk, button: Size) {
+  require movement.follow(walk.presses) == button
+  claim any other: Walk {
+    movement.follow(other.presses) == button and other.presses.size == walk.presses.size
+  }
+}

@@ -137,6 +137,10 @@ pub fn Routes.count_to(self, button: Size) -> Size? {
 
   claim (result is not none) == @movement.reaches(button) by { reached_if_counted(self, button) }
 
+  claim every count: Size { @movement.takes(count, button) == (result == count) } by {
+    counts_are_fewest(self, button, count)
+  }
+
   (try @arrivals[button]).count
 }
 

@@ -47,7 +47,7 @@ fn record(edit seen: Map<Problem, Finding>, example: Sighting, combination: Size
 fn important_buttons(screen: Screen) -> List<PressCount> {
   var counts = List<PressCount>()
   for index, button in screen.buttons {
-    if button.importance is :important(budget) { counts.push(PressCount { button: index, budget }) }
+    if button.importance is :important(budget) { counts.push(PressCount(index, budget)) }
   }
 
   counts
@@ -57,6 +57,8 @@ pub fn survey(screen: Screen, combinations: [Combination]) -> Survey {
   var seen = Map<Problem, Finding>(), counts = important_buttons(screen)
   var histories = List.filled(screen.buttons.size, List<Status>())
   for index, combination in combinations {
+    invariant every count in counts { count.graphs.size == index }
+
     scene = Scene(screen, combination)
     graph = movement.derive(scene)
     routes = Routes(graph)
