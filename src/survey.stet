@@ -1,6 +1,7 @@
-// Inspects every combination, and gathers the sightings of each problem into one finding.
+// Inspects every combination, and sums up what it finds.
 import ./conditions { Combination }
 import ./findings { Finding, Problem, Sighting }
+import ./gathering { Gathering }
 import ./inspect { History, Status }
 import ./movement
 import ./press_counts { PressCount }
@@ -10,12 +11,6 @@ import ./screen { Screen }
 import ./vanishing
 
 pub data Survey { findings: List<Finding>, press_counts: List<PressCount> }
-
-// A trap's buttons come and go with the conditions. Traps with the same first button count as one,
-// or else ten conditions could turn one mistake into a thousand findings.
-fn identity(problem: Problem) -> Problem {
-  if problem is :trap(buttons) { :trap([buttons[0]]) } else { problem }
-}
 
 // Buttons of one group that are out of reach in the same combinations share a finding.
 fn out_of_reach(screen: Screen, histories: [History]) -> List<Finding> {
@@ -38,12 +33,6 @@ fn out_of_reach(screen: Screen, histories: [History]) -> List<Finding> {
   })
 }
 
-fn record(edit seen: Map<Problem, Finding>, example: Sighting, combination: Size) {
-  edit finding =
-    seen.get_or_insert(identity(example.problem), Finding { example, combinations: [] })
-  if finding.combinations.last() != combination { finding.combinations.push(combination) }
-}
-
 fn important_buttons(screen: Screen) -> List<PressCount> {
   var counts = List<PressCount>()
   for index, button in screen.buttons {
@@ -54,7 +43,7 @@ fn important_buttons(screen: Screen) -> List<PressCount> {
 }
 
 pub fn survey(screen: Screen, combinations: [Combination]) -> Survey {
-  var seen = Map<Problem, Finding>(), counts = important_buttons(screen)
+  var seen = Gathering(), counts = important_buttons(screen)
   var histories = List.filled(screen.buttons.size, List<Status>())
   for index, combination in combinations {
     invariant every count in counts { count.graphs.size == index }
@@ -64,13 +53,13 @@ pub fn survey(screen: Screen, combinations: [Combination]) -> Survey {
     routes = Routes(graph)
     inspection = inspect.inspect(scene, routes)
     for button, status in inspection.statuses { histories[button].push(status) }
-    for sighting in inspection.sightings { record(edit seen, sighting, index) }
+    for sighting in inspection.sightings { seen.record(sighting, index) }
     for edit count in counts {
-      if count.measure(routes, index) is some(sighting) { record(edit seen, sighting, index) }
+      if count.measure(routes, index) is some(sighting) { seen.record(sighting, index) }
     }
   }
 
-  var found = out_of_reach(screen, histories) + seen.values()
+  var found = out_of_reach(screen, histories) + seen.findings()
   found += vanishing.find(screen, combinations, histories)
   found.sort_by(finding => finding.example.problem.line(screen))
   Survey { findings: found, press_counts: counts }
