@@ -21,6 +21,10 @@ pub data Sighting { problem: Problem, route: Route? = none }
 // `example` was seen in the first of the combinations.
 pub data Finding { example: Sighting, combinations: List<Size> }
 
+pub spec fn Finding.occurs_in(self, combination: Int) -> Bool {
+  any listed in @combinations { listed == combination }
+}
+
 pub spec fn Route.is_shortest_to(self, button: Int, movement: Movement) -> Bool {
   movement.start == @start
     and movement.follow(@presses) == button
@@ -38,6 +42,8 @@ spec fn Route.loses_highlight(self, movement: Movement) -> Bool {
 
 // Whether a viewer who makes the sighting's presses meets its problem.
 pub spec fn Sighting.is_borne_out(self, movement: Movement) -> Bool {
+  opaque
+
   match @problem {
     :trap(buttons) => @route is some(route)
       and movement.start == route.start

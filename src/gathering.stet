@@ -60,13 +60,23 @@ pub fn Gathering.new() -> Gathering {
   Gathering { seen: Map(), log: proof_only([]) }
 }
 
-pub fn Gathering.record(edit self, example: Sighting, combination: Size) {
+fn Gathering.record(edit self, example: Sighting, combination: Size) {
   claim @log == old @log + [Entry { combination, sighting: example }]
 
   edit finding =
     @seen.get_or_insert(identity(example.problem), Finding { example, combinations: [] })
   if finding.combinations.last() != combination { finding.combinations.push(combination) }
   @log = proof_only(@log + [Entry { combination, sighting: example }])
+}
+
+pub fn Gathering.record_all(edit self, sightings: [Sighting], combination: Size) {
+  claim @log == old @log + sightings.map(sighting => Entry { combination, sighting })
+
+  for done, next in sightings {
+    invariant @log == old @log + sightings[..done].map(sighting => Entry { combination, sighting })
+
+    @record(next, combination)
+  }
 }
 
 // Nothing is made up, and nothing is dropped.

@@ -50,6 +50,8 @@ fn risk_of(group: Size, history: History, combinations: [Combination], families:
 }
 
 pub fn find(screen: Screen, combinations: [Combination], histories: [History]) -> List<Finding> {
+  claim every finding in result { finding.example.problem is :vanishes(_, _) }
+
   families = number_families(screen, combinations)
   var alike = Map<Risk, List<Size>>()
   for button, history in histories {
