@@ -80,11 +80,14 @@ pub fn Gathering.record_all(edit self, sightings: [Sighting], combination: Size)
 }
 
 // Nothing is made up, and nothing is dropped.
-pub fn Gathering.findings(self) -> List<Finding> {
-  claim every finding in result { comes_from(finding, @log) }
-  claim every entry in @log {
-    any finding in result { covers(finding, entry) }
+pub spec fn sums_up(found: [Finding], log: [Entry]) -> Bool {
+  (every finding in found { comes_from(finding, log) }) and every entry in log {
+    any finding in found { covers(finding, entry) }
   }
+}
+
+pub fn Gathering.findings(self) -> List<Finding> {
+  claim sums_up(result, @log)
 
   @seen.values()
 }

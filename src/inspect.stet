@@ -14,6 +14,11 @@ pub type Status = hidden | hidden_without_fallback | covered | unreachable | rea
 pub type History = List<Status>
 
 pub fn combinations_where(history: History, wanted: Status) -> List<Size> {
+  claim every combination in result { history.get(combination) == wanted }
+  claim every combination, status in history {
+    if status == wanted { result.has(combination) }
+  }
+
   var found = List<Size>()
   for combination, status in history {
     if status == wanted { found.push(combination) }
@@ -37,6 +42,8 @@ pub spec fn is_cut_off(
   movement: Movement,
   button: Size,
 ) -> Bool {
+  opaque
+
   is_shown(screen, combination, button)
     and comes_to_front(screen, movement, screen.layer_of(button))
     and not movement.reaches(button)

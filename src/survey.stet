@@ -2,7 +2,7 @@
 import ./conditions { Combination }
 import ./findings { Finding, Problem, Sighting }
 import ./gathering { Entry, Gathering, are_alike }
-import ./inspect { History, Status }
+import ./inspect { History, Status, is_cut_off }
 import ./movement { Movement }
 import ./outlook { is_part_of }
 import ./press_counts { PressCount, is_over_budget }
@@ -12,7 +12,7 @@ import ./screen { Screen }
 import ./traps
 import ./vanishing
 
-part survey_lemmas
+part survey_claims, survey_lemmas
 
 pub data Survey {
   findings: List<Finding>,
@@ -20,41 +20,22 @@ pub data Survey {
   graphs: ProofOnly<List<Movement>>,  // There's one for each combination.
 }
 
-// The example's presses show the problem in the first combination, and it occurs in all the others.
-pub spec fn is_witnessed(finding: Finding, graphs: [Movement]) -> Bool {
-  finding.combinations.first() is some(first)
-    and graphs.get(first) is some(graph)
-    and finding.example.is_borne_out(graph)
-    and every index in finding.combinations {
-      index < graphs.size and any other: Sighting {
-        are_alike(other.problem, finding.example.problem) and other.is_borne_out(graphs[index])
-      }
-    }
-}
-
-pub spec fn reports_trap(found: [Finding], combination: Int, region: [Size]) -> Bool {
-  any finding in found {
-    finding.example.problem is :trap(buttons)
-      and buttons.first() is some(first)
-      and region.has(first)
-      and finding.occurs_in(combination)
-  }
-}
-
-pub spec fn reports_too_far(found: [Finding], combination: Int, button: Size, budget: Int) -> Bool {
-  any finding in found {
-    finding.example.problem == :too_far(button, budget) and finding.occurs_in(combination)
-  }
-}
-
 // Buttons of one group that are out of reach in the same combinations share a finding.
 fn out_of_reach(screen: Screen, histories: [History]) -> List<Finding> {
-  claim every finding in result {
-    finding.example.problem is :unreachable(_) | :never_in_front(_)
-  }
+  claim every finding in result { agrees_with(finding, histories) }
+  claim accounts_for(result, histories)
 
   var alike = Map<(Size, List<Size>), List<Size>>()
   for button, history in histories {
+    invariant every key, buttons in alike {
+      buttons.size > 0 and every member in buttons { belongs(histories, member, key.1) }
+    }
+
+    invariant every earlier in 0..button {
+      (histories[earlier].has(:reached) and not histories[earlier].has(:unreachable))
+        or any _, buttons in alike { buttons.has(earlier) }
+    }
+
     combinations = inspect.combinations_where(history, :unreachable)
     if combinations.is_empty() and history.has(:reached) { continue }
 
@@ -72,20 +53,6 @@ fn out_of_reach(screen: Screen, histories: [History]) -> List<Finding> {
   })
 }
 
-// Every important button is counted against its own budget, in all of these graphs.
-pub spec fn counts_all(screen: Screen, counts: [PressCount], graphs: [Movement]) -> Bool {
-  (every count in counts {
-    count.graphs == graphs
-      and screen.buttons.get(count.button) is some(button)
-      and button.importance == :important(count.budget)
-  })
-    and every index, button in screen.buttons {
-      if button.importance is :important(_) {
-        any count in counts { count.button == index }
-      }
-    }
-}
-
 fn important_buttons(screen: Screen) -> List<PressCount> {
   claim counts_all(screen, result, [])
 
@@ -101,6 +68,16 @@ fn important_buttons(screen: Screen) -> List<PressCount> {
   }
 
   counts
+}
+
+fn add_statuses(edit histories: List<History>, statuses: [Status]) {
+  proved require histories.size == statuses.size
+  claim histories.size == statuses.size
+  claim every button, history in histories {
+    history == (old histories)[button] + [statuses[button]]
+  }
+
+  for button, status in statuses { histories[button].push(status) }
 }
 
 // Adds a combination to every count, and returns a sighting for each that's over its budget.
@@ -130,6 +107,20 @@ fn measure_all(edit counts: List<PressCount>, routes: Routes, combination: Size)
   sightings
 }
 
+fn merge_by_line(
+  screen: Screen,
+  first: [Finding],
+  second: [Finding],
+  third: [Finding],
+) -> List<Finding> {
+  claim includes(result, first) and includes(result, second) and includes(result, third)
+  claim every finding in result {
+    first.has(finding) or second.has(finding) or third.has(finding)
+  }
+
+  (first + second + third).sorted_by(finding => finding.example.problem.line(screen))
+}
+
 pub fn survey(screen: Screen, combinations: [Combination]) -> Survey {
   claim result.graphs.size == combinations.size
   claim every index, combination in combinations {
@@ -137,25 +128,12 @@ pub fn survey(screen: Screen, combinations: [Combination]) -> Survey {
   }
 
   claim counts_all(screen, result.press_counts, result.graphs)
-  claim every finding in result.findings {
-    finding.example.problem is :unreachable(_) | :never_in_front(_) | :vanishes(_, _)
-      or is_witnessed(finding, result.graphs)
-  }
+  claim every finding in result.findings { is_true(finding, screen, combinations, result.graphs) }
 
-  // No trap is missed, and no button that's over its budget.
-  claim every index, graph in result.graphs {
-    every region: List<Size> {
-      if traps.strands(graph, region) { reports_trap(result.findings, index, region) }
-    }
-  }
-
-  claim every index, graph in result.graphs {
-    every count in result.press_counts {
-      if count.budget is some(budget) and is_over_budget(graph, count.button, budget) {
-        reports_too_far(result.findings, index, count.button, budget)
-      }
-    }
-  }
+  // Nothing of these kinds is missed, so a clean report rules them out.
+  claim reports_every_unreachable(result.findings, screen, combinations, result.graphs)
+  claim reports_every_trap(result.findings, result.graphs)
+  claim reports_every_excess(result.findings, result.press_counts, result.graphs)
 
   var seen = Gathering(), counts = important_buttons(screen)
   var histories = List.filled(screen.buttons.size, List<Status>())
@@ -166,25 +144,27 @@ pub fn survey(screen: Screen, combinations: [Combination]) -> Survey {
       graphs[earlier] == movement.derive(Scene(screen, combinations[earlier]))
     }
 
+    invariant are_histories(histories, screen, combinations, graphs)
     invariant is_sound(seen.log, graphs)
-    invariant every earlier, graph in graphs { has_traps(seen.log, earlier, graph) }
-    invariant every earlier, graph in graphs {
-      every count in counts {
-        has_excess(seen.log, earlier, graph, count.button, count.budget)
-      }
-    }
+    invariant has_every_trap(seen.log, graphs)
+    invariant has_every_excess(seen.log, counts, graphs)
 
     scene = Scene(screen, combination)
     graph = movement.derive(scene)
     routes = Routes(graph)
     inspection = inspect.inspect(scene, routes)
-    for button, status in inspection.statuses { histories[button].push(status) }
+    add_statuses(edit histories, inspection.statuses)
     seen.record_all(inspection.sightings + measure_all(edit counts, routes, index), index)
     spec graphs = graphs + [graph]
   }
 
-  var found = out_of_reach(screen, histories) + seen.findings()
-  found += vanishing.find(screen, combinations, histories)
-  found.sort_by(finding => finding.example.problem.line(screen))
+  cut_off = out_of_reach(screen, histories)
+  sighted = seen.findings()
+  lost = vanishing.find(screen, combinations, histories)
+  found = merge_by_line(screen, cut_off, sighted, lost)
+
+  proof histories_carry_over(found, cut_off, histories, screen, combinations, graphs)
+  proof sightings_carry_over(found, sighted, seen.log, screen, combinations, graphs)
+  proof excesses_carry_over(found, sighted, seen.log, counts, graphs)
   Survey { findings: found, press_counts: counts, graphs: proof_only(graphs) }
 }
