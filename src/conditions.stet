@@ -112,15 +112,19 @@ fn decide_next(rule: Formula, starts: [Combination]) -> List<Combination> {
   longer
 }
 
+// It has each combination of `count` conditions that meets the rule, once, and no other.
+pub spec fn lists_allowed(combinations: [Combination], rule: Formula, count: Size) -> Bool {
+  are_distinct(combinations)
+    and (every found in combinations { found.size == count and is_true(rule, found) })
+    and every whole: Combination {
+      if whole.size == count and is_true(rule, whole) { combinations.has(whole) }
+    }
+}
+
 // Lists the combinations of `count` conditions that meet the rule, with off before on. Since it
 // prunes as it goes, a choice of one in forty doesn't take 2^40 tries.
 pub fn allowed(rule: Formula, count: Size) -> List<Combination> {
-  claim every found in result { found.size == count and is_true(rule, found) }
-  claim every whole: Combination {
-    if whole.size == count and is_true(rule, whole) { result.has(whole) }
-  }
-
-  claim are_distinct(result)
+  claim lists_allowed(result, rule, count)
 
   var starts: List<Combination> = [[]]
   for decided in 0..count {

@@ -32,6 +32,10 @@ const exit_bad_input: u8 = 2
 data Layout { screen: Screen, combinations: List<Combination> }
 
 fn load(file: cli.File) -> Layout {
+  claim if succeeds {
+    conditions.lists_allowed(result.combinations, result.screen.rule, result.screen.conditions.size)
+  }
+
   text = io.read_text(file.path()) catch e { fail BadInput { message: "{e.unquoted()}" } }
   screen = parser.parse(text.trim_prefix("\u{feff}")) catch e {
     fail BadInput { message: "{file.text()}:{e.line}:{e.column}: {e.message}" }
@@ -80,6 +84,14 @@ fn refuse(problem: BadInput) -> u8 {
 }
 
 fn check_file(file: cli.File) -> u8 {
+  // A file only passes if a survey of every combination that it allows has found nothing.
+  claim if succeeds {
+    any survey.survey(screen, combinations) returned found {
+      conditions.lists_allowed(combinations, screen.rule, screen.conditions.size)
+        and result == if found.findings.is_empty() { exit_clean } else { exit_problems }
+    }
+  }
+
   layout = load(file)
   found = survey.survey(layout.screen, layout.combinations)
   Console.print(check_report.render(file.text(), layout.screen, layout.combinations, found))
@@ -88,6 +100,10 @@ fn check_file(file: cli.File) -> u8 {
 
 // A file that can't be read doesn't stop the rest from being checked. The worst code is returned.
 fn check_files(files: [cli.File]) -> u8 {
+  claim check_file.calls.size == files.size
+  claim every check_file(_) returned code { result >= code }
+  claim if check_file failed _ { result >= exit_bad_input }
+
   var worst = exit_clean
   for file in files {
     code = check_file(file) catch e { refuse(e) }
