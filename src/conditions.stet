@@ -101,8 +101,6 @@ fn decide_next(rule: Formula, starts: [Combination]) -> List<Combination> {
       }
     }
 
-    invariant if are_distinct(starts) { are_distinct(longer) }
-
     off = start + [false]
     on = start + [true]
     if rule.could_be(true, off) { longer.push(off) }

@@ -72,11 +72,7 @@ fn Gathering.record(edit self, example: Sighting, combination: Size) {
 pub fn Gathering.record_all(edit self, sightings: [Sighting], combination: Size) {
   claim @log == old @log + sightings.map(sighting => Entry { combination, sighting })
 
-  for done, next in sightings {
-    invariant @log == old @log + sightings[..done].map(sighting => Entry { combination, sighting })
-
-    @record(next, combination)
-  }
+  for next in sightings { @record(next, combination) }
 }
 
 // Nothing is made up, and nothing is dropped.

@@ -57,12 +57,6 @@ fn layers_in_front(screen: Screen, routes: Routes) -> List<Bool> {
 
   var in_front = List.filled(screen.layers.size, false)
   for button in 0..screen.buttons.size {
-    invariant every layer, is_in_front in in_front {
-      is_in_front == any earlier in 0..button {
-        screen.layer_of(earlier) == layer and routes.movement.reaches(earlier)
-      }
-    }
-
     own_layer = screen.layer_of(button)
     if routes.count_to(button) is not none { in_front[own_layer] = true }
   }

@@ -40,10 +40,7 @@ fn find_sources(movement: Movement) -> List<List<Size>> {
 
   var sources = List.filled(movement.moves.size, List<Size>())
   for from in 0..movement.moves.size {
-    invariant are_sources(movement, sources) and lists_all_before(movement, sources, from)
-
     for tried, press in Press.all {
-      invariant are_sources(movement, sources) and lists_all_before(movement, sources, from)
       invariant every earlier: Press {
         if Int(earlier) < tried { is_listed(sources, from, movement.step(from, earlier)) }
       }
@@ -98,10 +95,13 @@ pub fn Outlook.settle(edit self, goal: Size) {
   var waiting: List<Size> = [goal]
   while waiting.pop() is some(to) {
     invariant all_settled(@is_settled, waiting)
+
+    // Only the buttons that are waiting still have sources to settle.
     invariant every button, froms in @sources {
       if @is_settled[button] { waiting.has(button) or all_settled(@is_settled, froms) }
     }
 
+    // Going backward from outside a region that has no exit never leads into it.
     invariant every region: List<Size> {
       if has_no_exit(@movement, region) and not region.has(goal) {
         every button in region {

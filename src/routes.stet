@@ -56,10 +56,6 @@ pub fn Routes.new(movement: Movement) -> Routes {
 
     var next = List<Size>()
     for done, from in frontier {
-      invariant every found in arrivals {
-        if found is some(arrival) { arrival.count <= count + 1 }
-      }
-
       invariant every button in frontier { count_at(arrivals, button) == count }
       invariant every button in 0..arrivals.size {
         is_explored(movement, arrivals, button) or frontier[done..].has(button) or next.has(button)
@@ -135,11 +131,9 @@ pub fn Routes.count_to(self, button: Size) -> Size? {
     nothing_is_shorter(self, theirs)
   }
 
-  claim (result is not none) == @movement.reaches(button) by { reached_if_counted(self, button) }
+  claim (result is not none) == @movement.reaches(button)
 
-  claim every count: Size { @movement.takes(count, button) == (result == count) } by {
-    counts_are_fewest(self, button, count)
-  }
+  claim every count: Size { @movement.takes(count, button) == (result == count) }
 
   (try @arrivals[button]).count
 }

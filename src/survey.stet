@@ -58,12 +58,6 @@ fn important_buttons(screen: Screen) -> List<PressCount> {
 
   var counts = List<PressCount>()
   for index, button in screen.buttons {
-    invariant every earlier in 0..index {
-      if screen.buttons[earlier].importance is :important(_) {
-        any count in counts { count.button == earlier }
-      }
-    }
-
     if button.importance is :important(budget) { counts.push(PressCount(index, budget)) }
   }
 
@@ -91,17 +85,8 @@ fn measure_all(edit counts: List<PressCount>, routes: Routes, combination: Size)
   claim every sighting in result { sighting.is_borne_out(routes.movement) }
 
   var sightings = List<Sighting>()
-  for done in 0..counts.size {
-    invariant counts.size == (old counts).size
-    invariant every at, count in counts {
-      if at < done {
-        is_measured((old counts)[at], count, routes.movement, sightings)
-      } else {
-        identical(count, (old counts)[at])
-      }
-    }
-
-    if counts[done].measure(routes, combination) is some(sighting) { sightings.push(sighting) }
+  for edit count in counts {
+    if count.measure(routes, combination) is some(sighting) { sightings.push(sighting) }
   }
 
   sightings
@@ -166,5 +151,8 @@ pub fn survey(screen: Screen, combinations: [Combination]) -> Survey {
   proof histories_carry_over(found, cut_off, histories, screen, combinations, graphs)
   proof sightings_carry_over(found, sighted, seen.log, screen, combinations, graphs)
   proof excesses_carry_over(found, sighted, seen.log, counts, graphs)
+
+  // Without this step, the claim that every finding is true takes a long search.
+  prove every finding in lost { is_true(finding, screen, combinations, graphs) }
   Survey { findings: found, press_counts: counts, graphs: proof_only(graphs) }
 }

@@ -92,11 +92,6 @@ pub fn find(routes: Routes) -> List<Trap> {
   movement = routes.movement
   var outlook = settle_ways_out(movement), suspects = List<Size>()
   for button, is_settled in outlook.is_settled {
-    invariant every earlier in suspects { movement.reaches(earlier) }
-    invariant every earlier in 0..button {
-      if movement.reaches(earlier) { outlook.is_settled[earlier] or suspects.has(earlier) }
-    }
-
     if not is_settled and routes.count_to(button) is not none { suspects.push(button) }
   }
 
@@ -106,7 +101,6 @@ pub fn find(routes: Routes) -> List<Trap> {
   var traps = List<Trap>()
   order = deepest_first(movement, suspects)
   for done, suspect in order {
-    invariant outlook.movement == movement
     invariant every button in order { movement.reaches(button) }
     invariant every button, is_settled in outlook.is_settled {
       if movement.reaches(button) { is_settled or order[done..].has(button) }
@@ -133,6 +127,7 @@ pub fn find(routes: Routes) -> List<Trap> {
     outlook.settle(suspect)
   }
 
+  // A region that strands a viewer has a reached button, and only a trap inside it can settle that.
   prove every button, is_settled in outlook.is_settled {
     if movement.reaches(button) { is_settled }
   }
