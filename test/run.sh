@@ -31,6 +31,12 @@ END
 check grid.tv 0
 expect_line 'grid.tv:4: press count: last takes 148 presses'
 
+# Left does nothing, so all 5,000 buttons lead to a trap, but only the last is in it.
+echo 'screen s { row r at 0,0 size 10x10 { button step left @stay repeat 5000 } }' > corridor.tv
+check corridor.tv 1
+expect_line '  region: step5000'
+expect_line 'corridor.tv: 1 problem in 5,000 buttons and 1 combination'
+
 # Each of 14 conditions adds a button to one trap.
 {
   echo 'screen flags {'
