@@ -21,6 +21,7 @@
 5. Each trap comes with presses that really take me into it, and no key takes me out.
 6. A button is called unreachable only if no presses lead to it.
 7. Every combination of conditions that I allow is checked, and no other.
+8. A clean report means that no combination has an unreachable button, a trap or a broken budget.
 
 ## Other rules
 

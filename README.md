@@ -94,18 +94,43 @@ the time and the memory for combinations, so use `require` to rule out those tha
 
 ## What's proved, and what's tested
 
-These are proved for every screen, once it has been read, and for every run that finishes:
+These are proved for every screen, once it has been read, and for every run that finishes.
 
-- The list of combinations has every one that the screen allows, and no other.
+**Combinations.** `check` looks at each combination that the screen allows, once, and at no other.
+`one_of` holds when exactly one of its choices does. A file only passes if nothing was found.
+
+**Movement.**
+
 - The highlight never starts on or moves to a hidden button. It only gets behind a dialog by
-  closing it, and then never passes another that's open.
-- Geometry picks the best-ranked button in the arrow's direction. Two only rank equally if their
-  top left corners coincide, and then the first wins.
-- In each combination, a button's route really leads to it, its press count is that route's length,
-  and no other route is shorter. No presses lead to a button that's found unreachable there.
-- Each trap that's found in a combination has presses that enter it, and no key leads out of it.
+  closing it, and then never passes another that's open. It starts somewhere if a button is in front.
+- Where no override applies, an arrow goes to the button that "How the highlight moves" prefers, and
+  only stays if it has none to consider. Back closes a dialog, and OK does nothing.
+- A tie has one winner. Two buttons only rank equally if their top left corners coincide, and then
+  the first wins.
 
-The rest is only tested: reading the file, placing buttons, which of them an arrow considers and how
-it measures them, which override applies, that no trap or other problem is missed, hidden targets,
-vanishing selections, and gathering and printing the results of all the combinations. The tests use
-examples, and compare the findings and counts with a separate, plain model on random layouts.
+**Findings and counts,** across all the combinations, for the graph that was derived for each:
+
+- No presses lead to a button that's called unreachable, in any combination that its finding lists.
+  None leads, in any combination, to one that "every combination hides or covers".
+- A button that's shown and has no route is reported in each combination where a viewer can get to
+  another button of its screen or dialog. One that has no route in any combination is reported too.
+- Each trap's presses enter it in its example, and no key leads out of it.
+- Wherever a viewer can get among buttons that neither leave the screen nor lead back to its own
+  start, a trap is reported around one of them, for that combination.
+- Every important button is counted. Both ends of its range are the fewest presses in some
+  combination, none falls outside them, and the worst case's presses are a shortest route there.
+- A button is "too far" in just the combinations where its shortest route is over its budget.
+- The presses to a layer with nothing to highlight end by closing a dialog and losing the highlight.
+
+The proofs stop at the findings and counts, before they're put into words. The rest is only tested:
+
+- Reading the file, and placing the buttons.
+- What an override does where it applies, and which button a screen or dialog starts on.
+- Hidden targets and vanishing selections, including that none is missed.
+- That a trap's region leaves out the buttons on the way to it, and that its presses are the fewest.
+- Which of two equally short routes is given, and which buttons share a finding.
+- The `when` summaries, all that's printed, and the choice of combinations by `graph --when`.
+
+The tests use examples, and compare the whole of `check`'s report with a separate, plain model's on
+random layouts. Those have every kind of group and buttons of many sizes, but only three conditions,
+and no `repeat`. The model borrows the `when` summaries, which are tested by themselves.
