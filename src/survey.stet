@@ -153,6 +153,6 @@ pub fn survey(screen: Screen, combinations: [Combination]) -> Survey {
   proof excesses_carry_over(found, sighted, seen.log, counts, graphs)
 
   // Without this step, the claim that every finding is true takes a long search.
-  prove every finding in lost { is_true(finding, screen, combinations, graphs) }
+  proof truth_carries_over(found, cut_off, sighted, lost, screen, combinations, graphs)
   Survey { findings: found, press_counts: counts, graphs: proof_only(graphs) }
 }

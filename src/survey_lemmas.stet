@@ -147,3 +147,22 @@ proof fn excesses_carry_over(
   require gathering.sums_up(sighted, log)
   claim reports_every_excess(found, counts, graphs)
 }
+
+proof fn truth_carries_over(
+  found: [Finding],
+  cut_off: [Finding],
+  sighted: [Finding],
+  lost: [Finding],
+  screen: Screen,
+  combinations: [Combination],
+  graphs: [Movement],
+) {
+  require every finding in found {
+    cut_off.has(finding) or sighted.has(finding) or lost.has(finding)
+  }
+
+  require every finding in cut_off { is_true(finding, screen, combinations, graphs) }
+  require every finding in sighted { is_true(finding, screen, combinations, graphs) }
+  require every finding in lost { finding.example.problem is :vanishes(_, _) }
+  claim every finding in found { is_true(finding, screen, combinations, graphs) }
+}
