@@ -102,7 +102,8 @@ These are proved for every screen, once it has been read, and for every run that
 **Movement.**
 
 - The highlight never starts on or moves to a hidden button. It only gets behind a dialog by
-  closing it, and then never passes another that's open. It starts somewhere if a button is in front.
+  closing it, and then never passes another that's open. It starts somewhere if a button is in
+  front.
 - Where no override applies, an arrow goes to the button that "How the highlight moves" prefers, and
   only stays if it has none to consider. Back closes a dialog, and OK does nothing.
 - A tie has one winner. Two buttons only rank equally if their top left corners coincide, and then
@@ -115,8 +116,8 @@ These are proved for every screen, once it has been read, and for every run that
 - A button that's shown and has no route is reported in each combination where a viewer can get to
   another button of its screen or dialog. One that has no route in any combination is reported too.
 - Each trap's presses enter it in its example, and no key leads out of it.
-- Wherever a viewer can get among buttons that neither leave the screen nor lead back to its own
-  start, a trap is reported around one of them, for that combination.
+- Wherever a viewer can get among buttons from which no presses leave the screen, lose the highlight
+  or lead to the screen's own start, a trap is reported around one of them, in that combination.
 - Every important button is counted. Both ends of its range are the fewest presses in some
   combination, none falls outside them, and the worst case's presses are a shortest route there.
 - A button is "too far" in just the combinations where its shortest route is over its budget.
