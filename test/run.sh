@@ -19,6 +19,16 @@ expect_line 'reachable: missing.tv: no such file or folder'
 printf '\377' > binary.tv
 check binary.tv 2
 
+# A report that can't be written gives 101, whatever the code would have been.
+echo 'screen s { button a at 0,0 size 9x9 }' > clean.tv
+echo 'screen s {}' > faulty.tv
+for command in 'check clean.tv' 'check faulty.tv' 'check clean.tv missing.tv' 'graph clean.tv'; do
+  code=0
+  "$PROGRAM" $command > /dev/full 2> out || code=$?
+  [ "$code" = 101 ] || { echo "$command: expected exit code 101, but got $code"; exit 1; }
+  grep -q "couldn't write" out || { echo "$command: the loss wasn't mentioned"; exit 1; }
+done
+
 # Every measurement is as large as it may be. The far corner is 99 presses across and 49 down.
 cat > grid.tv <<'END'
 screen catalog {
