@@ -1,6 +1,7 @@
 // The command line. Only this module reads files or prints.
 import cli
 import io
+import system { Stdout }
 import ./check_report
 import ./conditions { Combination }
 import ./formula_parser
@@ -28,6 +29,7 @@ type BadInput { message: Text }
 const exit_clean: u8 = 0
 const exit_problems: u8 = 1
 const exit_bad_input: u8 = 2
+const exit_lost_output: u8 = 101
 
 data Layout { screen: Screen, combinations: List<Combination> }
 
@@ -114,6 +116,10 @@ fn check_files(files: [cli.File]) -> u8 {
 }
 
 fn main() -> u8 {
+  // Any other code means that all that was printed has been written.
+  claim result == exit_lost_output
+    or after Console.print(_) returned _ { Stdout.flush returned :done }
+
   command = cli.read<Command>("reachable") catch e { return cli.report(e) }
   match command {
     :check(files) => check_files(files)
