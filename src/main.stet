@@ -115,14 +115,26 @@ fn check_files(files: [cli.File]) -> u8 {
   worst
 }
 
-fn main() -> u8 {
-  // Any other code means that all that was printed has been written.
-  claim result == exit_lost_output
-    or after Console.print(_) returned _ { Stdout.flush returned :done }
-
+fn run() -> u8 {
   command = cli.read<Command>("reachable") catch e { return cli.report(e) }
   match command {
     :check(files) => check_files(files)
     :graph(file, options) => print_graphs(file, options) catch e { refuse(e) }
   }
+}
+
+fn main() -> u8 {
+  // Any other code means that all that was printed has been written.
+  claim result == exit_lost_output
+    or after Console.print(_) returned _ { Stdout.flush returned :done }
+  claim run returned result or Stdout.flush returned :failed(_)
+
+  code = run()
+
+  // The runtime only reports lost output if the code is 0.
+  if Stdout.flush() is :failed(_) {
+    return io.report(exit_lost_output, "reachable: couldn't write to standard output")
+  }
+
+  code
 }
