@@ -54,6 +54,15 @@ test "a finding with no exact summary has an example" {
     `
 }
 
+test "the presses to an empty screen are the fewest, wherever the dialog starts" {
+  layout = `screen s { dialog d start star5 { row r at 0,0 size 9x9 { button star repeat 5 } } }`
+  expect report_for(layout) == `
+    f:1: vanishing selection: s has no button to highlight
+      presses: back, starting on star5
+    f: 1 problem in 5 buttons and 1 combination
+    `
+}
+
 test "a press count gives its range and its worst case, and is a problem only over its budget" {
   layout = `
     screen s {
