@@ -1,5 +1,5 @@
 // What a check can find. Buttons, layers and combinations are given by their indexes.
-import ./movement { Movement }
+import ./movement { Movement, Walk }
 import ./screen { Override, Press, Screen }
 import ./traps { Trap }
 
@@ -31,16 +31,22 @@ pub spec fn Route.is_shortest_to(self, button: Int, movement: Movement) -> Bool 
     and movement.takes(@presses.size, button)
 }
 
-// Its last key closes a dialog, and there's nothing to highlight behind that.
-spec fn Route.loses_highlight(self, movement: Movement) -> Bool {
+// Its last key loses the highlight, and no fewer presses can.
+spec fn Route.is_shortest_loss(self, movement: Movement) -> Bool {
   movement.start == @start
     and @presses.last() is some(last)
     and movement.follow(@presses[..@presses.size - 1]) is some(from)
-    and movement.moves.get(from) is some(moves)
-    and moves.get(Int(last)) is some(:close(none))
+    and movement.loses_highlight(from, last)
+    and every walk: Walk {
+      every press: Press {
+        if movement.follow(walk.presses) is some(other) and movement.loses_highlight(other, press) {
+          walk.presses.size + 1 >= @presses.size
+        }
+      }
+    }
 }
 
-// Whether a viewer who makes the sighting's presses meets its problem.
+// Whether a viewer who makes the sighting's presses meets its problem, by a shortest way.
 pub spec fn Sighting.is_borne_out(self, movement: Movement) -> Bool {
   opaque
 
@@ -49,7 +55,7 @@ pub spec fn Sighting.is_borne_out(self, movement: Movement) -> Bool {
       and movement.start == route.start
       and traps.is_real(Trap { buttons, presses: route.presses }, movement)
     :nothing_to_highlight(_) => if @route is some(route) {
-      route.loses_highlight(movement)
+      route.is_shortest_loss(movement)
     } else {
       movement.start is none
     }

@@ -198,7 +198,7 @@ pub fn World.facts(self, worlds: [World]) -> List<Fact> {
   outcomes = @outcomes()
   reached = distances(outcomes, start)
   ways = @ways()
-  var facts = List<Fact>()
+  var facts = List<Fact>(), losses = List<(Size, Way)>()
   for button, results in outcomes {
     layer = @lineage(button)[2]
     if not @buttons_in(layer).any(other => reached.has(other)) { continue }
@@ -211,12 +211,14 @@ pub fn World.facts(self, worlds: [World]) -> List<Fact> {
     for key, outcome in results {
       if outcome is :misaimed(owner) { facts.push(:misaimed(owner, keys[key])) }
       if outcome is :lost(empty) and reached.has(button) {
-        facts.push(:empty(empty, ways[button].then(key)))
+        losses.push((empty, ways[button].then(key)))
       }
     }
 
     if not reached.has(button) { facts.push(:unreachable(button)) }
   }
+
+  for (empty, way) in losses.sorted_by(loss => loss.1.order()) { facts.push(:empty(empty, way)) }
 
   onward = Map.of(reached.keys(), button => (button, distances(outcomes, button).keys().sorted()))
   for button, region in onward {

@@ -52,6 +52,18 @@ pub spec fn Movement.takes(self, count: Int, button: Int) -> Bool {
     }
 }
 
+// A viewer can't get to any of the buttons in fewer than `count` presses.
+pub spec fn Movement.needs(self, count: Int, buttons: [Size]) -> Bool {
+  every walk: Walk {
+    if @follow(walk.presses) is some(to) and buttons.has(to) { walk.presses.size >= count }
+  }
+}
+
+// The key closes a dialog, and there's nothing to highlight behind that.
+pub spec fn Movement.loses_highlight(self, from: Size, press: Press) -> Bool {
+  @moves.get(from) is some(moves) and moves.get(Int(press)) is some(:close(none))
+}
+
 pub fn Movement.after(self, from: Size, press: Press) -> Size? {
   claim result == @step(from, press)
 

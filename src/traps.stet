@@ -15,6 +15,7 @@ spec fn has_home(movement: Movement, buttons: [Size]) -> Bool {
 pub spec fn is_real(trap: Trap, movement: Movement) -> Bool {
   movement.follow(trap.presses) is some(entrance)
     and trap.buttons.has(entrance)
+    and movement.needs(trap.presses.size, trap.buttons)
     and has_no_exit(movement, trap.buttons)
     and not has_home(movement, trap.buttons)
 }
@@ -68,7 +69,9 @@ fn deepest_first(movement: Movement, buttons: [Size]) -> List<Size> {
 fn way_in(routes: Routes, buttons: [Size]) -> List<Press>? {
   claim (result is not none) == any button in buttons { routes.movement.reaches(button) }
   claim if result is some(presses) {
-    routes.movement.follow(presses) is some(entrance) and buttons.has(entrance)
+    routes.movement.follow(presses) is some(entrance)
+      and buttons.has(entrance)
+      and routes.movement.needs(presses.size, buttons)
   }
 
   fewest = try buttons.filter_map(button => routes.count_to(button)).min()
