@@ -35,8 +35,6 @@
 - Buttons of one group that are unreachable in the same combinations are one finding. So are those
   that can vanish in the same combinations, if they'd have the same `then`.
 - `then` is the smallest change that hides the button, from the finding's example.
-- The presses to an empty layer close the dialog from its first button that can, so there may be a
-  shorter way.
 - Any conditions that aren't `fixed` may change at once, to any allowed combination.
 - A button needs a fallback even if a dialog opens as it hides, but not if its own dialog closes.
 - A file whose `require` lines allow no combination is refused.

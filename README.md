@@ -115,20 +115,21 @@ These are proved for every screen, once it has been read, and for every run that
   None leads, in any combination, to one that "every combination hides or covers".
 - A button that's shown and has no route is reported in each combination where a viewer can get to
   another button of its screen or dialog. One that has no route in any combination is reported too.
-- Each trap's presses enter it in its example, and no key leads out of it.
+- Each trap's presses are a shortest way into it in its example, and no key leads out of it.
 - Wherever a viewer can get among buttons from which no presses leave the screen, lose the highlight
   or lead to the screen's own start, a trap is reported around one of them, in that combination.
 - Every important button is counted. Both ends of its range are the fewest presses in some
   combination, none falls outside them, and the worst case's presses are a shortest route there.
 - A button is "too far" in just the combinations where its shortest route is over its budget.
-- The presses to a layer with nothing to highlight end by closing a dialog and losing the highlight.
+- The presses to a layer with nothing to highlight are a shortest way to lose the highlight by
+  closing a dialog.
 
 The proofs stop at the findings and counts, before they're put into words. The rest is only tested:
 
 - Reading the file, and placing the buttons.
 - What an override does where it applies, and which button a screen or dialog starts on.
 - Hidden targets and vanishing selections, including that none is missed.
-- That a trap's region leaves out the buttons on the way to it, and that its presses are the fewest.
+- That a trap's region leaves out the buttons on the way to it.
 - Which of two equally short routes is given, and which buttons share a finding.
 - The `when` summaries, all that's printed, and the choice of combinations by `graph --when`.
 

@@ -96,22 +96,50 @@ pub fn route_to(routes: Routes, button: Size) -> Route {
   from_start(routes, routes.presses_to(button) else panic("the caller saw that it's reached"))
 }
 
-// Finds the keys on a button that are aimed at nothing available, or that lose the highlight.
-fn faulty_keys(scene: Scene, routes: Routes, button: Size, status: Status) -> List<Sighting> {
-  claim every sighting in result { sighting.is_borne_out(routes.movement) }
+// Finds the keys on a button that are aimed at nothing available.
+fn misaimed_keys(screen: Screen, movement: Movement, button: Size) -> List<Sighting> {
+  claim every sighting in result { sighting.is_borne_out(movement) }
 
-  if status is not :reached | :unreachable { return [] }
-
-  layer = scene.screen.layer_of(button)
-  Press.all.filter_map(press => match routes.movement.move(button, press) {
-    :misaimed(override) => some(Sighting { problem: :misaimed(layer, override) })
-    :close(none) if status == :reached => {
-      var route = route_to(routes, button)
-      route.presses.push(press)
-      some(Sighting { problem: :nothing_to_highlight(scene.layer_behind(layer)), route })
-    }
-    :stay | :focus(_) | :close(_) | :leave => none
+  Press.all.filter_map(press => if movement.move(button, press) is :misaimed(override) {
+    some(Sighting { problem: :misaimed(screen.layer_of(button), override) })
+  } else {
+    none
   })
+}
+
+fn key_that_loses_highlight(movement: Movement, button: Size) -> Press? {
+  claim if result is some(press) {
+    movement.loses_highlight(button, press)
+  } else {
+    every press: Press { not movement.loses_highlight(button, press) }
+  }
+
+  Press.all.first_where(press => movement.move(button, press) is :close(none))
+}
+
+// Finds the shortest way to close a dialog over an empty layer. Since a viewer can't get past such
+// a layer, there's at most one to meet.
+fn lost_highlight(scene: Scene, routes: Routes) -> Sighting? {
+  claim if result is some(sighting) { sighting.is_borne_out(routes.movement) }
+
+  movement = routes.movement
+  var closers = List<Size>()
+  for button in 0..movement.moves.size {
+    invariant every earlier in 0..button {
+      every press: Press {
+        if movement.loses_highlight(earlier, press) { closers.has(earlier) }
+      }
+    }
+
+    if key_that_loses_highlight(movement, button) is not none { closers.push(button) }
+  }
+
+  way = try routes.way_to_any(closers)
+  last = key_that_loses_highlight(movement, way.to) else panic("the way leads to a closer")
+  Sighting {
+    problem: :nothing_to_highlight(scene.layer_behind(scene.screen.layer_of(way.to))),
+    route: from_start(routes, way.presses + [last]),
+  }
 }
 
 pub fn inspect(scene: Scene, routes: Routes) -> Inspection {
@@ -159,7 +187,13 @@ pub fn inspect(scene: Scene, routes: Routes) -> Inspection {
     }
   }
 
-  for button, status in statuses { sightings.append(faulty_keys(scene, routes, button, status)) }
+  for button, status in statuses {
+    if status is :reached | :unreachable {
+      sightings.append(misaimed_keys(screen, routes.movement, button))
+    }
+  }
+
+  if lost_highlight(scene, routes) is some(sighting) { sightings.push(sighting) }
 
   for trap in traps.find(routes) {
     sightings.push(Sighting {

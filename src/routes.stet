@@ -164,3 +164,20 @@ pub fn Routes.presses_to(self, button: Size) -> List<Press>? {
 
   presses.reversed()
 }
+
+pub data Way { to: Size, presses: List<Press> }
+
+// The fewest presses that lead to any of the buttons, and of those the ones with the earliest keys.
+pub fn Routes.way_to_any(self, buttons: [Size]) -> Way? {
+  claim (result is not none) == any button in buttons { @movement.reaches(button) }
+  claim if result is some(way) {
+    buttons.has(way.to)
+      and @movement.follow(way.presses) == way.to
+      and @movement.needs(way.presses.size, buttons)
+  }
+
+  fewest = try buttons.filter_map(button => @count_to(button)).min()
+  nearest = buttons.filter(button => @count_to(button) == fewest)
+  ways = nearest.filter_map(to => some(Way { to, presses: try @presses_to(to) }))
+  ways.min_by(way => way.presses.map(press => Int(press)))
+}

@@ -65,21 +65,6 @@ fn deepest_first(movement: Movement, buttons: [Size]) -> List<Size> {
   buttons.sorted_by(button => depths[button])
 }
 
-// The fewest presses that lead to any of the buttons, and of those the ones with the earliest keys.
-fn way_in(routes: Routes, buttons: [Size]) -> List<Press>? {
-  claim (result is not none) == any button in buttons { routes.movement.reaches(button) }
-  claim if result is some(presses) {
-    routes.movement.follow(presses) is some(entrance)
-      and buttons.has(entrance)
-      and routes.movement.needs(presses.size, buttons)
-  }
-
-  fewest = try buttons.filter_map(button => routes.count_to(button)).min()
-  entrances = buttons.filter(button => routes.count_to(button) == fewest)
-  ways_in = entrances.filter_map(button => routes.presses_to(button))
-  ways_in.min_by(presses => presses.map(press => Int(press)))
-}
-
 // A trap is a set of buttons that all lead to each other and nowhere else. The one that has the
 // home button is where a viewer belongs, and isn't a trap.
 pub fn find(routes: Routes) -> List<Trap> {
@@ -124,9 +109,9 @@ pub fn find(routes: Routes) -> List<Trap> {
     if outlook.is_settled[suspect] { continue }
 
     buttons = outlook.region_from(suspect)
-    presses = way_in(routes, buttons)
-    prove presses is not none  // So the claims don't lean on the panic below.
-    traps.push(Trap { buttons, presses: presses else panic("a suspect is reached") })
+    way_in = routes.way_to_any(buttons)
+    prove way_in is not none  // So the claims don't lean on the panic below.
+    traps.push(Trap { buttons, presses: way_in?.presses else panic("a suspect is reached") })
     outlook.settle(suspect)
   }
 
