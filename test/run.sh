@@ -2,10 +2,11 @@
 # Runs the built program, $PROGRAM, for its exit codes and on large layouts.
 set -eu
 
-# Checks a layout, saves what's printed in the file out, and tests the exit code.
+# Checks a layout, saves what's printed in the file out, and tests the exit code. One that takes
+# too long gives 124.
 check() {
   code=0
-  "$PROGRAM" check "$1" > out 2>&1 || code=$?
+  timeout 30 "$PROGRAM" check "$1" > out 2>&1 || code=$?
   [ "$code" = "$2" ] || { echo "$1: expected exit code $2, but got $code"; head out; exit 1; }
 }
 
@@ -60,3 +61,12 @@ expect_line 'flags.tv:16: trap: the region around door has no exit'
 expect_line '  presses: right, starting on first'
 expect_line 'flags.tv:31: press count: last takes 2 to 16 presses'
 expect_line 'flags.tv: 1 problem in 17 buttons and 16,384 combinations'
+
+# A choice of one in 600 has only 600 combinations.
+{
+  echo 'screen channels { button watch at 0,0 size 10x10'
+  for n in $(seq 600); do echo "condition channel$n fixed"; done
+  echo "require one_of($(seq -f 'channel%g' -s , 600)) }"
+} > channels.tv
+check channels.tv 0
+expect_line 'channels.tv: 0 problems in 1 button and 600 combinations'
