@@ -23,3 +23,54 @@ test "a mistake is pointed out" {
   expect refusal("(a") == "3: expected `)`"
   expect refusal("a b") == "3: expected the end"
 }
+
+// A formula as a person might write it. An operator has at least two operands.
+type Written =
+  | name(Name)
+  | negated(Written)
+  | joined(Operator, first: Written, second: Written, more: List<Written>)
+
+type Name = a | b | c
+type Operator = conjunction | disjunction | implication | choice
+
+fn Written.text(self) -> Text {
+  match self {
+    :name(name) => "{name}"
+    :negated(inner) => "not {inner.text()}"
+    :joined(operator, first, second, more) => {
+      operands = [first.text(), second.text()] + more.map(operand => operand.text())
+      match operator {
+        :conjunction => "({operands.join(" and ")})"
+        :disjunction => "({operands.join(" or ")})"
+        :implication => "({operands.join(" implies ")})"
+        :choice => "one_of({operands.join(", ")})"
+      }
+    }
+  }
+}
+
+fn Written.value(self, values: [Bool]) -> Bool {
+  match self {
+    :name(name) => values[Int(name)]
+    :negated(inner) => not inner.value(values)
+    :joined(operator, first, second, more) => {
+      operands =
+        [first.value(values), second.value(values)] + more.map(operand => operand.value(values))
+      match operator {
+        :conjunction => not operands.has(false)
+        :disjunction => operands.has(true)
+        :implication => operands[..operands.size - 1].has(false) or operands.last() == true
+        :choice => operands.count(is_on => is_on) == 1
+      }
+    }
+  }
+}
+
+test "any formula means what it says" (written: Written, a: Bool, b: Bool, c: Bool) {
+  expect parse(written.text(), names).holds([a, b, c]) == written.value([a, b, c])
+}
+
+// A name of one letter is printed as "condition(0)", so a formula prints longer than its text.
+test "any formula takes room in proportion to its text" (written: Written) {
+  expect "{parse(written.text(), names)}".size <= 12 * written.text().size
+}
