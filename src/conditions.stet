@@ -9,6 +9,7 @@ pub type Formula =
   | negation(Formula)
   | both(Formula, Formula)
   | either(Formula, Formula)
+  | one_of(List<Formula>)
 
 pub spec fn is_true(formula: Formula, combination: [Bool]) -> Bool {
   match formula {
@@ -17,6 +18,7 @@ pub spec fn is_true(formula: Formula, combination: [Bool]) -> Bool {
     :negation(inner) => not is_true(inner, combination)
     :both(left, right) => is_true(left, combination) and is_true(right, combination)
     :either(left, right) => is_true(left, combination) or is_true(right, combination)
+    :one_of(choices) => choices.count(choice => is_true(choice, combination)) == 1
   }
 }
 
@@ -29,47 +31,56 @@ pub fn Formula.holds(self, combination: [Bool]) -> Bool {
     :negation(inner) => not inner.holds(combination)
     :both(left, right) => left.holds(combination) and right.holds(combination)
     :either(left, right) => left.holds(combination) or right.holds(combination)
+    :one_of(choices) => choices.count(choice => choice.holds(combination)) == 1
   }
 }
 
-spec fn count_true(choices: [Formula], combination: [Bool]) -> Int {
-  choices.count(choice => is_true(choice, combination))
-}
+// How many of some formulas are sure to hold, and how many still might.
+data Tally { sure: Size, possible: Size }
 
-// Returns a formula that holds when exactly one of the choices does.
-pub fn one_of(choices: [Formula]) -> Formula {
-  claim every combination: Combination {
-    is_true(result, combination) == (count_true(choices, combination) == 1)
-  }
-
-  var no_choice: Formula = :constant(true), one_choice: Formula = :constant(false)
-  for done, choice in choices {
-    invariant every combination: Combination {
-      is_true(no_choice, combination) == (count_true(choices[..done], combination) == 0)
-        and is_true(one_choice, combination) == (count_true(choices[..done], combination) == 1)
-    }
-
-    one_choice = :either(:both(:negation(choice), one_choice), :both(choice, no_choice))
-    no_choice = :both(:negation(choice), no_choice)
-  }
-
-  one_choice
-}
-
-// Returns false only if the conditions decided so far rule out the wanted value.
-fn Formula.could_be(self, wanted: Bool, decided: [Bool]) -> Bool {
+fn tally(formulas: [Formula], decided: [Bool]) -> Tally {
   claim every whole: Combination {
-    if decided.is_prefix_of(whole) and is_true(self, whole) == wanted { result }
+    if decided.is_prefix_of(whole) {
+      result.sure <= formulas.count(formula => is_true(formula, whole)) <= result.possible
+    }
+  }
+
+  var sure: Size = 0, possible: Size = 0
+  for formula in formulas {
+    verdict = formula.verdict(decided)
+    if verdict == true { sure += 1 }
+    if verdict != false { possible += 1 }
+  }
+
+  Tally { sure, possible }
+}
+
+fn verdict_from(is_sure: Bool, is_possible: Bool) -> Bool? {
+  if is_sure { true } else if is_possible { none } else { false }
+}
+
+// The formula's value, or none if the conditions decided so far seem to leave it open.
+fn Formula.verdict(self, decided: [Bool]) -> Bool? {
+  claim every whole: Combination {
+    if decided.is_prefix_of(whole) and result is some(value) { is_true(self, whole) == value }
   }
 
   match self {
-    :constant(value) => value == wanted
-    :condition(index) => index >= decided.size or decided[index] == wanted
-    :negation(inner) => inner.could_be(not wanted, decided)
-    :both(left, right) if wanted => left.could_be(true, decided) and right.could_be(true, decided)
-    :both(left, right) => left.could_be(false, decided) or right.could_be(false, decided)
-    :either(left, right) if wanted => left.could_be(true, decided) or right.could_be(true, decided)
-    :either(left, right) => left.could_be(false, decided) and right.could_be(false, decided)
+    :constant(value) => value
+    :condition(index) => decided.get(index)
+    :negation(inner) => not try inner.verdict(decided)
+    :both(left, right) => {
+      (one, other) = (left.verdict(decided), right.verdict(decided))
+      verdict_from(one == true and other == true, one != false and other != false)
+    }
+    :either(left, right) => {
+      (one, other) = (left.verdict(decided), right.verdict(decided))
+      verdict_from(one == true or other == true, one != false or other != false)
+    }
+    :one_of(choices) => {
+      Tally { sure, possible } = tally(choices, decided)
+      verdict_from(sure == 1 and possible == 1, sure <= 1 <= possible)
+    }
   }
 }
 
@@ -103,8 +114,8 @@ fn decide_next(rule: Formula, starts: [Combination]) -> List<Combination> {
 
     off = start + [false]
     on = start + [true]
-    if rule.could_be(true, off) { longer.push(off) }
-    if rule.could_be(true, on) { longer.push(on) }
+    if rule.verdict(off) != false { longer.push(off) }
+    if rule.verdict(on) != false { longer.push(on) }
   }
 
   longer

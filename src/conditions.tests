@@ -19,10 +19,11 @@ test "a contradiction allows nothing" {
 test "one_of holds when exactly one choice does" {
   count = each(0..6)
   for combination in allowed(:constant(true), count) {
-    expect one_of(first_conditions(count)).holds(combination) == (combination.count(on => on) == 1)
+    expect Formula.one_of(first_conditions(count)).holds(combination)
+      == (combination.count(on => on) == 1)
   }
 }
 
 test "a choice of one in forty is listed without trying every combination" {
-  expect allowed(one_of(first_conditions(40)), 40).size == 40
+  expect allowed(:one_of(first_conditions(40)), 40).size == 40
 }

@@ -41,7 +41,7 @@ fn read_term(edit input: Scanner, names: [Text]) -> Formula {
     var choices: List<Formula> = [read_formula(edit input, names)]
     while input.eat_token(",") { choices.push(read_formula(edit input, names)) }
     input.expect_token(")")
-    return conditions.one_of(choices)
+    return :one_of(choices)
   }
 
   name = words.read_word(edit input, "a condition")
