@@ -30,6 +30,14 @@ for command in 'check clean.tv' 'check faulty.tv' 'check clean.tv missing.tv' 'g
   grep -q "couldn't write" out || { echo "$command: the loss wasn't mentioned"; exit 1; }
 done
 
+{
+  echo 'screen s { condition on require'
+  yes not | head -n 1000000
+  echo 'on }'
+} > deep.tv
+check deep.tv 2
+expect_line 'reachable: deep.tv:1003:1: a formula may only nest 1,000 deep'
+
 # Every measurement is as large as it may be. The far corner is 99 presses across and 49 down.
 cat > grid.tv <<'END'
 screen catalog {
