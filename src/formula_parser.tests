@@ -74,3 +74,21 @@ test "any formula means what it says" (written: Written, a: Bool, b: Bool, c: Bo
 test "any formula takes room in proportion to its text" (written: Written) {
   expect "{parse(written.text(), names)}".size <= 12 * written.text().size
 }
+
+table Wrapper | before: Str              | after: Str {
+  negation    | "not "                   | ""
+  parentheses | "("                      | ")"
+  choice      | "one_of(b,"              | ")"
+  operators   | "(b implies c or b and " | ")"
+}
+
+fn nested(wrappers: [Wrapper], depth: Size) -> Text {
+  layers = List.filled_by(depth, level => wrappers[level % wrappers.size])
+  layers.map(layer => layer.before).join("") + "a" + layers.map(layer => layer.after).join("")
+}
+
+test "any formula may nest 1,000 deep, and no deeper" (first: Wrapper, more: List<Wrapper>) {
+  wrappers = [first] + more
+  expect conditions.allowed(parse(nested(wrappers, 1000), names), 3).size > 0
+  expect refusal(nested(wrappers, 1001)).ends_with(": a formula may only nest 1,000 deep")
+}

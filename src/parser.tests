@@ -95,3 +95,23 @@ test "a target that could never work is refused" {
     == "2:18: a target with `@` is always available, so it has to come last"
   expect refusal(`row r up r up r`) == "2:12: `up` is given twice"
 }
+
+// How deeply a formula's parts nest, going by the parentheses that it's printed with.
+fn depth_of(formula: Formula) -> Int {
+  var depth = 0, deepest = 0
+  for byte in "{formula}".bytes {
+    if byte == '(' { depth += 1 }
+    if byte == ')' { depth -= 1 }
+    deepest = max(deepest, depth)
+  }
+
+  deepest
+}
+
+test "a longer chain makes a formula no deeper, so it can't use up the stack" {
+  link = each(" and a", " or a", " implies a", " require a", " or not a and a implies a require a")
+  [short, long] = [2, 2000].map(
+    count => depth_of(parse("screen s \{ condition a require a{link.repeat(count)} }").rule)
+  ) else panic("there are two")
+  expect long == short
+}
