@@ -69,8 +69,8 @@ A file holds one screen. Line breaks don't matter, and `#` begins a comment.
 | `KEY A or B` | anything | An override for `up`, `down`, `left`, `right`, `back` or `ok`. |
 
 A group is a `row`, a `column` or a `grid`. Formulas use conditions that are declared above them,
-with `not`, `and`, `or`, `implies`, `one_of(a, b, c)` and parentheses. Pixels go up to
-2,147,483,647, and counts to 65,535.
+with `not`, `and`, `or`, `implies`, `one_of(a, b, c)` and parentheses. They may nest 1,000 deep.
+Pixels go up to 2,147,483,647, and counts to 65,535.
 
 Of several targets, the first that's available is used, and a group stands for its first button
 that's shown. An override's last target may be `@nearest` (go by geometry), `@stay`, `@close` (the

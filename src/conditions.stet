@@ -7,8 +7,8 @@ pub type Formula =
   | constant(Bool)
   | condition(Size)
   | negation(Formula)
-  | both(Formula, Formula)
-  | either(Formula, Formula)
+  | all_of(List<Formula>)
+  | any_of(List<Formula>)
   | one_of(List<Formula>)
 
 pub spec fn is_true(formula: Formula, combination: [Bool]) -> Bool {
@@ -16,8 +16,8 @@ pub spec fn is_true(formula: Formula, combination: [Bool]) -> Bool {
     :constant(value) => value
     :condition(index) => index < combination.size and combination[index]
     :negation(inner) => not is_true(inner, combination)
-    :both(left, right) => is_true(left, combination) and is_true(right, combination)
-    :either(left, right) => is_true(left, combination) or is_true(right, combination)
+    :all_of(parts) => parts.all(part => is_true(part, combination))
+    :any_of(parts) => parts.any(part => is_true(part, combination))
     :one_of(choices) => choices.count(choice => is_true(choice, combination)) == 1
   }
 }
@@ -29,34 +29,51 @@ pub fn Formula.holds(self, combination: [Bool]) -> Bool {
     :constant(value) => value
     :condition(index) => combination[index]
     :negation(inner) => not inner.holds(combination)
-    :both(left, right) => left.holds(combination) and right.holds(combination)
-    :either(left, right) => left.holds(combination) or right.holds(combination)
+    :all_of(parts) => parts.all(part => part.holds(combination))
+    :any_of(parts) => parts.any(part => part.holds(combination))
     :one_of(choices) => choices.count(choice => choice.holds(combination)) == 1
   }
 }
 
-// How many of some formulas are sure to hold, and how many still might.
-data Tally { sure: Size, possible: Size }
-
-fn tally(formulas: [Formula], decided: [Bool]) -> Tally {
+// The verdict on parts of which one with the `decisive` value settles the whole.
+fn joint_verdict(parts: [Formula], decisive: Bool, decided: [Bool]) -> Bool? {
   claim every whole: Combination {
-    if decided.is_prefix_of(whole) {
-      result.sure <= formulas.count(formula => is_true(formula, whole)) <= result.possible
+    if decided.is_prefix_of(whole) and result is some(value) {
+      (value == decisive) == parts.any(part => is_true(part, whole) == decisive)
     }
   }
 
-  var sure: Size = 0, possible: Size = 0
-  for formula in formulas {
-    verdict = formula.verdict(decided)
-    if verdict == true { sure += 1 }
-    if verdict != false { possible += 1 }
+  var is_open = false
+  for part in parts {
+    verdict = part.verdict(decided)
+    if verdict == decisive { return decisive }
+    if verdict is none { is_open = true }
   }
 
-  Tally { sure, possible }
+  if is_open { none } else { not decisive }
 }
 
-fn verdict_from(is_sure: Bool, is_possible: Bool) -> Bool? {
-  if is_sure { true } else if is_possible { none } else { false }
+fn choice_verdict(choices: [Formula], decided: [Bool]) -> Bool? {
+  claim every whole: Combination {
+    if decided.is_prefix_of(whole) and result is some(value) {
+      value == (choices.count(choice => is_true(choice, whole)) == 1)
+    }
+  }
+
+  var chosen = 0, open = 0
+  for done, choice in choices {
+    invariant every whole: Combination {
+      if decided.is_prefix_of(whole) {
+        chosen <= choices[..done].count(earlier => is_true(earlier, whole)) <= chosen + open
+      }
+    }
+
+    verdict = choice.verdict(decided)
+    if verdict == true { chosen += 1 }
+    if verdict is none { open += 1 }
+  }
+
+  if chosen > 1 or open == 0 { chosen == 1 } else { none }
 }
 
 // The formula's value, or none if the conditions decided so far seem to leave it open.
@@ -69,18 +86,9 @@ fn Formula.verdict(self, decided: [Bool]) -> Bool? {
     :constant(value) => value
     :condition(index) => decided.get(index)
     :negation(inner) => not try inner.verdict(decided)
-    :both(left, right) => {
-      (one, other) = (left.verdict(decided), right.verdict(decided))
-      verdict_from(one == true and other == true, one != false and other != false)
-    }
-    :either(left, right) => {
-      (one, other) = (left.verdict(decided), right.verdict(decided))
-      verdict_from(one == true or other == true, one != false or other != false)
-    }
-    :one_of(choices) => {
-      Tally { sure, possible } = tally(choices, decided)
-      verdict_from(sure == 1 and possible == 1, sure <= 1 <= possible)
-    }
+    :all_of(parts) => joint_verdict(parts, false, decided)
+    :any_of(parts) => joint_verdict(parts, true, decided)
+    :one_of(choices) => choice_verdict(choices, decided)
   }
 }
 

@@ -8,12 +8,11 @@ test "with no conditions there's one combination, unless the rule is false" {
 }
 
 test "combinations come once each, with off before on" {
-  expect allowed(:either(:condition(0), :condition(1)), 2)
-    == [[false, true], [true, false], [true, true]]
+  expect allowed(:any_of(first_conditions(2)), 2) == [[false, true], [true, false], [true, true]]
 }
 
 test "a contradiction allows nothing" {
-  expect allowed(:both(:condition(1), :negation(:condition(1))), 3).is_empty()
+  expect allowed(:all_of([:condition(1), :negation(:condition(1))]), 3).is_empty()
 }
 
 test "one_of holds when exactly one choice does" {

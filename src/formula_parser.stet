@@ -6,30 +6,46 @@ import ./words { eat_keyword }
 // The words that can't name a condition.
 pub const keywords: List<Text> = ["not", "and", "or", "implies", "one_of"]
 
+// This is far more than a person would write, and far less than would use up the stack.
+const max_nesting = 1000
+
 // From the tightest binding to the loosest, the operators are not, and, or and implies. `names` are
 // the conditions that have been declared.
 pub fn read_formula(edit input: Scanner, names: [Text]) -> Formula {
-  premise = read_either(edit input, names)
-  if not eat_keyword(edit input, "implies") { return premise }
-
-  :either(:negation(premise), read_formula(edit input, names))
+  read_implication(edit input, names) catch TooDeep {} {
+    offset = words.next_offset(edit input)
+    fail input.error_at(offset, "a formula may only nest {max_nesting.with_commas()} deep")
+  }
 }
 
-fn read_either(edit input: Scanner, names: [Text]) -> Formula {
-  var formula = read_both(edit input, names)
-  while eat_keyword(edit input, "or") { formula = :either(formula, read_both(edit input, names)) }
-  formula
+// `a implies b implies c` means `not a or not b or c`.
+fn read_implication(edit input: Scanner, names: [Text]) -> Formula {
+  var escapes = List<Formula>(), last = read_any(edit input, names)
+  while eat_keyword(edit input, "implies") {
+    escapes.push(:negation(last))
+    last = read_any(edit input, names)
+  }
+
+  if escapes.is_empty() { last } else { :any_of(escapes + [last]) }
 }
 
-fn read_both(edit input: Scanner, names: [Text]) -> Formula {
-  var formula = read_term(edit input, names)
-  while eat_keyword(edit input, "and") { formula = :both(formula, read_term(edit input, names)) }
-  formula
+fn read_any(edit input: Scanner, names: [Text]) -> Formula {
+  var parts: List<Formula> = [read_all(edit input, names)]
+  while eat_keyword(edit input, "or") { parts.push(read_all(edit input, names)) }
+  if parts.size == 1 { parts.remove(0) } else { :any_of(parts) }
+}
+
+fn read_all(edit input: Scanner, names: [Text]) -> Formula {
+  var parts: List<Formula> = [read_term(edit input, names)]
+  while eat_keyword(edit input, "and") { parts.push(read_term(edit input, names)) }
+  if parts.size == 1 { parts.remove(0) } else { :all_of(parts) }
 }
 
 fn read_term(edit input: Scanner, names: [Text]) -> Formula {
+  max_depth max_nesting + 1  // The innermost name is a term too.
+
   if input.eat_token("(") {
-    inner = read_formula(edit input, names)
+    inner = read_implication(edit input, names)
     input.expect_token(")")
     return inner
   }
@@ -38,8 +54,8 @@ fn read_term(edit input: Scanner, names: [Text]) -> Formula {
 
   if eat_keyword(edit input, "one_of") {
     input.expect_token("(")
-    var choices: List<Formula> = [read_formula(edit input, names)]
-    while input.eat_token(",") { choices.push(read_formula(edit input, names)) }
+    var choices: List<Formula> = [read_implication(edit input, names)]
+    while input.eat_token(",") { choices.push(read_implication(edit input, names)) }
     input.expect_token(")")
     return :one_of(choices)
   }

@@ -10,7 +10,13 @@ import ./words { Word }
 
 part header
 
-type Parser { input: Scanner, lines: LineIndex, screen: Screen = Screen {}, names: Names = Names() }
+type Parser {
+  input: Scanner,
+  lines: LineIndex,
+  screen: Screen = Screen {},
+  requirements: List<Formula> = [],
+  names: Names = Names(),
+}
 
 pub fn parse(text: Str) -> Screen {
   var parser = Parser { input: words.scanner(text), lines: LineIndex(text) }
@@ -20,7 +26,11 @@ pub fn parse(text: Str) -> Screen {
 
   parser.read_layer(:screen)
   parser.input.expect_end()
-  Screen { ..parser.screen, regions: parser.names.regions(parser.input) }
+  Screen {
+    ..parser.screen,
+    rule: :all_of(parser.requirements),
+    regions: parser.names.regions(parser.input),
+  }
 }
 
 fn Parser.error_at(self, word: Word, message: Str) -> ParseError {
@@ -75,7 +85,7 @@ fn Parser.read_condition(edit self) {
 
 fn Parser.read_requirement(edit self) {
   formula = @read_formula()
-  @screen.rule = :both(@screen.rule, formula)
+  @requirements.push(formula)
 }
 
 fn Parser.read_group(edit self, kind: Kind, layer: Size) {
