@@ -78,3 +78,14 @@ expect_line 'flags.tv: 1 problem in 17 buttons and 16,384 combinations'
 } > channels.tv
 check channels.tv 0
 expect_line 'channels.tv: 0 problems in 1 button and 600 combinations'
+
+# The plan decides all 40 features, so there are two combinations, though it's declared after them.
+{
+  echo 'screen account { button watch at 0,0 size 10x10'
+  for n in $(seq 40); do echo "condition feature$n"; done
+  echo 'condition gold'
+  for n in $(seq 40); do echo "require gold implies feature$n require feature$n implies gold"; done
+  echo '}'
+} > features.tv
+check features.tv 0
+expect_line 'features.tv: 0 problems in 1 button and 2 combinations'
