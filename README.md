@@ -91,6 +91,7 @@ later dialog is in front of an earlier one, and closing it goes to the start of 
 The time taken grows with the number of combinations times the square of the number of buttons. 250
 buttons take about 2 seconds with 10 free conditions, and 30 with 14. Each free condition doubles
 the time and the memory for combinations, so use `require` to rule out those that can't happen.
+Conditions that others decide cost little, in whatever order they're declared.
 
 ## What's proved, and what's tested
 

@@ -35,10 +35,17 @@ pub fn Formula.holds(self, combination: [Bool]) -> Bool {
   }
 }
 
+// The combination has each value that's been decided. A none is a condition that's still open.
+spec fn agrees(decided: [Bool?], whole: [Bool]) -> Bool {
+  decided.size == whole.size and every index, value in decided {
+    if value is some(is_on) { whole[index] == is_on }
+  }
+}
+
 // The verdict on parts of which one with the `decisive` value settles the whole.
-fn joint_verdict(parts: [Formula], decisive: Bool, decided: [Bool]) -> Bool? {
+fn joint_verdict(parts: [Formula], decisive: Bool, decided: [Bool?]) -> Bool? {
   claim every whole: Combination {
-    if decided.is_prefix_of(whole) and result is some(value) {
+    if agrees(decided, whole) and result is some(value) {
       (value == decisive) == parts.any(part => is_true(part, whole) == decisive)
     }
   }
@@ -53,9 +60,9 @@ fn joint_verdict(parts: [Formula], decisive: Bool, decided: [Bool]) -> Bool? {
   if is_open { none } else { not decisive }
 }
 
-fn choice_verdict(choices: [Formula], decided: [Bool]) -> Bool? {
+fn choice_verdict(choices: [Formula], decided: [Bool?]) -> Bool? {
   claim every whole: Combination {
-    if decided.is_prefix_of(whole) and result is some(value) {
+    if agrees(decided, whole) and result is some(value) {
       value == (choices.count(choice => is_true(choice, whole)) == 1)
     }
   }
@@ -63,7 +70,7 @@ fn choice_verdict(choices: [Formula], decided: [Bool]) -> Bool? {
   var chosen = 0, open = 0
   for done, choice in choices {
     invariant every whole: Combination {
-      if decided.is_prefix_of(whole) {
+      if agrees(decided, whole) {
         chosen <= choices[..done].count(earlier => is_true(earlier, whole)) <= chosen + open
       }
     }
@@ -77,14 +84,14 @@ fn choice_verdict(choices: [Formula], decided: [Bool]) -> Bool? {
 }
 
 // The formula's value, or none if the conditions decided so far seem to leave it open.
-fn Formula.verdict(self, decided: [Bool]) -> Bool? {
+fn Formula.verdict(self, decided: [Bool?]) -> Bool? {
   claim every whole: Combination {
-    if decided.is_prefix_of(whole) and result is some(value) { is_true(self, whole) == value }
+    if agrees(decided, whole) and result is some(value) { is_true(self, whole) == value }
   }
 
   match self {
     :constant(value) => value
-    :condition(index) => decided.get(index)
+    :condition(index) => decided[index]
     :negation(inner) => not try inner.verdict(decided)
     :all_of(parts) => joint_verdict(parts, false, decided)
     :any_of(parts) => joint_verdict(parts, true, decided)
@@ -92,46 +99,47 @@ fn Formula.verdict(self, decided: [Bool]) -> Bool? {
   }
 }
 
-spec fn are_distinct(combinations: [Combination]) -> Bool {
-  combinations.all_distinct(combination => combination)
+fn Formula.count_mentions(self, edit mentions: [Int]) {
+  match self {
+    :constant(_) => {}
+    :condition(index) => mentions[index] += 1
+    :negation(inner) => inner.count_mentions(edit mentions)
+    :all_of(parts) | :any_of(parts) | :one_of(parts) => for part in parts {
+      part.count_mentions(edit mentions)
+    }
+  }
 }
 
-// Decides one more condition each way, and drops the starts that can no longer meet the rule.
-fn decide_next(rule: Formula, starts: [Combination]) -> List<Combination> {
-  claim every next in result {
-    any start in starts { next.size == start.size + 1 }
+fn with_value(decided: [Bool?], condition: Size, is_on: Bool) -> List<Bool?> {
+  var next = copy decided
+  next[condition] = is_on
+  next
+}
+
+// Whether the rule leaves an open condition at most one value.
+fn is_forced(rule: Formula, decided: [Bool?], condition: Size) -> Bool {
+  [false, true].any(is_on => rule.verdict(with_value(decided, condition, is_on)) == false)
+}
+
+// Chooses a condition that's forced, or else the one that the rule mentions most. Any open one
+// would give the same combinations, but these lead into few dead ends.
+fn next_to_decide(rule: Formula, mentions: [Int], decided: [Bool?]) -> Size? {
+  claim if result is none { not decided.has(none) }
+
+  var best: Size? = none
+  for condition, value in decided {
+    if value is not none { continue }
+    if is_forced(rule, decided, condition) { return condition }
+    if best is some(other) and mentions[other] >= mentions[condition] { continue }
+    best = condition
   }
 
-  claim every whole: Combination {
-    every start in starts {
-      if is_true(rule, whole) and start.size < whole.size and start.is_prefix_of(whole) {
-        result.has(whole[..start.size + 1])
-      }
-    }
-  }
-
-  claim if are_distinct(starts) { are_distinct(result) }
-
-  var longer = List<Combination>()
-  for done, start in starts {
-    invariant every next in longer {
-      any earlier in starts[..done] {
-        next.size == earlier.size + 1 and next[..earlier.size] == earlier
-      }
-    }
-
-    off = start + [false]
-    on = start + [true]
-    if rule.verdict(off) != false { longer.push(off) }
-    if rule.verdict(on) != false { longer.push(on) }
-  }
-
-  longer
+  best
 }
 
 // It has each combination of `count` conditions that meets the rule, once, and no other.
 pub spec fn lists_allowed(combinations: [Combination], rule: Formula, count: Size) -> Bool {
-  are_distinct(combinations)
+  combinations.all_distinct(combination => combination)
     and (every found in combinations { found.size == count and is_true(rule, found) })
     and every whole: Combination {
       if whole.size == count and is_true(rule, whole) { combinations.has(whole) }
@@ -143,15 +151,29 @@ pub spec fn lists_allowed(combinations: [Combination], rule: Formula, count: Siz
 pub fn allowed(rule: Formula, count: Size) -> List<Combination> {
   claim lists_allowed(result, rule, count)
 
-  var starts: List<Combination> = [[]]
-  for decided in 0..count {
-    invariant every start in starts { start.size == decided }
+  var mentions = List.filled(count, 0)
+  rule.count_mentions(edit mentions)
+
+  var found = Set<Combination>(), waiting: List<List<Bool?>> = [List.filled(count, none)]
+  while waiting.pop() is some(decided) {
+    invariant every start in waiting { start.size == count }
+    invariant every whole in found { whole.size == count and is_true(rule, whole) }
     invariant every whole: Combination {
-      if whole.size == count and is_true(rule, whole) { starts.has(whole[..decided]) }
+      if whole.size == count and is_true(rule, whole) {
+        found.has(whole) or any start in waiting { agrees(start, whole) }
+      }
     }
 
-    starts = decide_next(rule, starts)
+    if rule.verdict(decided) == false { continue }
+
+    if next_to_decide(rule, mentions, decided) is some(condition) {
+      waiting.push(with_value(decided, condition, false))
+      waiting.push(with_value(decided, condition, true))
+    } else {
+      complete = decided.map(value => value == true)
+      if rule.holds(complete) { found.add(complete) }
+    }
   }
 
-  starts.filter(start => rule.holds(start))
+  found.keys().sorted()
 }
