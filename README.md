@@ -104,7 +104,7 @@ These are proved for every screen, once it has been read, and for every run that
 
 - The highlight never starts on or moves to a hidden button. It only gets behind a dialog by
   closing it, and then never passes another that's open. It starts somewhere if a button is in
-  front.
+  front, and closing a dialog only loses it if there's none behind.
 - Where no override applies, an arrow goes to the button that "How the highlight moves" prefers, and
   only stays if it has none to consider. Back closes a dialog, and OK does nothing.
 - A tie has one winner. Two buttons only rank equally if their top left corners coincide, and then

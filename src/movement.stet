@@ -87,13 +87,20 @@ pub spec fn is_in_front(scene: Scene, button: Size, closed: Int) -> Bool {
     }
 }
 
-// A move lands on a button that's shown, and only leaves a dialog by closing it.
+// There's no button to highlight once the layers from `closed` on are gone.
+pub spec fn is_bare(scene: Scene, closed: Int) -> Bool {
+  every button in 0..scene.rects.size { not is_in_front(scene, button, closed) }
+}
+
+// A move lands on a button that's shown, and only leaves a dialog by closing it. It only loses the
+// highlight if there's nothing behind the dialog to take it.
 pub spec fn is_safe(scene: Scene, layer: Size, move: Move) -> Bool {
   match move {
     :focus(to) =>
       is_shown(scene.screen, scene.combination, to) and scene.screen.layer_of(to) == layer
     :close(some(to)) => is_in_front(scene, to, layer)
-    :stay | :close(none) | :leave | :misaimed(_) => true
+    :close(none) => is_bare(scene, layer)
+    :stay | :leave | :misaimed(_) => true
   }
 }
 
@@ -273,9 +280,8 @@ pub fn derive(scene: Scene) -> Movement {
   }
 
   // The highlight starts somewhere, if there's a button in front.
-  claim if result.start is none {
-    every button in 0..scene.rects.size { not is_in_front(scene, button, scene.screen.layers.size) }
-  }
+  claim if result.start is none { is_bare(scene, scene.screen.layers.size) }
+  claim if result.home is none { is_bare(scene, 1) }
 
   Movement {
     start: entry(scene, scene.front_layer()),
