@@ -32,7 +32,8 @@ that can't be reached. Paste a finding's `example` after `--when` to see the gra
 
 ## Describing a screen
 
-A file holds one screen. Line breaks don't matter, and `#` begins a comment.
+A file holds one screen. Line breaks don't matter, and `#` begins a comment. A name is made of
+ASCII letters, digits, `_` and `-`.
 
     screen home start resume or play back menu {
       condition signed_in fixed    # can't change while the screen is showing
@@ -100,6 +101,8 @@ These are proved for every screen, once it has been read, and for every run that
 **Combinations.** `check` looks at each combination that the screen allows, once, and at no other.
 `one_of` holds when exactly one of its choices does. A file only passes if nothing was found.
 
+**Output.** An exit code of 0, 1 or 2 means that all that was printed has been written.
+
 **Movement.**
 
 - The highlight never starts on or moves to a hidden button. It only gets behind a dialog by
@@ -125,6 +128,9 @@ These are proved for every screen, once it has been read, and for every run that
 - The presses to a layer with nothing to highlight are a shortest way to lose the highlight by
   closing a dialog.
 
+Those are about presses from each combination's start. Behind a dialog that can't be closed, nothing
+is checked, even if a viewer could have closed it before the conditions changed.
+
 The proofs stop at the findings and counts, before they're put into words. The rest is only tested:
 
 - Reading the file, and placing the buttons.
@@ -132,7 +138,9 @@ The proofs stop at the findings and counts, before they're put into words. The r
 - Hidden targets and vanishing selections, including that none is missed.
 - That a trap's region leaves out the buttons on the way to it.
 - Which of two equally short routes is given, and which buttons share a finding.
-- The `when` summaries, all that's printed, and the choice of combinations by `graph --when`.
+- The `when` summaries, the words that are printed, and the choice of combinations by
+  `graph --when`.
+- How long it takes. A tangle of `require` lines can still be slow, though it allows little.
 
 The tests use examples, and compare the whole of `check`'s report with a separate, plain model's on
 random layouts. Those have every kind of group and buttons of many sizes, but only three conditions,
