@@ -121,3 +121,63 @@ test "check goes through every file, and exits with the worst code" with scenari
     expect run_command("check").exit_code == 2
   })
 }
+
+test "each copy of a button has its budget" with scenarios {
+  layout = `
+    screen tiles {
+      row top at 0,0 size 100x50 { button tile repeat 3 important within 1 }
+    }
+    `
+  expected = `
+    tiles.tv:2: too far: tile3 takes more than 1 press
+      presses: right right, starting on tile1
+    tiles.tv:2: press count: tile1 takes 0 presses
+      presses: none, since the highlight starts on tile1
+    tiles.tv:2: press count: tile2 takes 1 press
+      presses: right, starting on tile1
+    tiles.tv:2: press count: tile3 takes 2 presses
+      presses: right right, starting on tile1
+    tiles.tv: 1 problem in 3 buttons and 1 combination
+    `
+  with_tool(() => {
+    write_file("tiles.tv", layout)
+    expect run_command("check tiles.tv") == CommandResult { exit_code: 1, stdout: "{expected}\n" }
+  })
+}
+
+test "each copy of a button has its fallback" with scenarios {
+  layout = `
+    screen details {
+      condition extras
+      row actions at 0,0 size 100x50 { button play button extra repeat 2 when extras fallback play }
+    }
+    `
+  with_tool(() => {
+    write_file("extras.tv", layout)
+    expect run_command("check extras.tv")
+      == CommandResult { stdout: "extras.tv: 0 problems in 3 buttons and 2 combinations\n" }
+  })
+}
+
+test "each copy of a button has its size, and not its group's" with scenarios {
+  layout = `
+    screen keys {
+      row top at 0,0 size 100x50 { button wide repeat 2 size 200x50 }
+      row bottom at 0,100 size 100x50 { button key repeat 4 }
+    }
+    `
+  expected = `
+    keys starts on wide1
+    button  presses  up     down  left   right  back  ok
+    wide1   0        .      key1  .      wide2  .     .
+    wide2   1        .      key3  wide1  .      .     .
+    key1    1        wide1  .     .      key2   .     .
+    key2    2        wide1  .     key1   key3   .     .
+    key3    2        wide2  .     key2   key4   .     .
+    key4    3        wide2  .     key3   .      .     .
+    `
+  with_tool(() => {
+    write_file("keys.tv", layout)
+    expect run_command("graph keys.tv") == CommandResult { stdout: "{expected}\n" }
+  })
+}

@@ -115,3 +115,11 @@ test "a longer chain makes a formula no deeper, so it can't use up the stack" {
   ) else panic("there are two")
   expect long == short
 }
+
+test "each copy has all the options of the button that's written" {
+  options = "size 20x30 when on fallback r important within 2 up r or @stay ok @leave"
+  row = "screen s \{ condition on row r at 0,0 {each("", "size 9x9")}"
+  repeated = parse("{row} \{ button b repeat 2 {options} } }")
+  written_out = parse("{row} \{ button b1 {options} button b2 {options} } }")
+  expect repeated.buttons == written_out.buttons
+}
