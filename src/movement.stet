@@ -13,6 +13,7 @@ pub type Move =
 pub data Movement {
   start: Size?,             // This is none if the front layer has nothing to highlight.
   home: Size?,              // Where the screen itself starts, once no dialog is over it.
+  entries: List<Size?>,     // For each button, where its own screen or dialog starts.
   moves: List<List<Move>>,  // These are indexed by button, and then by press.
 }
 
@@ -167,6 +168,9 @@ pub fn entry(scene: Scene, layer: Size) -> Size? {
     every button in 0..scene.rects.size { not is_safe(scene, layer, :focus(button)) }
   }
 
+  // This saves looking through all the buttons for each dialog that's closed.
+  if not scene.screen.layers[layer].item.when.holds(scene.combination) { return none }
+
   if scene.first_focusable(scene.screen.layers[layer].start, layer) is some(button) {
     return button
   }
@@ -225,6 +229,7 @@ fn aim(scene: Scene, layer: Size, target: Target, nearest: Size?) -> Move? {
 fn decide(scene: Scene, from: Size, press: Press, nearest: Size?) -> Move {
   proved require if nearest is some(to) { is_safe(scene, scene.screen.layer_of(from), :focus(to)) }
   claim is_safe(scene, scene.screen.layer_of(from), result)
+  claim if result is :close(some(to)) { entry(scene, scene.screen.layer_of(to)) == to }
   claim is_overridden(scene.screen, from, press, nearest)
     or is_default(scene.screen.layer_of(from), press, nearest, result)
 
@@ -245,6 +250,10 @@ fn decide(scene: Scene, from: Size, press: Press, nearest: Size?) -> Move {
 
 fn moves_from(scene: Scene, from: Size) -> List<Move> {
   claim every move in result { is_safe(scene, scene.screen.layer_of(from), move) }
+  claim every move in result {
+    if move is :close(some(to)) { entry(scene, scene.screen.layer_of(to)) == to }
+  }
+
   claim result.size == Press.all.size
   claim if is_shown(scene.screen, scene.combination, from) {
     every press: Press { follows_geometry(scene, from, press, result[Int(press)]) }
@@ -283,9 +292,25 @@ pub fn derive(scene: Scene) -> Movement {
   claim if result.start is none { is_bare(scene, scene.screen.layers.size) }
   claim if result.home is none { is_bare(scene, 1) }
 
+  // Buttons have the entry of their own layer, and that's where the highlight comes into it.
+  claim result.entries.size == scene.screen.buttons.size
+  claim every button, found in result.entries {
+    found == entry(scene, scene.screen.layer_of(button))
+  }
+
+  claim if result.start is some(button) { result.entries[button] == button }
+  claim if result.home is some(button) { result.entries[button] == button }
+  claim every moves in result.moves {
+    every move in moves {
+      if move is :close(some(to)) { result.entries[to] == to }
+    }
+  }
+
+  by_layer = List.filled_by(scene.screen.layers.size, layer => entry(scene, layer))
   Movement {
-    start: entry(scene, scene.front_layer()),
-    home: entry(scene, 0),
+    start: by_layer[scene.front_layer()],
+    home: by_layer[0],
+    entries: List.filled_by(scene.rects.size, button => by_layer[scene.screen.layer_of(button)]),
     moves: List.filled_by(scene.rects.size, from => moves_from(scene, from)),
   }
 }

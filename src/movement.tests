@@ -105,3 +105,17 @@ test "the highlight starts on the first start that's shown" {
   expect play(layout, true, "") == "c"
   expect play(layout, false, "") == "b"
 }
+
+test "each button has the start of its own screen or dialog, in this combination" {
+  layout = parser.parse(`
+    screen s start last {
+      condition on
+      button first at 0,0 size 9x9
+      dialog lower start b { row r at 0,0 size 9x9 { button a button b when on } }
+      dialog upper when on { button c at 0,0 size 9x9 }
+      button last at 20,0 size 9x9
+    }
+    `)
+  expect derive(Scene(layout, [true])).entries == [4, 2, 2, 3, 4]
+  expect derive(Scene(layout, [false])).entries == [4, 1, 1, none, 4]
+}
