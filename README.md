@@ -21,7 +21,7 @@ some, and 2 if a file can't be read or understood.
 | Finding | Meaning |
 |-|-|
 | unreachable | No presses lead to a button that's in view, or it's hidden or covered in every combination. |
-| trap | A viewer can get into these buttons, and no key leads out of them. The region that holds the screen's own start isn't a trap. |
+| trap | A viewer can get into these buttons, and has no [way out](#what-counts-as-a-way-out) of them. The region that holds the screen's own start isn't a trap. |
 | hidden target | Every target of an override or a `start` is hidden, behind the dialog, or in a closed one. |
 | vanishing selection | A change of conditions can hide the highlighted button with no `fallback` in view, or a screen or dialog has no button to highlight. |
 | too far | An important button takes more presses than its `within` allows. |
@@ -75,7 +75,7 @@ Pixels go up to 2,147,483,647, and counts to 65,535.
 
 Of several targets, the first that's available is used, and a group stands for its first button
 that's shown. An override's last target may be `@nearest` (go by geometry), `@stay`, `@close` (the
-dialog) or `@leave` (for another screen, which counts as an exit).
+dialog) or `@leave` (for another screen).
 
 ## How the highlight moves
 
@@ -93,6 +93,15 @@ The time taken grows with the number of combinations times the square of the num
 buttons take about 2 seconds with 10 free conditions, and 30 with 14. Each free condition doubles
 the time and the memory for combinations, so use `require` to rule out those that can't happen.
 Conditions that others decide cost little, in whatever order they're declared.
+
+## What counts as a way out
+
+A region is a set of buttons that all lead to each other. A key that goes to a button outside it is
+a way out. So is closing a dialog by any key, and `@leave` on back or an arrow.
+
+OK that leads to `@leave` mostly isn't, since a viewer who opens a film comes back to the same tile.
+It only counts for the region that holds the start of its own dialog, in that combination. So a
+dialog that starts among buttons such as Pay or Quit passes. `graph` shows `@leave` either way.
 
 ## What's proved, and what's tested
 
@@ -119,9 +128,13 @@ These are proved for every screen, once it has been read, and for every run that
   None leads, in any combination, to one that "every combination hides or covers".
 - A button that's shown and has no route is reported in each combination where a viewer can get to
   another button of its screen or dialog. One that has no route in any combination is reported too.
-- Each trap's presses are a shortest way into it in its example, and no key leads out of it.
-- Wherever a viewer can get among buttons from which no presses leave the screen, lose the highlight
-  or lead to the screen's own start, a trap is reported around one of them, in that combination.
+- Each trap's presses are a shortest way into it in its example. No key leads from it to a button
+  outside it or loses the highlight, and none but OK leads to another screen. It never holds the
+  screen's own start, and if OK does lead to another screen, it doesn't hold the start of that
+  button's dialog.
+- Wherever a viewer can get among buttons like those, a trap is reported around one of them, in that
+  combination. So after a clean report, they can't get stuck among buttons whose only way out is OK
+  to another screen, unless their screen or dialog starts among them.
 - Every important button is counted. Both ends of its range are the fewest presses in some
   combination, none falls outside them, and the worst case's presses are a shortest route there.
 - A button is "too far" in just the combinations where its shortest route is over its budget.

@@ -176,6 +176,22 @@ fn Way.then(self, key: Size) -> Way { Way { ..self, keys: @keys + [key] } }
 
 fn Way.order(self) -> (Int, List<Size>) { (@keys.size, @keys) }
 
+// `results` has the outcome of each key on a button of the region.
+fn World.has_way_out(self, button: Size, results: [Outcome], region: [Size]) -> Bool {
+  layer = @lineage(button)[2]
+  for key, outcome in results {
+    is_way_out = match outcome {
+      :gone if keys[key] == "ok" => layer > 0 and region.any(other => other == @entry(layer))
+      :gone | :lost(_) => true
+      :at(_) | :misaimed(_) => false
+    }
+
+    if is_way_out { return true }
+  }
+
+  false
+}
+
 // Something that's true in one combination.
 pub type Fact =
   | takes(button: Size, presses: Int)
@@ -223,10 +239,7 @@ pub fn World.facts(self, worlds: [World]) -> List<Fact> {
   onward = Map.of(reached.keys(), button => (button, distances(outcomes, button).keys().sorted()))
   for button, region in onward {
     is_closed = region.all(other => onward.get(other) == region)
-      and outcomes.all(
-        (other, results) => not region.has(other)
-          or results.all(outcome => outcome is :at(_) | :misaimed(_))
-      )
+      and not region.any(other => @has_way_out(other, outcomes[other], region))
     if is_closed and not region.any(other => other == @entry(0)) {
       facts.push(:trap(region, region.map(other => ways[other]).sorted_by(way => way.order())[0]))
     }

@@ -19,11 +19,13 @@ pub data Movement {
 
 pub fn Movement.move(self, from: Size, press: Press) -> Move { @moves[from][Int(press)] }
 
-// Where the highlight is after a press, or none if it's no longer on any button.
+// Where the highlight is after a press, or none if it's no longer on any button. A viewer who opens
+// another screen with OK comes back to the same button.
 pub spec fn Movement.step(self, from: Size, press: Press) -> Size? {
   match try (try @moves.get(from)).get(Int(press)) {
     :stay | :misaimed(_) => from
     :focus(to) | :close(some(to)) => to
+    :leave if press == :ok => from
     :close(none) | :leave => none
   }
 }
@@ -72,6 +74,7 @@ pub fn Movement.after(self, from: Size, press: Press) -> Size? {
     :stay | :misaimed(_) => from
     :focus(to) => to
     :close(to) => to
+    :leave if press == :ok => from
     :leave => none
   }
 }

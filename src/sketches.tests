@@ -106,6 +106,12 @@ pub fn Sketch.new(seed: u64) -> Sketch {
       }
     }
 
+    // OK often opens another screen, and that only matters where it's hard to get back.
+    if not part.overrides.has("ok") and rng.below(5) == 0 {
+      part.overrides["ok"] = ["@leave"]
+      _ = part.overrides.get_or_insert(keys[rng.below(4)], ["@stay"])
+    }
+
     if part.kind == :dialog and rng.below(3) == 0 {
       part.overrides["back"] = ["@stay"]
       if rng.below(3) > 0 { part.overrides["ok"] = ["@close"] }

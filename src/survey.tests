@@ -47,6 +47,13 @@ test "a trap is one finding, though its buttons vary" {
     == [(:trap([1]), [0, 1])]
 }
 
+test "OK to another screen hides no trap, wherever it's written and whatever comes before it" {
+  var on: List<Text> = ["", "", ""]
+  on[each(0..3)] = each("ok @leave", "ok extra or @leave")
+  row = "row r at 0,0 size 9x9 {on[1]} \{ button a button b left @stay {on[2]} }"
+  expect problems("screen s {on[0]} \{ {row} row extra at 0,0 \{} }") == [(:trap([1]), [0])]
+}
+
 test "an override that several buttons inherit is one finding" {
   expect problems(`
     screen s {

@@ -12,22 +12,35 @@ spec fn has_home(movement: Movement, buttons: [Size]) -> Bool {
   movement.home is some(button) and buttons.has(button)
 }
 
+// OK on one of these buttons goes to another screen, and that button's own screen or dialog starts
+// among them. That's the only time when it's a way out.
+spec fn has_ok_exit(movement: Movement, buttons: [Size]) -> Bool {
+  any from in buttons {
+    movement.moves.get(from) is some(moves)
+      and moves.get(Int(Press.ok)) is some(:leave)
+      and movement.entries.get(from) is some(some(entry))
+      and buttons.has(entry)
+  }
+}
+
 pub spec fn is_real(trap: Trap, movement: Movement) -> Bool {
   movement.follow(trap.presses) is some(entrance)
     and trap.buttons.has(entrance)
     and movement.needs(trap.presses.size, trap.buttons)
     and has_no_exit(movement, trap.buttons)
     and not has_home(movement, trap.buttons)
+    and not has_ok_exit(movement, trap.buttons)
 }
 
-// A viewer can get in among these buttons, and then can neither leave the screen nor go home.
+// A viewer can get in among these buttons, and then has neither a way out nor a way home.
 pub spec fn strands(movement: Movement, buttons: [Size]) -> Bool {
   has_no_exit(movement, buttons)
     and not has_home(movement, buttons)
+    and not has_ok_exit(movement, buttons)
     and any button in buttons { movement.reaches(button) }
 }
 
-// Settles the buttons that lead home, or off the screen.
+// Settles the buttons that lead home, or off the screen. OK to another screen doesn't count here.
 fn settle_ways_out(movement: Movement) -> Outlook {
   claim result.movement == movement
   claim every from, is_settled in result.is_settled {
@@ -65,8 +78,20 @@ fn deepest_first(movement: Movement, buttons: [Size]) -> List<Size> {
   buttons.sorted_by(button => depths[button])
 }
 
+fn can_leave_by_ok(movement: Movement, buttons: [Size]) -> Bool {
+  claim result == has_ok_exit(movement, buttons)
+
+  inside = Set.of(buttons)
+  buttons.any(
+    from => movement.move(from, :ok) is :leave
+      and movement.entries[from] is some(entry)
+      and inside.has(entry)
+  )
+}
+
 // A trap is a set of buttons that all lead to each other and nowhere else. The one that has the
-// home button is where a viewer belongs, and isn't a trap.
+// home button is where a viewer belongs, and isn't a trap. Nor is one where a dialog starts, if OK
+// leads from it to another screen.
 pub fn find(routes: Routes) -> List<Trap> {
   claim every trap in result { is_real(trap, routes.movement) }
 
@@ -109,10 +134,12 @@ pub fn find(routes: Routes) -> List<Trap> {
     if outlook.is_settled[suspect] { continue }
 
     buttons = outlook.region_from(suspect)
+    outlook.settle(suspect)
+    if can_leave_by_ok(movement, buttons) { continue }
+
     way_in = routes.way_to_any(buttons)
     prove way_in is not none  // So the claims don't lean on the panic below.
     traps.push(Trap { buttons, presses: way_in?.presses else panic("a suspect is reached") })
-    outlook.settle(suspect)
   }
 
   // A region that strands a viewer has a reached button, and only a trap inside it can settle that.

@@ -54,3 +54,37 @@ test "a dialog that can't be closed is a trap that takes no presses" {
   movement = Movement { ..movement_of(2, []), home: 1 }
   expect find(Routes(movement)) == [Trap { buttons: [0], presses: [] }]
 }
+
+test "going to another screen is a way out by any key but OK" {
+  press = each(Press.all)
+  movement = movement_of(2, [(0, :down, :focus(1)), (1, press, :leave)])
+  expected: List<Trap> = if press == :ok { [Trap { buttons: [1], presses: [:down] }] } else { [] }
+  expect find(Routes(movement)) == expected
+}
+
+// Buttons 0 to 2 are in a dialog that starts on 0, and 3 is on the screen behind it.
+fn dialog(edges: [(Size, Press, Move)]) -> Movement {
+  Movement { ..movement_of(4, edges), home: 3, entries: [0, 0, 0, 3] }
+}
+
+test "closing a dialog is a way out by any key, even over an empty screen" {
+  close = each(Move.close(3), Move.close(none))
+  movement = dialog([(0, :down, :focus(1)), (1, each(Press.all), close)])
+  expect find(Routes(movement)).is_empty()
+}
+
+test "OK to another screen is a way out of a dialog only if keys lead back to its start" {
+  edges: List<(Size, Press, Move)> = [(0, :down, :focus(1)), (1, :ok, :leave)]
+  one_way = dialog(edges)
+  expect find(Routes(one_way)) == [Trap { buttons: [1], presses: [:down] }]
+
+  both_ways = dialog(edges + [(1, :up, :focus(0))])
+  expect find(Routes(both_ways)).is_empty()
+}
+
+test "a way out at a dialog's start doesn't hide the traps beyond it" {
+  movement =
+    dialog([(0, :ok, :leave), (0, :up, :focus(1)), (0, :down, :focus(2)), (2, :ok, :leave)])
+  expect find(Routes(movement))
+    == [Trap { buttons: [1], presses: [:up] }, Trap { buttons: [2], presses: [:down] }]
+}
