@@ -56,6 +56,23 @@ check corridor.tv 1
 expect_line '  region: step5000'
 expect_line 'corridor.tv: 1 problem in 5,000 buttons and 1 combination'
 
+# OK opens each of 5,000 films. That's a way out of the grid only if their dialog starts in it.
+cat > picker.tv <<'END'
+screen s {
+  condition titled fixed
+  condition picking
+  button play at 0,0 size 10x10
+  dialog picker when picking back @stay {
+    button title at 0,0 size 10x10 when titled
+    grid films at 0,20 size 10x10 columns 100 up @stay ok @leave { button film repeat 5000 }
+  }
+}
+END
+check picker.tv 1
+expect_line 'picker.tv:7: trap: the region around film1 has no exit'
+expect_line '  when: titled and picking (1 of 4 combinations)'
+expect_line 'picker.tv: 1 problem in 5,002 buttons and 4 combinations'
+
 # Each of 14 conditions adds a button to one trap.
 {
   echo 'screen flags {'
