@@ -117,6 +117,8 @@ These are proved for every screen, once it has been read, and for every run that
 - The highlight never starts on or moves to a hidden button. It only gets behind a dialog by
   closing it, and then never passes another that's open. It starts somewhere if a button is in
   front, and closing a dialog only loses it if there's none behind.
+- The start that the trap search uses for a dialog is where the highlight really comes into it, at
+  first or when another closes.
 - Where no override applies, an arrow goes to the button that "How the highlight moves" prefers, and
   only stays if it has none to consider. Back closes a dialog, and OK does nothing.
 - A tie has one winner. Two buttons only rank equally if their top left corners coincide, and then
@@ -130,8 +132,7 @@ These are proved for every screen, once it has been read, and for every run that
   another button of its screen or dialog. One that has no route in any combination is reported too.
 - Each trap's presses are a shortest way into it in its example. No key leads from it to a button
   outside it or loses the highlight, and none but OK leads to another screen. It never holds the
-  screen's own start, and if OK does lead to another screen, it doesn't hold the start of that
-  button's dialog.
+  screen's own start, nor both a button whose OK leaves and the start of that button's dialog.
 - Wherever a viewer can get among buttons like those, a trap is reported around one of them, in that
   combination. So after a clean report, they can't get stuck among buttons whose only way out is OK
   to another screen, unless their screen or dialog starts among them.
