@@ -9,23 +9,34 @@ None.
 1. The highlight never lands on a button that I can't see.
 2. The highlight never goes behind a dialog that is still open.
 3. When two buttons are equally near, the same one wins every time.
-4. No shorter way to a button exists than the press count that I'm given.
+4. No shorter way to a button exists than the press count that I'm given, through any dialogs, and
+   the presses shown really take me there.
 5. Each trap comes with the fewest presses that really take me into it. No key takes me from it to a
-   button outside it, and none but OK takes me to another screen.
+   button outside it, except into a dialog that it opens. None but OK takes me to another screen,
+   from it or from those dialogs.
 6. A button is called unreachable only if no presses lead to it.
 7. Every combination of conditions that I allow is checked, and no other.
 8. A clean report means that, from its start, no combination has an unreachable button, a trap or a
    broken budget.
 9. A clean report means that, from each combination's start, I can't get stuck among buttons whose
    only way out is OK to another screen, unless their screen or dialog starts among them.
+10. Closing a dialog that I opened puts me back on the button that I opened it from, so a shared
+    dialog is never a shortcut or an escape to another button.
 
 ## Other rules
 
 - A key whose override has no available target does nothing. It doesn't fall back to geometry.
 - A `start` with no available target is reported, and the first button that's shown is used.
-- A press count includes the presses that close dialogs, but not the OK that activates the button.
+- A press count includes the presses that open and close dialogs, but not the OK that activates the
+  button.
 - Of equally short routes, the first in the order up, down, left, right, back, ok is given.
-- Conditions open dialogs, and keys don't. A dialog that the viewer has closed stays closed.
+- Only keys open a `closed` dialog, as often as the viewer likes. Conditions open the others, and one
+  of those that the viewer has closed stays closed.
+- A `closed` dialog is only checked in the combinations where the viewer can open it.
+- A button counts as having each key to `@leave` that presses can reach in the dialogs it opens,
+  even if that key is in a trap there.
+- A hidden target that's a button of another dialog is worded by the file's order: "behind the
+  dialog" if that one is earlier, even if it's `closed`, and "in the closed dialog" if it's later.
 - While a dialog can't be closed, nothing behind it is reported for that combination.
 - OK that leads to `@leave` is a way out only for the region that holds the start of its own dialog,
   in that combination. A region's buttons all lead to each other, so a Pay button that has no way
@@ -36,7 +47,8 @@ None.
 - The presses for buttons that vanish together lead to the first that's named, not the nearest.
 - `then` is the smallest change that hides the button, from the finding's example.
 - Any conditions that aren't `fixed` may change at once, to any allowed combination.
-- A button needs a fallback even if a dialog opens as it hides, but not if its own dialog closes.
+- A button needs a fallback even if a dialog opens as it hides, but not if its own dialog closes. A
+  `closed` dialog stays open through a change so long as its own `when` holds.
 - A file whose `require` lines allow no combination is refused.
 - `check` goes on past a file that it can't read, and exits with the highest code.
 - If its output can't be written, the program says so and exits with 101, whatever it found. A
