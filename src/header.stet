@@ -3,14 +3,14 @@ part of parser
 
 table Kind | options: Str {
   screen   | "start fallback"
-  dialog   | "when start fallback"
+  dialog   | "when start fallback closed"
   row      | "when at size gap fallback"
   column   | "when at size gap fallback"
   grid     | "when at size gap columns fallback"
   button   | "when at size repeat fallback important"
 }
 
-type Option = when | at | size | gap | columns | repeat | start | fallback | important
+type Option = when | at | size | gap | columns | repeat | start | fallback | important | closed
 
 data Header {
   kind: Kind,
@@ -23,6 +23,7 @@ data Header {
   repeat: Int? = none,
   start: List<Size> = [],
   importance: Importance = :ordinary,
+  starts_closed: Bool = false,
 }
 
 // Pixels have 32 bits and counts have 16, so that no sum of them comes near to overflowing.
@@ -129,6 +130,7 @@ fn Parser.read_option(edit self, edit header: Header, layer: Size) -> Word? {
     :start => header.start = @read_regions()
     :fallback => header.item.fallback = @read_regions()
     :important => header.importance = :important(read_budget(edit @input))
+    :closed => header.starts_closed = true
   }
 
   Word { text: option.name, offset }

@@ -83,6 +83,7 @@ pub fn Movement.after(self, from: Size, press: Press) -> Size? {
 // are gone.
 pub spec fn is_in_front(scene: Scene, button: Size, closed: Int) -> Bool {
   is_shown(scene.screen, scene.combination, button)
+    and is_open(scene.screen, scene.combination, scene.screen.layer_of(button))
     and scene.screen.layer_of(button) < closed
     and every layer in 0..scene.screen.layers.size {
       if scene.screen.layer_of(button) < layer < closed {
@@ -312,7 +313,7 @@ pub fn derive(scene: Scene) -> Movement {
   by_layer = List.filled_by(scene.screen.layers.size, layer => entry(scene, layer))
   Movement {
     start: by_layer[scene.front_layer()],
-    home: by_layer[0],
+    home: by_layer[scene.layer_behind(1)],
     entries: List.filled_by(scene.rects.size, button => by_layer[scene.screen.layer_of(button)]),
     moves: List.filled_by(scene.rects.size, from => moves_from(scene, from)),
   }

@@ -119,3 +119,18 @@ test "each button has the start of its own screen or dialog, in this combination
   expect derive(Scene(layout, [true])).entries == [4, 2, 2, 3, 4]
   expect derive(Scene(layout, [false])).entries == [4, 1, 1, none, 4]
 }
+
+test "the highlight doesn't start in a closed dialog, or fall into one when another closes" {
+  layout = `
+    screen s {
+      condition on
+      button page at 0,0 size 9x9
+      dialog lower closed { button low at 0,0 size 9x9 }
+      dialog notice when on { button got_it at 0,0 size 9x9 }
+      dialog upper closed { button high at 0,0 size 9x9 }
+      dialog empty closed {}
+    }
+    `
+  expect play(layout, false, "back") == "page page"
+  expect play(layout, true, "back") == "got_it page"
+}

@@ -48,7 +48,11 @@ fn Parser.read_formula(edit self) -> Formula {
 fn Parser.read_layer(edit self, kind: Kind) {
   layer = @screen.layers.size
   head = @read_header(kind, layer)
-  @screen.layers.push(Layer { item: head.item, start: head.start })
+  @screen.layers.push(Layer {
+    item: head.item,
+    start: head.start,
+    starts_closed: head.starts_closed,
+  })
 
   is_screen = kind == :screen
   extras = if is_screen { "condition, require, dialog, " } else { "" }

@@ -123,3 +123,15 @@ test "each copy has all the options of the button that's written" {
   written_out = parse("{row} \{ button b1 {options} button b2 {options} } }")
   expect repeated.buttons == written_out.buttons
 }
+
+test "only a dialog can be closed" {
+  layout = parse(`screen s { dialog closed {} dialog d closed {} }`)
+  expect layout.layers.map(layer => layer.starts_closed) == [false, false, true]
+  expect refusal(`row r closed at 0,0 size 100x50 { button a }`) == "2:7: a row can't have `closed`"
+  expect refusal(`button b closed`) == "2:10: a button can't have `closed`"
+  expect refusal(`dialog d closed closed {}`) == "2:17: `closed` is given twice"
+  expect parse(`screen s closed {}`) fails ParseError {
+    message: "a screen can't have `closed`",
+    ..,
+  }
+}

@@ -3,17 +3,22 @@ import ./conditions { Combination, is_true }
 import ./geometry { Rect }
 import ./screen { Extent, Group, Screen }
 
+// The conditions have opened this layer, with no key pressed.
 pub spec fn is_open(screen: Screen, combination: [Bool], layer: Size) -> Bool {
-  screen.layers.get(layer) is some(found) and is_true(found.item.when, combination)
+  screen.layers.get(layer) is some(found)
+    and not found.starts_closed
+    and is_true(found.item.when, combination)
 }
 
-// A button is shown if its own `when` holds, and its group's, and its layer's.
+// A button is shown if its own `when` holds, and its group's, and its layer's. If its dialog starts
+// closed, a viewer only sees it once they've opened that.
 pub spec fn is_shown(screen: Screen, combination: [Bool], button: Size) -> Bool {
   screen.buttons.get(button) is some(found)
     and is_true(found.item.when, combination)
     and screen.groups.get(found.group) is some(group)
     and is_true(group.item.when, combination)
-    and is_open(screen, combination, group.layer)
+    and screen.layers.get(group.layer) is some(layer)
+    and is_true(layer.item.when, combination)
 }
 
 pub type Scene {
@@ -78,13 +83,15 @@ pub fn Scene.first_focusable(self, regions: [Size], layer: Size) -> Size? {
   none
 }
 
-// The layer that comes to the front once this one, and any in front of it, have closed.
+// The layer that comes to the front once this one, and any in front of it, have closed. It's never
+// a dialog that takes a key to open.
 pub fn Scene.layer_behind(self, layer: Size) -> Size {
   claim result < layer and is_open(@screen, @combination, result)
   claim every between in result + 1..layer { not is_open(@screen, @combination, between) }
 
   for behind in reverse 0..layer {
-    if @screen.layers[behind].item.when.holds(@combination) { return behind }
+    found = @screen.layers[behind]
+    if not found.starts_closed and found.item.when.holds(@combination) { return behind }
   }
 
   panic("the screen itself is always open, and can't be closed")

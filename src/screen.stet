@@ -34,8 +34,9 @@ pub data Item {
   fallback: List<Size> = [],  // The regions that can take the highlight from a button that hides.
 }
 
-// `start` lists the regions where the highlight may begin, best first.
-pub data Layer { item: Item, start: List<Size> }
+// `start` lists the regions where the highlight may begin, best first. A dialog that starts closed
+// is opened by a key, and its `when` says when it can be.
+pub data Layer { item: Item, start: List<Size>, starts_closed: Bool }
 
 // A row, a column or a grid. A button that stands by itself has a group of its own.
 pub data Group {
