@@ -35,7 +35,7 @@ fn headline(screen: Screen, problem: Problem) -> Text {
     :too_far(button, budget) =>
       "too far: {screen.name_of(button)} takes more than {budget.with_noun("press", "presses")}"
     :misaimed(layer, override) => {
-      regions = override.targets.filter_map(target => if target is :region(index) {
+      regions = override.targets.filter_map(target => if target is :region(index) | :open(index) {
         some(index)
       } else {
         none

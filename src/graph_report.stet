@@ -14,6 +14,8 @@ fn cell(screen: Screen, move: Move) -> Text {
     :stay => "."
     :focus(to) => screen.name_of(to)
     :close(to) => "@close:{name_or_nothing(screen, to)}"
+    :open(to) => "@open:{screen.name_of(to)}"
+    :close_to_opener => "@close:(opener)"
     :leave => "@leave"
     :misaimed(_) => "!"
   }

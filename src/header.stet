@@ -80,9 +80,10 @@ fn Parser.read_regions(edit self) -> List<Size> {
 fn Parser.read_target(edit self, layer: Size) -> Target {
   if not @input.eat_token("@") { return :region(@read_region()) }
 
-  expected = "nearest, stay, close or leave after `@`"
+  expected = "open, nearest, stay, close or leave after `@`"
   word = words.read_word(edit @input, expected)
   match word.text {
+    "open" => :open(@names.refer_to_dialog(words.read_word(edit @input, "a dialog's name"), layer))
     "nearest" => :nearest
     "stay" => :stay
     "close" if layer == 0 => fail @error_at(word, "there's no dialog to close here")
@@ -96,8 +97,10 @@ fn Parser.read_override(edit self, press: Press, layer: Size) -> Override {
   line = @lines.line_at(@input.offset())
   var targets: List<Target> = [@read_target(layer)]
   while words.eat_keyword(edit @input, "or") {
-    if targets.last() is not some(:region(_)) {
-      fail @input.error("a target with `@` is always available, so it has to come last")
+    if targets.last() is not some(:region(_) | :open(_)) {
+      fail @input.error(
+        "except for `@open`, a target with `@` is always available, so it has to come last"
+      )
     }
 
     targets.push(@read_target(layer))
@@ -140,7 +143,7 @@ fn Parser.read_header(edit self, kind: Kind, layer: Size) -> Header {
   line = @lines.line_at(@input.offset())
   name = words.read_word(edit @input, "a name for the {kind.name}")
   if kind is :screen | :dialog {
-    @names.declare_layer(@input, name)
+    @names.declare_layer(@input, name, layer)
   } else {
     @names.declare(@input, name)
   }

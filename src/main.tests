@@ -296,3 +296,96 @@ test "a dialog behind another has a start of its own" with scenarios {
       == CommandResult { stdout: "stack.tv: 0 problems in 5 buttons and 4 combinations\n" }
   })
 }
+
+test "a press count includes the presses that open a dialog" with scenarios {
+  layout = `
+    screen account {
+      column items at 100,200 size 600x80 gap 10 {
+        button profile button plan button devices button help
+        button cancel_plan ok @open confirm
+      }
+      dialog confirm closed {
+        row answers at 650,540 size 300x80 gap 20 {
+          button keep ok @close
+          button really_cancel important within 2 ok @leave
+        }
+      }
+    }
+    `
+  expected = `
+    account.tv:9: too far: really_cancel takes more than 2 presses
+      presses: down down down down ok right, starting on profile
+    account.tv:9: press count: really_cancel takes 6 presses
+      presses: down down down down ok right, starting on profile
+    account.tv: 1 problem in 7 buttons and 1 combination
+    `
+  with_tool(() => {
+    write_file("account.tv", layout)
+    expect run_command("check account.tv") == CommandResult { exit_code: 1, stdout: "{expected}\n" }
+  })
+}
+
+test "graph shows the keys that open a dialog, and those that go back to its opener"
+    with scenarios {
+  layout = `
+    screen player down @open tracks {
+      row controls at 760,900 size 120x80 gap 20 { button pause button more ok @open menu }
+      dialog menu closed {
+        column choices at 1400,600 size 300x80 { button restart ok @close button audio ok @open tracks }
+      }
+      dialog tracks closed start french left @close {
+        column languages at 1400,600 size 300x80 { button english button french }
+      }
+      dialog notice { button got_it at 800,500 size 300x80 ok @close }
+    }
+    `
+  expected = `
+    player starts on got_it
+    button   presses  up       down          left             right  back             ok
+    pause    1        .        @open:french  .                more   .                .
+    more     2        .        @open:french  pause            .      .                @open:restart
+    restart  3        .        audio         .                .      @close:(opener)  @close:(opener)
+    audio    4        restart  .             .                .      @close:(opener)  @open:french
+    english  3        .        french        @close:(opener)  .      @close:(opener)  .
+    french   2        english  .             @close:(opener)  .      @close:(opener)  .
+    got_it   0        .        .             .                .      @close:pause     @close:pause
+    `
+  with_tool(() => {
+    write_file("player.tv", layout)
+    expect run_command("graph player.tv") == CommandResult { stdout: "{expected}\n" }
+  })
+}
+
+test "a closed dialog is checked where it can be opened, and reported if it never can"
+    with scenarios {
+  layout = `
+    screen title {
+      condition signed_in fixed
+      condition rated
+      row actions at 60,300 size 200x80 gap 20 {
+        button buy ok @open sign_in or @leave
+        button rate ok @open rating
+      }
+      dialog sign_in closed when not signed_in { button code at 700,400 size 300x80 }
+      dialog rating closed when signed_in {
+        row thumbs at 700,400 size 100x80 { button like button clear when rated }
+      }
+      dialog forgotten closed { button lost at 700,400 size 300x80 }
+    }
+    `
+  expected = `
+    title.tv:6: hidden target: ok is aimed at rating (hidden)
+      when: not signed_in (2 of 4 combinations)
+    title.tv:10: vanishing selection: clear can be hidden with no fallback in view
+      when: signed_in and rated (1 of 4 combinations)
+      example: signed_in and rated
+      presses: right ok right, starting on buy
+      then: rated turns off
+    title.tv:12: unreachable: every combination hides or covers lost
+    title.tv: 3 problems in 6 buttons and 4 combinations
+    `
+  with_tool(() => {
+    write_file("title.tv", layout)
+    expect run_command("check title.tv") == CommandResult { exit_code: 1, stdout: "{expected}\n" }
+  })
+}

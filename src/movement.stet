@@ -7,6 +7,8 @@ pub type Move =
   | stay
   | focus(Size)
   | close(Size?)  // The dialog closes. This holds none if the next layer has nothing to highlight.
+  | open(Size)  // A dialog opens in front, and starts on this button.
+  | close_to_opener  // The dialog closes, and the highlight is back on the button that opened it.
   | leave  // The viewer goes to another screen.
   | misaimed(Override)  // None of its targets is available, so the highlight stays.
 
@@ -19,22 +21,43 @@ pub data Movement {
 
 pub fn Movement.move(self, from: Size, press: Press) -> Move { @moves[from][Int(press)] }
 
-// Where the highlight is after a press, or none if it's no longer on any button. A viewer who opens
-// another screen with OK comes back to the same button.
+pub spec fn Movement.move_at(self, from: Size, press: Press) -> Move? {
+  (try @moves.get(from)).get(Int(press))
+}
+
+// Where a press leaves the highlight in the end, or none if it's off the screen, lost, or back on
+// whichever button opened this dialog. A viewer who opens a dialog, or another screen with OK,
+// comes back to the same button.
 pub spec fn Movement.step(self, from: Size, press: Press) -> Size? {
-  match try (try @moves.get(from)).get(Int(press)) {
-    :stay | :misaimed(_) => from
+  match try @move_at(from, press) {
+    :stay | :misaimed(_) | :open(_) => from
     :focus(to) | :close(some(to)) => to
     :leave if press == :ok => from
-    :close(none) | :leave => none
+    :close(none) | :close_to_opener | :leave => none
+  }
+}
+
+// Like `step`, but this follows the highlight into a dialog that opens.
+pub spec fn Movement.step_into(self, from: Size, press: Press) -> Size? {
+  if @move_at(from, press) is some(:open(to)) { to } else { @step(from, press) }
+}
+
+// After a viewer makes these presses from the start, this has the button that opened each dialog
+// that they still have open, and then the one that's highlighted. It's empty if none is.
+pub spec fn Movement.trail(self, presses: [Press]) -> [Size] {
+  last = presses.last() else return if @start is some(start) { [start] } else { [] }
+  before = @trail(presses[..presses.size - 1])
+  from = before.last() else return []
+  openers = before[..before.size - 1]
+  match @move_at(from, last) {
+    some(:open(to)) => before + [to]
+    some(:close_to_opener) => openers
+    else => if @step(from, last) is some(to) { openers + [to] } else { [] }
   }
 }
 
 // Where the highlight is after a viewer makes these presses from the start.
-pub spec fn Movement.follow(self, presses: [Press]) -> Size? {
-  last = presses.last() else return @start
-  @step(try @follow(presses[..presses.size - 1]), last)
-}
+pub spec fn Movement.follow(self, presses: [Press]) -> Size? { @trail(presses).last() }
 
 // Any number of presses, with none of the limits that a list in the code has.
 pub spec data Walk { presses: List<Press> }
@@ -71,12 +94,18 @@ pub fn Movement.after(self, from: Size, press: Press) -> Size? {
   claim result == @step(from, press)
 
   match @move(from, press) {
-    :stay | :misaimed(_) => from
+    :stay | :misaimed(_) | :open(_) => from
     :focus(to) => to
     :close(to) => to
     :leave if press == :ok => from
-    :leave => none
+    :close_to_opener | :leave => none
   }
+}
+
+pub fn Movement.onward(self, from: Size, press: Press) -> Size? {
+  claim result == @step_into(from, press)
+
+  if @move(from, press) is :open(to) { to } else { @after(from, press) }
 }
 
 // Whether a viewer can see the button, with no dialog over it, once the layers from `closed` on
@@ -97,14 +126,23 @@ pub spec fn is_bare(scene: Scene, closed: Int) -> Bool {
   every button in 0..scene.rects.size { not is_in_front(scene, button, closed) }
 }
 
+pub spec fn starts_closed(screen: Screen, layer: Size) -> Bool {
+  screen.layers.get(layer) is some(found) and found.starts_closed
+}
+
 // A move lands on a button that's shown, and only leaves a dialog by closing it. It only loses the
-// highlight if there's nothing behind the dialog to take it.
+// highlight if there's nothing behind the dialog to take it. A key only opens a later dialog that
+// starts closed, and such a dialog only ever closes to its opener.
 pub spec fn is_safe(scene: Scene, layer: Size, move: Move) -> Bool {
   match move {
     :focus(to) =>
       is_shown(scene.screen, scene.combination, to) and scene.screen.layer_of(to) == layer
-    :close(some(to)) => is_in_front(scene, to, layer)
-    :close(none) => is_bare(scene, layer)
+    :close(some(to)) => not starts_closed(scene.screen, layer) and is_in_front(scene, to, layer)
+    :close(none) => not starts_closed(scene.screen, layer) and is_bare(scene, layer)
+    :open(to) => is_shown(scene.screen, scene.combination, to)
+      and scene.screen.layer_of(to) > layer
+      and starts_closed(scene.screen, scene.screen.layer_of(to))
+    :close_to_opener => starts_closed(scene.screen, layer)
     :stay | :leave | :misaimed(_) => true
   }
 }
@@ -154,7 +192,7 @@ spec fn is_overridden(screen: Screen, from: Size, press: Press, nearest: Size?) 
 spec fn is_default(layer: Size, press: Press, nearest: Size?, move: Move) -> Bool {
   if nearest is some(to) { return move == :focus(to) }
 
-  if press == :back and layer > 0 { move is :close(_) } else { move is :stay }
+  if press == :back and layer > 0 { move is :close(_) | :close_to_opener } else { move is :stay }
 }
 
 pub spec fn follows_geometry(scene: Scene, from: Size, press: Press, move: Move) -> Bool {
@@ -172,7 +210,7 @@ pub fn entry(scene: Scene, layer: Size) -> Size? {
     every button in 0..scene.rects.size { not is_safe(scene, layer, :focus(button)) }
   }
 
-  // This saves looking through all the buttons for each dialog that's closed.
+  // This saves looking through all the buttons for each dialog that's hidden.
   if not scene.screen.layers[layer].item.when.holds(scene.combination) { return none }
 
   if scene.first_focusable(scene.screen.layers[layer].start, layer) is some(button) {
@@ -217,12 +255,28 @@ fn override_for(screen: Screen, from: Size, press: Press, nearest: Size?) -> Ove
   screen.layers[group.layer].item.override_for(press)
 }
 
-fn close(scene: Scene, layer: Size) -> Move { :close(entry(scene, scene.layer_behind(layer))) }
+fn close(scene: Scene, layer: Size) -> Move {
+  if scene.screen.layers[layer].starts_closed { return :close_to_opener }
+
+  :close(entry(scene, scene.layer_behind(layer)))
+}
+
+// Returns none unless the dialog's `when` holds and it shows a button.
+fn open(scene: Scene, layer: Size, region: Size) -> Move? {
+  if scene.screen.regions[region].layer is some(dialog)
+      and dialog > layer
+      and scene.screen.layers[dialog].starts_closed {
+    return :open(try entry(scene, dialog))
+  }
+
+  panic("the parser only lets `@open` name a later dialog that starts closed")
+}
 
 // Returns none if the target isn't available from this layer.
 fn aim(scene: Scene, layer: Size, target: Target, nearest: Size?) -> Move? {
   match target {
     :region(region) => :focus(try scene.first_focusable([region], layer))
+    :open(region) => open(scene, layer, region)
     :nearest => if nearest is some(to) { :focus(to) } else { :stay }
     :stay => :stay
     :close => close(scene, layer)
@@ -233,7 +287,7 @@ fn aim(scene: Scene, layer: Size, target: Target, nearest: Size?) -> Move? {
 fn decide(scene: Scene, from: Size, press: Press, nearest: Size?) -> Move {
   proved require if nearest is some(to) { is_safe(scene, scene.screen.layer_of(from), :focus(to)) }
   claim is_safe(scene, scene.screen.layer_of(from), result)
-  claim if result is :close(some(to)) { entry(scene, scene.screen.layer_of(to)) == to }
+  claim if result is :close(some(to)) | :open(to) { entry(scene, scene.screen.layer_of(to)) == to }
   claim is_overridden(scene.screen, from, press, nearest)
     or is_default(scene.screen.layer_of(from), press, nearest, result)
 
@@ -255,7 +309,7 @@ fn decide(scene: Scene, from: Size, press: Press, nearest: Size?) -> Move {
 fn moves_from(scene: Scene, from: Size) -> List<Move> {
   claim every move in result { is_safe(scene, scene.screen.layer_of(from), move) }
   claim every move in result {
-    if move is :close(some(to)) { entry(scene, scene.screen.layer_of(to)) == to }
+    if move is :close(some(to)) | :open(to) { entry(scene, scene.screen.layer_of(to)) == to }
   }
 
   claim result.size == Press.all.size
@@ -306,7 +360,7 @@ pub fn derive(scene: Scene) -> Movement {
   claim if result.home is some(button) { result.entries[button] == button }
   claim every moves in result.moves {
     every move in moves {
-      if move is :close(some(to)) { result.entries[to] == to }
+      if move is :close(some(to)) | :open(to) { result.entries[to] == to }
     }
   }
 

@@ -6,11 +6,13 @@ fn play(layout_text: Str, is_on: Bool, keys: Str) -> Text {
   layout = parser.parse(layout_text)
   movement = derive(Scene(layout, [is_on]))
   var at = movement.start else return "nothing"
-  var trail: Text = layout.name_of(at)
+  var trail: Text = layout.name_of(at), openers = List<Size>()
   for key in keys.words() {
     match movement.move(at, Press.from_name(key) else panic("a test names real keys")) {
       :stay => {}
       :focus(to) | :close(some(to)) => at = to
+      :open(to) => openers.push(replace(edit at, to))
+      :close_to_opener => at = openers.pop() else panic("nothing opened this dialog")
       :close(none) => return "{trail} nothing"
       :leave => return "{trail} gone"
       :misaimed(override) => return "{trail} misaimed:{override.line}"
@@ -133,4 +135,31 @@ test "the highlight doesn't start in a closed dialog, or fall into one when anot
     `
   expect play(layout, false, "back") == "page page"
   expect play(layout, true, "back") == "got_it page"
+}
+
+test "opened dialogs close one at a time, each to its opener, and open on their start again" {
+  layout = `
+    screen s down @open inner {
+      condition on
+      row tiles at 0,0 size 9x9 ok @open outer { button a button b }
+      dialog outer closed { row r at 0,0 size 9x9 { button x button y ok @open inner } }
+      dialog inner closed { button z at 0,0 size 9x9 left @close }
+    }
+    `
+  expect play(layout, true, "right ok right ok left back ok") == "a b x y z y b x"
+  expect play(layout, true, "ok back right down back") == "a x a b z b"
+}
+
+test "a dialog that's hidden, or shows no button, gives way to the next target" {
+  layout = `
+    screen s {
+      condition on
+      button a at 0,0 size 9x9 ok @open hidden or @open bare or @leave up b or @open bare
+      dialog hidden closed when on { button b at 0,0 size 9x9 }
+      dialog bare closed { button c at 0,0 size 9x9 when on }
+    }
+    `
+  expect play(layout, true, "ok back up") == "a b a c"
+  expect play(layout, false, "ok") == "a gone"
+  expect play(layout, false, "up") == "a misaimed:3"
 }

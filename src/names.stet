@@ -1,18 +1,21 @@
 // Numbers the names in a layout as they appear, so that a target can name something further down.
 import scan { Scanner }
-import ./screen { Region }
+import ./screen { Layer, Region }
 import ./words { Word }
 
-type Meaning = undeclared | layer | buttons
+type Meaning = undeclared | layer(Size) | buttons
 
 type Entry {
   region: Size,
   meaning: Meaning = :undeclared,
   buttons: List<Size> = [],
-  first_use: Size? = none,  // The offset of the first target that names it.
+  first_use: Size? = none,  // The offset of the first target that takes it for buttons.
 }
 
-pub type Names { entries: Map<Text, Entry> }
+// The name after an `@open`, and the layer that it's written in.
+data Opening { name: Word, layer: Size }
+
+pub type Names { entries: Map<Text, Entry>, openings: List<Opening> = [] }
 
 pub fn Names.new() -> Names { Names { entries: Map() } }
 
@@ -25,8 +28,8 @@ fn Names.declare_as(edit self, input: Scanner, name: Word, meaning: Meaning) {
   entry.meaning = meaning
 }
 
-pub fn Names.declare_layer(edit self, input: Scanner, name: Word) {
-  @declare_as(input, name, :layer)
+pub fn Names.declare_layer(edit self, input: Scanner, name: Word, layer: Size) {
+  @declare_as(input, name, :layer(layer))
 }
 
 pub fn Names.declare(edit self, input: Scanner, name: Word) { @declare_as(input, name, :buttons) }
@@ -44,16 +47,42 @@ pub fn Names.refer_to(edit self, name: Word) -> Size {
   entry.region
 }
 
-// Fails if a target names anything but buttons.
+// The same, for the name after an `@open` that's written in `layer`.
+pub fn Names.refer_to_dialog(edit self, name: Word, layer: Size) -> Size {
+  @openings.push(Opening { name, layer })
+  @entries.get_or_insert(name.text, Entry { region: @entries.size }).region
+}
+
+// A layer can only open those after it, so no dialog is ever open twice.
+pub fn Names.check_openings(self, input: Scanner, layers: [Layer]) {
+  for opening in @openings {
+    name = opening.name.text
+    message = match @entries[name].meaning {
+      :undeclared => "nothing is named {name}"
+      :layer(dialog) if layers[dialog].starts_closed => {
+        if dialog > opening.layer { continue }
+        "a dialog can only open those written after it"
+      }
+      :layer(_) | :buttons => "{name} isn't a `closed` dialog"
+    }
+
+    fail input.error_at(opening.name.offset, message)
+  }
+}
+
+// Fails if a target, other than an `@open`, names anything but buttons.
 pub fn Names.regions(self, input: Scanner) -> List<Region> {
   for name, entry in @entries {
     offset = entry.first_use else continue
     match entry.meaning {
       :undeclared => fail input.error_at(offset, "nothing is named {name}")
-      :layer => fail input.error_at(offset, "{name} isn't a button, a row, a column or a grid")
+      :layer(_) => fail input.error_at(offset, "{name} isn't a button, a row, a column or a grid")
       :buttons => {}
     }
   }
 
-  @entries.map((name, entry) => Region { name, buttons: entry.buttons })
+  @entries.map((name, entry) => {
+    layer = if entry.meaning is :layer(index) { some(index) } else { none }
+    Region { name, buttons: entry.buttons, layer }
+  })
 }

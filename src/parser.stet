@@ -26,6 +26,7 @@ pub fn parse(text: Str) -> Screen {
 
   parser.read_layer(:screen)
   parser.input.expect_end()
+  parser.names.check_openings(parser.input, parser.screen.layers)
   Screen {
     ..parser.screen,
     rule: :all_of(parser.requirements),

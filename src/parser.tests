@@ -90,9 +90,10 @@ test "a target that could never work is refused" {
   expect refusal(`row r at 0,0 ok d {} dialog d {}`)
     == "2:17: d isn't a button, a row, a column or a grid"
   expect refusal(`row r back @close`) == "2:13: there's no dialog to close here"
-  expect refusal(`row r back @quit`) == "2:13: expected nearest, stay, close or leave after `@`"
+  expect refusal(`row r back @quit`)
+    == "2:13: expected open, nearest, stay, close or leave after `@`"
   expect refusal(`row r up @stay or r`)
-    == "2:18: a target with `@` is always available, so it has to come last"
+    == "2:18: except for `@open`, a target with `@` is always available, so it has to come last"
   expect refusal(`row r up r up r`) == "2:12: `up` is given twice"
 }
 
@@ -134,4 +135,29 @@ test "only a dialog can be closed" {
     message: "a screen can't have `closed`",
     ..,
   }
+}
+
+test "only a later dialog that starts closed can be opened" {
+  expect refusal(`row r at 0,0 ok @open d {} dialog d {}`) == "2:23: d isn't a `closed` dialog"
+  expect refusal(`row r at 0,0 ok @open s {}`) == "2:23: s isn't a `closed` dialog"
+  expect refusal(`button a at 0,0 size 9x9 ok @open a`) == "2:35: a isn't a `closed` dialog"
+  expect refusal(`row r at 0,0 ok @open nowhere {}`) == "2:23: nothing is named nowhere"
+  expect refusal(`row r at 0,0 ok @open {}`) == "2:23: expected a dialog's name"
+  expect refusal(`dialog d ok @open d closed {}`)
+    == "2:19: a dialog can only open those written after it"
+  expect refusal(`dialog d closed {} dialog e ok @open d {}`)
+    == "2:38: a dialog can only open those written after it"
+  expect refusal(`dialog d closed {} row r at 0,0 ok @open d or d {}`)
+    == "2:47: d isn't a button, a row, a column or a grid"
+  expect refusal(`dialog d closed {} row r at 0,0 ok @open d or r or @open d {}`) == "accepted"
+}
+
+test "anything may still be named closed or open" {
+  expect refusal(
+    each(
+      `condition closed dialog open when closed start closed { button closed at 0,0 size 9x9 }`,
+      `row closed at 0,0 size 9x9 { button open ok open or closed fallback closed }`,
+      `row open at 0,0 ok @open closed or open {} dialog closed closed {}`,
+    )
+  ) == "accepted"
 }

@@ -1,4 +1,5 @@
-// The shortest route from the start to each button, by breadth-first search.
+// The shortest route from the start to each button, by breadth-first search. It needn't know which
+// button opened a dialog, since going back to that one is never part of a shortest route.
 import ./movement { Movement, Walk }
 import ./screen { Press }
 
@@ -15,7 +16,7 @@ spec fn are_real(movement: Movement, arrivals: [Arrival?]) -> Bool {
   every button, found in arrivals {
     if found is some(arrival) {
       if arrival.last is some((from, press)) {
-        movement.step(from, press) == button and count_at(arrivals, from) == arrival.count - 1
+        movement.step_into(from, press) == button and count_at(arrivals, from) == arrival.count - 1
       } else {
         movement.start == button and arrival.count == 0
       }
@@ -30,7 +31,9 @@ spec fn is_within(arrivals: [Arrival?], button: Size?, limit: Int) -> Bool {
 // No press on this button is a shortcut.
 spec fn is_explored(movement: Movement, arrivals: [Arrival?], from: Size) -> Bool {
   if count_at(arrivals, from) is some(count) {
-    every press: Press { is_within(arrivals, movement.step(from, press), count + 1) }
+    every press: Press {
+      is_within(arrivals, movement.step_into(from, press), count + 1)
+    }
   }
 }
 
@@ -91,10 +94,12 @@ fn explore(
   for tried, press in Press.all {
     invariant only_adds(old arrivals, arrivals, old next, next, count)
     invariant every earlier: Press {
-      if Int(earlier) < tried { is_within(arrivals, movement.step(from, earlier), count) }
+      if Int(earlier) < tried {
+        is_within(arrivals, movement.step_into(from, earlier), count)
+      }
     }
 
-    to = movement.after(from, press) else continue
+    to = movement.onward(from, press) else continue
     if arrivals[to] is none {
       arrivals[to] = Arrival { count, last: (from, press) }
       next.push(to)

@@ -52,13 +52,14 @@ pub data Button { item: Item, group: Size, extent: Extent, importance: Importanc
 // An important button has its presses counted, and may have a budget for them.
 pub type Importance = ordinary | important(budget: Int?)
 
-// The buttons that a name stands for. Aiming at it means the first of them that's shown.
-pub data Region { name: Text, buttons: List<Size> }
+// The buttons that a name stands for. Aiming at it means the first of them that's shown. The name
+// of a screen or a dialog has none, and stands for a layer.
+pub data Region { name: Text, buttons: List<Size>, layer: Size? }
 
 // A key goes to the first of its targets that's available.
 pub data Override { line: Int, press: Press, targets: List<Target> }
 
-pub type Target = region(Size) | nearest | stay | close | leave
+pub type Target = region(Size) | open(region: Size) | nearest | stay | close | leave
 
 pub data Point { x: Int, y: Int }
 pub data Extent { width: Int, height: Int }
