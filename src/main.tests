@@ -389,3 +389,107 @@ test "a closed dialog is checked where it can be opened, and reported if it neve
     expect run_command("check title.tv") == CommandResult { exit_code: 1, stdout: "{expected}\n" }
   })
 }
+
+test "a shared dialog is no way out, unless back or an arrow leaves from it" with scenarios {
+  films = `
+    screen films {
+      row hero at 60,40 size 200x60 gap 20 { button play button info ok @open details }
+      row all at 60,200 size 200x170 gap 20 up @stay ok @open details { button film repeat 3 }
+      dialog details closed {
+        row actions at 650,540 size 300x80 gap 20 { button watch ok @leave button share ok @open sharing }
+      }
+      dialog sharing closed { button send at 650,540 size 300x80 }
+    }
+    `
+  away = `
+    screen films {
+      row hero at 60,40 size 200x60 gap 20 { button play button info ok @open details }
+      row all at 60,200 size 200x170 gap 20 up @stay ok @open details { button film repeat 3 }
+      dialog details closed {
+        row actions at 650,540 size 300x80 gap 20 { button watch ok @leave button share ok @open sharing }
+      }
+      dialog sharing closed { button send at 650,540 size 300x80 right @leave }
+    }
+    `
+  expected = `
+    films.tv:3: trap: the region around film1 has no exit
+      presses: down, starting on play
+      region: film1, film2, film3
+    films.tv: 1 problem in 8 buttons and 1 combination
+    away.tv: 0 problems in 8 buttons and 1 combination
+    `
+  with_tool(() => {
+    write_file("films.tv", films)
+    write_file("away.tv", away)
+    expect run_command("check films.tv away.tv")
+      == CommandResult { exit_code: 1, stdout: "{expected}\n" }
+  })
+}
+
+test "a trap among the openers and one in their dialog are both reported" with scenarios {
+  layout = `
+    screen store {
+      button home at 60,40 size 200x60
+      row offers at 60,200 size 200x80 gap 20 up @stay { button trailer button rent ok @open pin }
+      dialog pin closed back @stay {
+        button cancel at 700,300 size 100x80 ok @close
+        row digits at 700,400 size 100x80 up @stay { button digit repeat 3 }
+      }
+    }
+    `
+  expected = `
+    store.tv:3: trap: the region around trailer has no exit
+      presses: down, starting on home
+      region: trailer, rent
+    store.tv:6: trap: the region around digit1 has no exit
+      presses: down right ok down, starting on home
+      region: digit1, digit2, digit3
+    store.tv: 2 problems in 7 buttons and 1 combination
+    `
+  with_tool(() => {
+    write_file("store.tv", layout)
+    expect run_command("check store.tv") == CommandResult { exit_code: 1, stdout: "{expected}\n" }
+  })
+}
+
+test "OK in an opened dialog is a way out where its opener's dialog starts" with scenarios {
+  paid = `
+    screen home {
+      condition due fixed
+      button play at 60,300 size 200x80
+      dialog billing when due back @stay {
+        row choices at 650,500 size 300x80 gap 20 { button why button pay ok @open sure }
+      }
+      dialog sure closed {
+        row answers at 650,500 size 300x80 gap 20 { button no ok @close button yes ok @leave }
+      }
+    }
+    `
+  stuck = `
+    screen home {
+      condition due fixed
+      button play at 60,300 size 200x80
+      dialog billing when due back @stay {
+        row choices at 650,500 size 300x80 gap 20 { button why button pay ok @open sure }
+      }
+      dialog sure closed {
+        row answers at 650,500 size 300x80 gap 20 { button no ok @close button yes ok @close }
+      }
+    }
+    `
+  expected = `
+    paid.tv: 0 problems in 5 buttons and 2 combinations
+    stuck.tv:5: trap: the region around why has no exit
+      when: due (1 of 2 combinations)
+      example: due
+      presses: none, since the highlight starts on why
+      region: why, pay
+    stuck.tv: 1 problem in 5 buttons and 2 combinations
+    `
+  with_tool(() => {
+    write_file("paid.tv", paid)
+    write_file("stuck.tv", stuck)
+    expect run_command("check paid.tv stuck.tv")
+      == CommandResult { exit_code: 1, stdout: "{expected}\n" }
+  })
+}

@@ -1,5 +1,6 @@
 // Regions that a viewer can get into, but not out of.
 import graph { Graph }
+import ./dialog_exits { inherits_exit, lists_exits }
 import ./movement { Movement }
 import ./outlook { Outlook, has_no_exit, is_part_of }
 import ./routes { Routes }
@@ -12,12 +13,16 @@ spec fn has_home(movement: Movement, buttons: [Size]) -> Bool {
   movement.home is some(button) and buttons.has(button)
 }
 
-// OK on one of these buttons goes to another screen, and that button's own screen or dialog starts
-// among them. That's the only time when it's a way out.
+// Back or an arrow goes to another screen, from a dialog that this button opens.
+spec fn opens_way_out(movement: Movement, from: Size) -> Bool {
+  any key: Press { key != :ok and inherits_exit(movement, from, key) }
+}
+
+// OK goes to another screen, on one of these buttons or in a dialog that it opens, and that
+// button's own screen or dialog starts among them. That's the only time when it's a way out.
 spec fn has_ok_exit(movement: Movement, buttons: [Size]) -> Bool {
   any from in buttons {
-    movement.moves.get(from) is some(moves)
-      and moves.get(Int(Press.ok)) is some(:leave)
+    (movement.move_at(from, :ok) is some(:leave) or inherits_exit(movement, from, :ok))
       and movement.entries.get(from) is some(some(entry))
       and buttons.has(entry)
   }
@@ -30,6 +35,7 @@ pub spec fn is_real(trap: Trap, movement: Movement) -> Bool {
     and has_no_exit(movement, trap.buttons)
     and not has_home(movement, trap.buttons)
     and not has_ok_exit(movement, trap.buttons)
+    and every button in trap.buttons { not opens_way_out(movement, button) }
 }
 
 // A viewer can get in among these buttons, and then has neither a way out nor a way home.
@@ -37,16 +43,23 @@ pub spec fn strands(movement: Movement, buttons: [Size]) -> Bool {
   has_no_exit(movement, buttons)
     and not has_home(movement, buttons)
     and not has_ok_exit(movement, buttons)
+    and (every button in buttons { not opens_way_out(movement, button) })
     and any button in buttons { movement.reaches(button) }
 }
 
-// Settles the buttons that lead home, or off the screen. OK to another screen doesn't count here.
-fn settle_ways_out(movement: Movement) -> Outlook {
+// The button isn't home, and isn't a way out for whichever region it's in.
+spec fn is_confined(movement: Movement, from: Size) -> Bool {
+  from != movement.home
+    and not opens_way_out(movement, from)
+    and every press: Press { movement.step(from, press) is not none }
+}
+
+// Settles the buttons that lead home, back to an opener or off the screen. OK to another screen
+// doesn't count here.
+fn settle_ways_out(movement: Movement, inherited: [List<Press>]) -> Outlook {
+  proved require lists_exits(inherited, movement)
   claim result.movement == movement
-  claim every from, is_settled in result.is_settled {
-    is_settled
-      or (from != movement.home and every press: Press { movement.step(from, press) is not none })
-  }
+  claim every from, is_settled in result.is_settled { is_settled or is_confined(movement, from) }
 
   claim every region: List<Size> {
     if strands(movement, region) {
@@ -56,7 +69,9 @@ fn settle_ways_out(movement: Movement) -> Outlook {
 
   var outlook = Outlook(movement)
   for from in 0..movement.moves.size {
-    if from == movement.home or Press.all.any(press => movement.after(from, press) is none) {
+    if from == movement.home
+        or Press.all.any(press => movement.after(from, press) is none)
+        or inherited[from].any(key => key != :ok) {
       outlook.settle(from)
     }
   }
@@ -78,12 +93,13 @@ fn deepest_first(movement: Movement, buttons: [Size]) -> List<Size> {
   buttons.sorted_by(button => depths[button])
 }
 
-fn can_leave_by_ok(movement: Movement, buttons: [Size]) -> Bool {
+fn can_leave_by_ok(movement: Movement, inherited: [List<Press>], buttons: [Size]) -> Bool {
+  proved require lists_exits(inherited, movement)
   claim result == has_ok_exit(movement, buttons)
 
   inside = Set.of(buttons)
   buttons.any(
-    from => movement.move(from, :ok) is :leave
+    from => (movement.move(from, :ok) is :leave or inherited[from].has(:ok))
       and movement.entries[from] is some(entry)
       and inside.has(entry)
   )
@@ -91,7 +107,7 @@ fn can_leave_by_ok(movement: Movement, buttons: [Size]) -> Bool {
 
 // A trap is a set of buttons that all lead to each other and nowhere else. The one that has the
 // home button is where a viewer belongs, and isn't a trap. Nor is one where a dialog starts, if OK
-// leads from it to another screen.
+// leads from it to another screen. Opening a dialog leads nowhere, since the viewer comes back.
 pub fn find(routes: Routes) -> List<Trap> {
   claim every trap in result { is_real(trap, routes.movement) }
 
@@ -103,7 +119,8 @@ pub fn find(routes: Routes) -> List<Trap> {
   }
 
   movement = routes.movement
-  var outlook = settle_ways_out(movement), suspects = List<Size>()
+  inherited = dialog_exits.find(movement)
+  var outlook = settle_ways_out(movement, inherited), suspects = List<Size>()
   for button, is_settled in outlook.is_settled {
     if not is_settled and routes.count_to(button) is not none { suspects.push(button) }
   }
@@ -120,8 +137,7 @@ pub fn find(routes: Routes) -> List<Trap> {
     }
 
     invariant every from, is_settled in outlook.is_settled {
-      is_settled
-        or (from != movement.home and every press: Press { movement.step(from, press) is not none })
+      is_settled or is_confined(movement, from)
     }
 
     invariant every region: List<Size> {
@@ -135,7 +151,7 @@ pub fn find(routes: Routes) -> List<Trap> {
 
     buttons = outlook.region_from(suspect)
     outlook.settle(suspect)
-    if can_leave_by_ok(movement, buttons) { continue }
+    if can_leave_by_ok(movement, inherited, buttons) { continue }
 
     way_in = routes.way_to_any(buttons)
     prove way_in is not none  // So the claims don't lean on the panic below.

@@ -88,3 +88,28 @@ test "a way out at a dialog's start doesn't hide the traps beyond it" {
   expect find(Routes(movement))
     == [Trap { buttons: [1], presses: [:up] }, Trap { buttons: [2], presses: [:down] }]
 }
+
+// Home leads one way to 1, whose right key opens a dialog that starts on 2.
+fn opener(edges: [(Size, Press, Move)]) -> Movement {
+  movement_of(
+    5,
+    edges + [(0, :down, :focus(1)), (1, :right, :open(2)), (2, :back, :close_to_opener)],
+  )
+}
+
+test "an opener has the keys to another screen from each dialog below it, and OK is no way out" {
+  press = each(Press.all)
+  movement = Movement {
+    ..opener([(2, :up, :open(3)), (3, press, :leave)]),
+    entries: [0, 0, 2, 3, none],
+  }
+
+  expected: List<Trap> = if press == :ok { [Trap { buttons: [1], presses: [:down] }] } else { [] }
+  expect find(Routes(movement)) == expected
+}
+
+test "a key in a dialog only counts for its opener if presses there lead to it" {
+  movement =
+    opener([(3, :left, :leave), (0, :up, :open(4)), (4, :left, :leave), (4, :ok, :open(2))])
+  expect find(Routes(movement)) == [Trap { buttons: [1], presses: [:down] }]
+}
