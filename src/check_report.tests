@@ -119,10 +119,7 @@ fn write_out(sketch: Sketch, expected: Paragraph) -> Text {
   (lines + expected.details).join("\n  ")
 }
 
-// Some slips show in only one layout of a hundred, so each seed makes several.
-test "the whole report matches the model's on random layouts" (seed: u64) {
-  set_time_limit(120s)
-  sketch = Sketch(seed *% 8 +% u64(each(0..8)))
+fn expect_models_report(sketch: Sketch) {
   expected = model_report.report_for(sketch)
   problems = expected.problems.map(problem => write_out(sketch, problem))
   counts = expected.press_counts.map(count => write_out(sketch, count))
@@ -135,4 +132,15 @@ test "the whole report matches the model's on random layouts" (seed: u64) {
   expect printed_problems.sorted() == problems.sorted()
   expect printed_problems.map(text => text.cut(':').0.to_int() else panic("no line")).is_sorted()
   expect printed == printed_problems + counts + [totals]
+}
+
+// Some slips show in only one layout of a hundred, so each seed makes several.
+test "the whole report matches the model's on random layouts" (seed: u64) {
+  set_time_limit(120s)
+  expect_models_report(Sketch(seed *% 8 +% u64(each(0..8))))
+}
+
+test "the whole report matches the model's where keys open dialogs" (seed: u64) {
+  set_time_limit(120s)
+  expect_models_report(Sketch(seed *% 8 +% u64(each(0..8)), has_openers: true))
 }

@@ -6,7 +6,7 @@ pub data World { sketch: Sketch, values: List<Bool> }
 
 // `lost` holds the layer that has nothing to highlight, and `misaimed` the part whose override it
 // is.
-type Outcome = at(Size) | gone | lost(Size) | misaimed(Size)
+type Outcome = at(Size) | opens(Size) | returns | gone | lost(Size) | misaimed(Size)
 
 // A part, and then the parts that it's inside.
 pub fn World.lineage(self, part: Size) -> List<Size> {
@@ -46,10 +46,21 @@ fn World.entry(self, layer: Size) -> Size? {
 }
 
 fn World.enter_before(self, part: Size) -> Outcome {
-  layer = @parts()[..part]
-      .last_where(index => @sketch.parts[index].parent is none and @is_shown(index))
-    else panic("layer0 is open")
+  layer = @parts()[..part].last_where(
+    index => @sketch.parts[index].parent is none
+      and not @sketch.parts[index].is_closed
+      and @is_shown(index)
+  ) else panic("layer0 is open")
   if @entry(layer) is some(button) { :at(button) } else { :lost(layer) }
+}
+
+fn World.close(self, layer: Size) -> Outcome {
+  if @sketch.parts[layer].is_closed { :returns } else { @enter_before(layer) }
+}
+
+fn World.aim(self, target: Text, layer: Size) -> Outcome? {
+  name = target.strip_prefix("@open ") else return :at(try @named([target], layer))
+  :opens(try @entry(@sketch.parts.find_where(part => part.name == name) else panic("it exists")))
 }
 
 // The stretch of one axis that a button covers.
@@ -118,18 +129,18 @@ fn World.press(self, from: Size, key: Str) -> Outcome {
         "@stay" => return :at(from)
         "@nearest" => return :at(nearest else from)
         "@leave" => return :gone
-        "@close" => return @enter_before(layer)
-        else => if @named([target], layer) is some(to) { return :at(to) }
+        "@close" => return @close(layer)
+        else => if @aim(target, layer) is some(outcome) { return outcome }
       }
     }
 
     return :misaimed(owner)
   }
 
-  if key == "back" and layer > 0 { @enter_before(layer) } else { :at(nearest else from) }
+  if key == "back" and layer > 0 { @close(layer) } else { :at(nearest else from) }
 }
 
-// Finds every button that's within 0 presses, then within 1, and so on.
+// Finds every button that's within 0 presses, then within 1, and so on, without opening a dialog.
 fn distances(outcomes: Map<Size, List<Outcome>>, start: Size) -> Map<Size, Int> {
   var found: Map<Size, Int> = Map.of_pairs([(start, 0)])
   for presses in 1..outcomes.size {
@@ -153,37 +164,71 @@ fn World.outcomes(self) -> Map<Size, List<Outcome>> {
   )
 }
 
-// Improves on the ways to the buttons until none can be made shorter, or use earlier keys.
-pub fn World.ways(self) -> Map<Size, Way> {
-  :at(start) = @enter_before(@sketch.parts.size) else return Map()
-  outcomes = @outcomes()
-  var best: Map<Size, Way> = Map.of_pairs([(start, Way { start, keys: [] })])
-  for _ in 0..outcomes.size {
-    for from in best.keys() {
-      for key, outcome in outcomes[from] {
-        :at(to) = outcome else continue
-        way = best[from].then(key)
-        if best.get(to) is some(known) and known.order() <= way.order() { continue }
-        best[to] = way
+// Tries every key on every button, under every stack of openers that a viewer can bring to it,
+// shorter ways and earlier keys first. It stops if the dialog that `start` is in goes to an opener.
+fn ways_from(outcomes: Map<Size, List<Outcome>>, start: Size) -> Map<Size, Way> {
+  var best = Map<Size, Way>(), seen = Set<List<Size>>(), queue = Deque<(List<Size>, Way)>()
+  queue.push_back(([start], Way { start, keys: [] }))
+  while queue.pop_front() is some((stack, way)) {
+    if stack.is_empty() or seen.has(stack) { continue }
+
+    seen.add(stack)
+    button = stack[stack.size - 1]
+    openers = stack[..stack.size - 1]
+    if not best.has(button) { best[button] = way }
+    for key, outcome in outcomes[button] {
+      next: List<Size> = match outcome {
+        :at(to) => openers + [to]
+        :opens(to) => stack + [to]
+        :returns => openers
+        :gone | :lost(_) | :misaimed(_) => continue
       }
+
+      if not seen.has(next) { queue.push_back((next, way.then(key))) }
     }
   }
 
   best
 }
 
+pub fn World.ways(self) -> Map<Size, Way> {
+  :at(start) = @enter_before(@sketch.parts.size) else return Map()
+  ways_from(@outcomes(), start)
+}
+
+// The keys that a button counts as having for `@leave`, from the dialogs that it opens.
+fn borrowed_keys(outcomes: Map<Size, List<Outcome>>, button: Size) -> List<Size> {
+  var found = List<Size>()
+  for outcome in outcomes[button] {
+    :opens(start) = outcome else continue
+    for inner in ways_from(outcomes, start).keys() {
+      for key, there in outcomes[inner] {
+        if there == :gone { found.push(key) }
+      }
+    }
+  }
+
+  found
+}
+
 fn Way.then(self, key: Size) -> Way { Way { ..self, keys: @keys + [key] } }
 
 fn Way.order(self) -> (Int, List<Size>) { (@keys.size, @keys) }
 
-// `results` has the outcome of each key on a button of the region.
-fn World.has_way_out(self, button: Size, results: [Outcome], region: [Size]) -> Bool {
+fn World.has_way_out(
+  self,
+  button: Size,
+  outcomes: Map<Size, List<Outcome>>,
+  region: [Size],
+) -> Bool {
   layer = @lineage(button)[2]
-  for key, outcome in results {
+  var results = borrowed_keys(outcomes, button).map(key => (key, Outcome.gone))
+  for key, outcome in outcomes[button] { results.push((key, outcome)) }
+  for (key, outcome) in results {
     is_way_out = match outcome {
       :gone if keys[key] == "ok" => layer > 0 and region.any(other => other == @entry(layer))
-      :gone | :lost(_) => true
-      :at(_) | :misaimed(_) => false
+      :gone | :lost(_) | :returns => true
+      :at(_) | :opens(_) | :misaimed(_) => false
     }
 
     if is_way_out { return true }
@@ -212,8 +257,8 @@ pub fn World.facts(self, worlds: [World]) -> List<Fact> {
   }
 
   outcomes = @outcomes()
-  reached = distances(outcomes, start)
-  ways = @ways()
+  ways = ways_from(outcomes, start)
+  reached = Map.of(ways.keys(), button => (button, ways[button].keys.size))
   var facts = List<Fact>(), losses = List<(Size, Way)>()
   for button, results in outcomes {
     layer = @lineage(button)[2]
@@ -239,7 +284,7 @@ pub fn World.facts(self, worlds: [World]) -> List<Fact> {
   onward = Map.of(reached.keys(), button => (button, distances(outcomes, button).keys().sorted()))
   for button, region in onward {
     is_closed = region.all(other => onward.get(other) == region)
-      and not region.any(other => @has_way_out(other, outcomes[other], region))
+      and not region.any(other => @has_way_out(other, outcomes, region))
     if is_closed and not region.any(other => other == @entry(0)) {
       facts.push(:trap(region, region.map(other => ways[other]).sorted_by(way => way.order())[0]))
     }

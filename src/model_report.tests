@@ -37,6 +37,8 @@ fn Study.layer_of(self, part: Size) -> Size { @worlds[0].lineage(part).reversed(
 fn Study.hidden_target(self, owner: Size, key: Str, targets: [Text]) -> Paragraph {
   here = @layer_of(owner)
   reasons = targets.map(name => {
+    if name.strip_prefix("@open ") is some(dialog) { return "{dialog} (hidden)" }
+
     there = @layer_of(@sketch.parts.find_where(part => part.name == name) else panic("it exists"))
     if there < here { return "{name} (behind the dialog layer{here})" }
     if there > here { "{name} (in the closed dialog layer{there})" } else { "{name} (hidden)" }

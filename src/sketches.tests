@@ -24,6 +24,7 @@ pub data Part {
   columns: Int = 1,
   gap: Int = 0,
   budget: Int? = none,
+  is_closed: Bool = false,
 }
 
 pub table Requirement | text: Str {
@@ -73,10 +74,45 @@ fn add_group(edit parts: List<Part>, edit rng: Rng, layer: Size, is_uniform: Boo
   }
 }
 
-pub fn Sketch.new(seed: u64) -> Sketch {
+// Makes most of the dialogs closed, and has keys open them. Ways to another screen are thinned out,
+// or nearly every opener would have one.
+fn add_openers(edit parts: List<Part>, edit rng: Rng) {
+  var later = List<Text>()
+  for edit part in parts {
+    if part.kind != :dialog or rng.below(4) == 0 { continue }
+
+    part.is_closed = true
+    later.push(part.name)
+    if rng.below(2) == 0 { part.when = [] }
+  }
+
+  for edit part in parts {
+    later.retain(name => name != part.name)
+    if part.kind == :dialog and rng.below(3) == 0 { part.overrides["back"] = ["@stay"] }
+    if rng.below(2) == 0 {
+      part.overrides.retain((_, targets) => not targets.has("@leave"))
+    }
+
+    if part.kind == :lone or later.is_empty() { continue }
+
+    while rng.below(5) < 2 {
+      edit targets = part.overrides.get_or_insert(keys[min(rng.below(9), 5)], [])
+      last = if targets.any(target => target is "@stay" | "@nearest" | "@leave" | "@close") {
+        targets.size - 1
+      } else {
+        targets.size
+      }
+
+      targets.insert(rng.below(last + 1), "@open {later[rng.below(later.size)]}")
+    }
+  }
+}
+
+pub fn Sketch.new(seed: u64, has_openers: Bool = false) -> Sketch {
   var rng = random.new(seed), parts = List<Part>()
   is_uniform = rng.below(3) == 0
-  for _ in 0..=rng.below(3) {
+  dialogs = if has_openers { 1 + rng.below(4) } else { rng.below(3) }
+  for _ in 0..=dialogs {
     layer = parts.size
     kind: Kind = if layer == 0 { :screen } else { :dialog }
     parts.push(Part { kind, name: "layer{layer}", parent: none })
@@ -118,6 +154,8 @@ pub fn Sketch.new(seed: u64) -> Sketch {
     }
   }
 
+  if has_openers { add_openers(edit parts, edit rng) }
+
   is_fixed = List.filled_by(3, _ => rng.below(3) == 0)
   Sketch { parts, is_fixed, requirement: Requirement.all[max(rng.below(6) - 2, 0)] }
 }
@@ -134,6 +172,7 @@ fn Part.options(self) -> Text {
     text += " when {@when.map(all => write_all_of(all)).join(" or ")}"
   }
 
+  if @is_closed { text += " closed" }
   if @size is some((width, height)) { text += " size {width}x{height}" }
   if not @start.is_empty() { text += " start {@start.join(" or ")}" }
   if not @fallback.is_empty() { text += " fallback {@fallback.join(" or ")}" }
