@@ -5,6 +5,8 @@ import ./screen { Press }
 
 // A viewer can get to a button on which this key goes to another screen.
 pub spec fn reaches_exit(movement: Movement, key: Press) -> Bool {
+  opaque
+
   any button in 0..movement.moves.size {
     movement.reaches(button) and movement.move_at(button, key) is some(:leave)
   }
@@ -23,43 +25,71 @@ pub spec fn lists_exits(exits: [List<Press>], movement: Movement) -> Bool {
   }
 }
 
+fn can_leave_by(routes: Routes, key: Press) -> Bool {
+  claim result == reaches_exit(routes.movement, key)
+
+  for button in 0..routes.movement.moves.size {
+    if routes.count_to(button) is not none and routes.movement.move(button, key) is :leave {
+      return true
+    }
+  }
+
+  false
+}
+
 fn exits_in_reach(movement: Movement) -> List<Press> {
   claim every key: Press { result.has(key) == reaches_exit(movement, key) }
 
   routes = Routes(movement)
-  var keys = List<Press>()
-  for button in 0..movement.moves.size {
-    if routes.count_to(button) is none { continue }
-
-    for key in Press.all {
-      if movement.move(button, key) is :leave { keys.push_unique(key) }
-    }
-  }
-
-  keys
+  Press.all.filter(key => can_leave_by(routes, key))
 }
 
 // Where the dialogs start that these moves open.
 fn opened_by(moves: [Move]) -> List<Size> {
+  claim every start: Size {
+    result.has(start) == any move in moves { move == :open(start) }
+  }
+
   moves.filter_map(move => if move is :open(start) { some(start) } else { none })
 }
 
-// Lists the keys for each button. A dialog is searched once, however many buttons share it.
-pub fn find(movement: Movement) -> List<List<Press>> {
-  claim lists_exits(result, movement)
-
-  opened = movement.moves.map(moves => opened_by(moves))
-  if opened.all(starts => starts.is_empty()) { return List.filled(opened.size, []) }
-
-  var inside = copy movement, by_start = Map<Size, List<Press>>()
-  for starts in opened {
-    for start in starts {
-      if by_start.has(start) { continue }
-
-      inside.start = start
-      by_start[start] = exits_in_reach(inside)
+// Searches each dialog once, however many buttons share it.
+fn exits_by_start(movement: Movement, starts: [Size]) -> Map<Size, List<Press>> {
+  claim every start in starts { result.has(start) }
+  claim every start, keys in result {
+    every key: Press {
+      keys.has(key) == reaches_exit(Movement { ..movement, start }, key)
     }
   }
 
-  opened.map(starts => starts.flat_map(start => by_start[start]))
+  var inside = copy movement, found = Map<Size, List<Press>>()
+  for start in starts {
+    if found.has(start) { continue }
+
+    inside.start = start
+    found[start] = exits_in_reach(inside)
+  }
+
+  found
+}
+
+fn exits_through(moves: [Move], exits: Map<Size, List<Press>>) -> List<Press> {
+  claim every key: Press {
+    result.has(key) == any move in moves {
+      move is :open(start) and exits.get(start) is some(keys) and keys.has(key)
+    }
+  }
+
+  Press.all.filter(key => moves.any(move => move is :open(start) and exits[start].has(key)))
+}
+
+// Lists the keys for each button.
+pub fn find(movement: Movement) -> List<List<Press>> {
+  claim lists_exits(result, movement)
+
+  starts = movement.moves.flat_map(moves => opened_by(moves))
+  if starts.is_empty() { return List.filled(movement.moves.size, []) }
+
+  exits = exits_by_start(movement, starts)
+  movement.moves.map(moves => exits_through(moves, exits))
 }

@@ -31,5 +31,10 @@ proof fn route_arrives(routes: Routes, button: Size, count: Int) {
 proof fn nothing_is_shorter(routes: Routes, presses: [Press]) {
   claim is_within(routes.arrivals, routes.movement.follow(presses), presses.size)
 
+  // Closing a dialog is no shortcut, since its opener had been reached already.
+  claim every button in routes.movement.trail(presses) {
+    is_within(routes.arrivals, button, presses.size)
+  }
+
   if presses.size > 0 { nothing_is_shorter(routes, presses[..presses.size - 1]) }
 }
