@@ -3,6 +3,8 @@ import ./geometry
 import ./scene { Scene, is_open, is_shown }
 import ./screen { Item, Override, Press, Screen, Target }
 
+part trails
+
 pub type Move =
   | stay
   | focus(Size)

@@ -38,6 +38,22 @@ pub spec fn is_real(trap: Trap, movement: Movement) -> Bool {
     and every button in trap.buttons { not opens_way_out(movement, button) }
 }
 
+// Whatever a viewer presses in a trap, they're only ever on one of its buttons, or in dialogs that
+// they opened from one.
+pub proof fn no_dialog_is_an_escape(trap: Trap, movement: Movement, more: [Press]) {
+  require is_real(trap, movement)
+
+  spec depth = movement.trail(trap.presses).size - 1
+  spec trail = movement.trail(trap.presses + more)
+  claim trail.size == 0 or (trail.get(depth) is some(button) and trap.buttons.has(button))
+
+  if more.size > 0 {
+    no_dialog_is_an_escape(trap, movement, more[..more.size - 1])
+    prove (trap.presses + more)[..trap.presses.size + more.size - 1]
+      == trap.presses + more[..more.size - 1]
+  }
+}
+
 // A viewer can get in among these buttons, and then has neither a way out nor a way home.
 pub spec fn strands(movement: Movement, buttons: [Size]) -> Bool {
   has_no_exit(movement, buttons)
