@@ -493,3 +493,58 @@ test "OK in an opened dialog is a way out where its opener's dialog starts" with
       == CommandResult { exit_code: 1, stdout: "{expected}\n" }
   })
 }
+
+test "a wrong use of closed or @open is refused with its place" with scenarios {
+  unmarked = `
+    screen s {
+      button a at 0,0 size 100x50 ok @open options
+      dialog options { button b at 0,0 size 100x50 }
+    }
+    `
+  itself = `
+    screen s {
+      button a at 0,0 size 100x50 ok @open options
+      dialog options closed { button b at 0,0 size 100x50 ok @open options }
+    }
+    `
+  earlier = `
+    screen s {
+      button a at 0,0 size 100x50 ok @open second
+      dialog first closed { button b at 0,0 size 100x50 }
+      dialog second closed { button c at 0,0 size 100x50 ok @open first }
+    }
+    `
+  button = `
+    screen s {
+      button a at 0,0 size 100x50 ok @open a
+    }
+    `
+  unknown = `
+    screen s {
+      button a at 0,0 size 100x50 ok @open nowhere
+    }
+    `
+  row = `
+    screen s {
+      row r closed at 0,0 size 100x50 { button a }
+    }
+    `
+  expected = """
+    reachable: unmarked.tv:2:40: options isn't a `closed` dialog
+    reachable: itself.tv:3:64: a dialog can only open those written after it
+    reachable: earlier.tv:4:63: a dialog can only open those written after it
+    reachable: button.tv:2:40: a isn't a `closed` dialog
+    reachable: unknown.tv:2:40: nothing is named nowhere
+    reachable: row.tv:2:9: a row can't have `closed`
+    """
+  with_tool(() => {
+    write_file("unmarked.tv", unmarked)
+    write_file("itself.tv", itself)
+    write_file("earlier.tv", earlier)
+    write_file("button.tv", button)
+    write_file("unknown.tv", unknown)
+    write_file("row.tv", row)
+    expect run_command("check unmarked.tv itself.tv earlier.tv button.tv unknown.tv row.tv")
+      == CommandResult { exit_code: 2, stderr: "{expected}\n" }
+  })
+}

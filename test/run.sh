@@ -73,6 +73,35 @@ expect_line 'picker.tv:7: trap: the region around film1 has no exit'
 expect_line '  when: titled and picking (1 of 4 combinations)'
 expect_line 'picker.tv: 1 problem in 5,002 buttons and 4 combinations'
 
+# There are over seven billion ways to stack the openers of the last dialog.
+cat > nested.tv <<'END'
+screen deep {
+  grid films at 0,0 size 100x50 columns 10 ok @open d1 { button film repeat 300 }
+  dialog d1 closed ok @open d2 { column list1 at 0,0 size 100x50 { button item1_ repeat 30 } }
+  dialog d2 closed ok @open d3 { column list2 at 0,0 size 100x50 { button item2_ repeat 30 } }
+  dialog d3 closed ok @open d4 { column list3 at 0,0 size 100x50 { button item3_ repeat 30 } }
+  dialog d4 closed ok @open d5 { column list4 at 0,0 size 100x50 { button item4_ repeat 30 } }
+  dialog d5 closed ok @open d6 { column list5 at 0,0 size 100x50 { button item5_ repeat 30 } }
+  dialog d6 closed { row answers at 0,0 size 100x50 { button no button yes important within 7 } }
+}
+END
+check nested.tv 0
+expect_line 'nested.tv:8: press count: yes takes 7 presses'
+expect_line '  presses: ok ok ok ok ok ok right, starting on film1'
+expect_line 'nested.tv: 0 problems in 452 buttons and 1 combination'
+
+# The only way out of 3,000 films is in the last of 2,000 dialogs, each of which opens the next.
+{
+  echo 'screen s { button home at 0,0 size 10x10'
+  echo 'grid films at 0,20 size 10x10 columns 100 up @stay ok @open d1 { button film repeat 3000 }'
+  for n in $(seq 1999); do
+    echo "dialog d$n closed { button next$n at 0,0 size 10x10 ok @open d$((n + 1)) }"
+  done
+  echo 'dialog d2000 closed { button last at 0,0 size 10x10 left @leave important } }'
+} > chain.tv
+check chain.tv 0
+expect_line 'chain.tv:2002: press count: last takes 2,001 presses'
+
 # Each of 14 conditions adds a button to one trap.
 {
   echo 'screen flags {'
