@@ -140,6 +140,13 @@ pub fn Routes.count_to(self, button: Size) -> Size? {
 
   claim every count: Size { @movement.takes(count, button) == (result == count) }
 
+  // The last two claims are about walks of any length, and a search seldom finds this step itself.
+  prove every walk: Walk {
+    is_within(@arrivals, @movement.follow(walk.presses), walk.presses.size)
+  } by {
+    nothing_is_shorter(self, walk.presses)
+  }
+
   (try @arrivals[button]).count
 }
 
