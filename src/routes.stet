@@ -59,6 +59,7 @@ pub fn Routes.new(movement: Movement) -> Routes {
 
     var next = List<Size>()
     for done, from in frontier {
+      // The buttons of a ring are all equally far from the start.
       invariant every button in frontier { count_at(arrivals, button) == count }
       invariant every button in 0..arrivals.size {
         is_explored(movement, arrivals, button) or frontier[done..].has(button) or next.has(button)
@@ -133,6 +134,7 @@ pub fn Routes.count_to(self, button: Size) -> Size? {
   claim every theirs: List<Press> {
     if @movement.follow(theirs) == button { result is some(count) and count <= theirs.size }
   } by {
+    // This is an induction on their presses.
     nothing_is_shorter(self, theirs)
   }
 

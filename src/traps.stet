@@ -49,8 +49,6 @@ pub proof fn no_dialog_is_an_escape(trap: Trap, movement: Movement, more: [Press
 
   if more.size > 0 {
     no_dialog_is_an_escape(trap, movement, more[..more.size - 1])
-    prove (trap.presses + more)[..trap.presses.size + more.size - 1]
-      == trap.presses + more[..more.size - 1]
   }
 }
 
