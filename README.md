@@ -28,7 +28,8 @@ some, and 2 if a file can't be read or understood.
 
 `graph` prints a table for each combination, with each button's press count and where each key
 leads. `.` is a key that does nothing, `!` an override with no available target, and `-` a button
-that can't be reached. Paste a finding's `example` after `--when` to see the graph behind it.
+that can't be reached. `@open:BUTTON` opens a dialog on that button, and `@close:(opener)` goes back
+to whichever opened it. Paste a finding's `example` after `--when` to see the graph behind it.
 
 ## Describing a screen
 
@@ -63,6 +64,7 @@ ASCII letters, digits, `_` and `-`.
 | `size WxH` | a group or a button | The size of each button. |
 | `gap N`, `columns N` | a group, a grid | The space between buttons, and how many go on a line. |
 | `when FORMULA` | all but the screen | When it's shown. A group closes up around a hidden button. |
+| `closed` | a dialog | It starts closed, and [a key opens it](#dialogs-that-a-key-opens). |
 | `repeat N` | a button in a group | Makes `film1` to `filmN`. |
 | `important`, `important within N` | a button | Counts the presses that highlight it. |
 | `start A or B` | the screen or a dialog | Where the highlight begins. Otherwise it's the first button shown. |
@@ -75,7 +77,20 @@ Pixels go up to 2,147,483,647, and counts to 65,535.
 
 Of several targets, the first that's available is used, and a group stands for its first button
 that's shown. An override's last target may be `@nearest` (go by geometry), `@stay`, `@close` (the
-dialog) or `@leave` (for another screen).
+dialog) or `@leave` (for another screen). `@open NAME` may come anywhere in its list.
+
+### Dialogs that a key opens
+
+    button buy at 60,300 size 200x80 ok @open sign_in or @leave
+    dialog sign_in closed when not signed_in { button code at 700,400 size 300x80 }
+
+`@open` names a `closed` dialog, and is available if that dialog's `when` holds and it shows a
+button. The screen can open any `closed` dialog, and a dialog only those written after it.
+
+Opening takes one press, which counts, and always begins on the dialog's start. Closing it goes back
+to the button that opened it, so many buttons can share one. It's checked in each combination where
+the viewer can open it, and its buttons are reported if they never can. `graph` lists it wherever
+its `when` holds.
 
 ## How the highlight moves
 
@@ -87,7 +102,8 @@ leftmost, and the first in the file.
 A button's override always applies. A group's applies when the key wouldn't move within the group,
 and a screen's or dialog's when geometry finds nothing. Without an override, OK does nothing, and
 back only closes a dialog. Write `back @leave` if leaving the screen should count as a way out. A
-later dialog is in front of an earlier one, and closing it goes to the start of what's behind it.
+later dialog is in front of an earlier one, and closing it goes to the start of what's open behind
+it, unless a key opened it.
 
 The time taken grows with the number of combinations times the square of the number of buttons. 250
 buttons take about 2 seconds with 10 free conditions, and 30 with 14. Each free condition doubles
@@ -96,12 +112,16 @@ Conditions that others decide cost little, in whatever order they're declared.
 
 ## What counts as a way out
 
-A region is a set of buttons that all lead to each other. A key that goes to a button outside it is
-a way out. So is closing a dialog by any key, and `@leave` on back or an arrow.
+A region is a set of buttons, of the screen or of one dialog, that all lead to each other. A key
+that moves to a button outside it is a way out. So is closing a dialog by any key, and `@leave` on
+back or an arrow.
 
 OK that leads to `@leave` mostly isn't, since a viewer who opens a film comes back to the same tile.
 It only counts for the region that holds the start of its own dialog, in that combination. So a
 dialog that starts among buttons such as Pay or Quit passes. `graph` shows `@leave` either way.
+
+Opening a dialog is no way out, since the viewer comes back. But if presses in it, or in those that
+it opens, can reach a key that leads to `@leave`, the opening button counts as having that key.
 
 ## What's proved, and what's tested
 
@@ -118,21 +138,28 @@ These are proved for every screen, once it has been read, and for every run that
   closing it, and then never passes another that's open. It starts somewhere if a button is in
   front, and closing a dialog only loses it if there's none behind.
 - The start that the trap search uses for a dialog is where the highlight really comes into it, at
-  first or when another closes.
+  first, when another closes or when a key opens it.
+- The highlight only gets into a `closed` dialog by a key that opens it. Closing that dialog goes
+  back to the button that opened it, whatever was pressed in between. That `@open` names a later
+  `closed` dialog is checked each time it's used.
 - Where no override applies, an arrow goes to the button that "How the highlight moves" prefers, and
   only stays if it has none to consider. Back closes a dialog, and OK does nothing.
 - A tie has one winner. Two buttons only rank equally if their top left corners coincide, and then
   the first wins.
 
-**Findings and counts,** across all the combinations, for the graph that was derived for each:
+**Findings and counts,** across all the combinations, for the graph that was derived for each. The
+presses may open and close any dialogs, to any depth:
 
 - No presses lead to a button that's called unreachable, in any combination that its finding lists.
   None leads, in any combination, to one that "every combination hides or covers".
 - A button that's shown and has no route is reported in each combination where a viewer can get to
   another button of its screen or dialog. One that has no route in any combination is reported too.
 - Each trap's presses are a shortest way into it in its example. No key leads from it to a button
-  outside it or loses the highlight, and none but OK leads to another screen. It never holds the
-  screen's own start, nor both a button whose OK leaves and the start of that button's dialog.
+  outside it, except by opening a dialog, or loses the highlight. None but OK leads to another
+  screen. It never holds the screen's own start, nor both a button whose OK leaves and the start of
+  that button's dialog. Here a button also has the keys to `@leave` that its dialogs can reach.
+- Whatever is pressed in a trap, the only buttons that are highlighted are its own, and those of
+  dialogs opened from it.
 - Wherever a viewer can get among buttons like those, a trap is reported around one of them, in that
   combination. So after a clean report, they can't get stuck among buttons whose only way out is OK
   to another screen, unless their screen or dialog starts among them.
@@ -148,14 +175,16 @@ is checked, even if a viewer could have closed it before the conditions changed.
 The proofs stop at the findings and counts, before they're put into words. The rest is only tested:
 
 - Reading the file, and placing the buttons.
-- What an override does where it applies, and which button a screen or dialog starts on.
+- What an override does where it applies, including which dialog it opens, and which button a screen
+  or dialog starts on.
 - Hidden targets and vanishing selections, including that none is missed.
-- That a trap's region leaves out the buttons on the way to it.
+- That a trap's region leaves out the buttons on the way to it, and lies in one screen or dialog.
 - Which of two equally short routes is given, and which buttons share a finding.
 - The `when` summaries, the words that are printed, and the choice of combinations by
   `graph --when`.
 - How long it takes. A tangle of `require` lines can still be slow, though it allows little.
 
 The tests use examples, and compare the whole of `check`'s report with a separate, plain model's on
-random layouts. Those have every kind of group and buttons of many sizes, but only three conditions,
-and no `repeat`. The model borrows the `when` summaries, which are tested by themselves.
+random layouts. Those have every kind of group, buttons of many sizes and up to four dialogs, but
+only three conditions, and no `repeat`. The model tries every stack of opened dialogs. It borrows
+the `when` summaries, which are tested by themselves.
