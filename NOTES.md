@@ -2,7 +2,10 @@
 
 ## Open questions
 
-None.
+- Should `@close to NAME` be able to move the highlight from a `closed` dialog? Its ticket allows it
+  in any dialog, but rule 10 says that closing such a dialog goes back to its opener. The rule is
+  kept: if NAME is shown, the dialog closes to its opener and not to NAME. So if a real screen does
+  jump to NAME from there, `check` doesn't follow that jump.
 
 ## Rules that always hold
 
@@ -22,6 +25,8 @@ None.
    only way out is OK to another screen, unless their screen or dialog starts among them.
 10. Closing a dialog that I opened puts me back on the button that I opened it from, so a shared
     dialog is never a shortcut or an escape to another button.
+11. The button that `graph` shows for a closing key is the one that the counts and the findings'
+    presses go on from.
 
 ## Other rules
 
@@ -35,8 +40,13 @@ None.
 - A `closed` dialog is only checked in the combinations where the viewer can open it.
 - A button counts as having each key to `@leave` that presses can reach in the dialogs it opens,
   even if that key is in a trap there.
-- A hidden target that's a button of another dialog is worded by the file's order: "behind the
+- A plain hidden target that's a button of another dialog is worded by the file's order: "behind the
   dialog" if that one is earlier, even if it's `closed`, and "in the closed dialog" if it's later.
+- `@close to NAME` closes only its own dialog, so by rule 2 NAME isn't available while another open
+  dialog covers it. Nor does it open a `closed` dialog that NAME is in.
+- The reason for a `@close to` that isn't available is "hidden" if no button of NAME is shown, even
+  if that's by its dialog's `when`. Otherwise it's "in the closed dialog", or "behind the dialog"
+  that would come to the front. An override has a finding for each set of reasons.
 - While a dialog can't be closed, nothing behind it is reported for that combination.
 - OK that leads to `@leave` is a way out only for the region that holds the start of its own dialog,
   in that combination. A region's buttons all lead to each other, so a Pay button that has no way
