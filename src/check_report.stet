@@ -1,6 +1,7 @@
 // Puts a survey into words.
 import ./conditions { Combination }
 import ./findings { Finding, Problem, Route }
+import ./misses { Miss }
 import ./press_counts { PressCount }
 import ./screen { Screen }
 import ./summary
@@ -10,20 +11,18 @@ fn list_names(screen: Screen, buttons: [Size]) -> Text {
   buttons.map(button => screen.name_of(button)).join(", ")
 }
 
-// Names a region that isn't available from `layer`, and says why it isn't.
-fn unavailable(screen: Screen, layer: Size, index: Size) -> Text {
-  region = screen.regions[index]
-  reason = match region.buttons.first().map(button => screen.layer_of(button)) {
-    some(other) if other < layer => "behind the dialog {screen.layers[layer].item.name}"
-    some(other) if other > layer => "in the closed dialog {screen.layers[other].item.name}"
-    else => "hidden"
+fn describe_miss(screen: Screen, miss: Miss) -> Text {
+  reason = match miss.reason {
+    :hidden => "hidden"
+    :behind(dialog) => "behind the dialog {screen.layers[dialog].item.name}"
+    :in_closed(dialog) => "in the closed dialog {screen.layers[dialog].item.name}"
   }
 
-  "{region.name} ({reason})"
+  "{screen.regions[miss.region].name} ({reason})"
 }
 
-fn misaimed(screen: Screen, key: Str, layer: Size, regions: [Size]) -> Text {
-  "hidden target: {key} is aimed at {regions.map(region => unavailable(screen, layer, region)).join(" or ")}"
+fn misaimed(screen: Screen, key: Str, missed: [Miss]) -> Text {
+  "hidden target: {key} is aimed at {missed.map(miss => describe_miss(screen, miss)).join(" or ")}"
 }
 
 fn headline(screen: Screen, problem: Problem) -> Text {
@@ -34,16 +33,11 @@ fn headline(screen: Screen, problem: Problem) -> Text {
     :trap(buttons) => "trap: the region around {screen.name_of(buttons[0])} has no exit"
     :too_far(button, budget) =>
       "too far: {screen.name_of(button)} takes more than {budget.with_noun("press", "presses")}"
-    :misaimed(layer, override) => {
-      regions = override.targets.filter_map(target => if target is :region(index) | :open(index) {
-        some(index)
-      } else {
-        none
-      })
-
-      misaimed(screen, override.press.name, layer, regions)
+    :misaimed(_, override, missed) => misaimed(screen, override.press.name, missed)
+    :misaimed_start(layer) => {
+      missed = screen.layers[layer].start.map(region => misses.of_region(screen, layer, region))
+      misaimed(screen, "start", missed)
     }
-    :misaimed_start(layer) => misaimed(screen, "start", layer, screen.layers[layer].start)
     :nothing_to_highlight(layer) =>
       "vanishing selection: {screen.layers[layer].item.name} has no button to highlight"
     :vanishes(buttons, _) =>

@@ -1,5 +1,6 @@
 // Looks for problems in one combination of conditions.
 import ./findings { Route, Sighting }
+import ./misses
 import ./movement { Movement }
 import ./outlook { is_part_of }
 import ./routes { Routes }
@@ -97,11 +98,13 @@ pub fn route_to(routes: Routes, button: Size) -> Route {
 }
 
 // Finds the keys on a button that are aimed at nothing available.
-fn misaimed_keys(screen: Screen, movement: Movement, button: Size) -> List<Sighting> {
+fn misaimed_keys(scene: Scene, movement: Movement, button: Size) -> List<Sighting> {
   claim every sighting in result { sighting.is_borne_out(movement) }
 
   Press.all.filter_map(press => if movement.move(button, press) is :misaimed(override) {
-    some(Sighting { problem: :misaimed(screen.layer_of(button), override) })
+    layer = scene.screen.layer_of(button)
+    missed = misses.of_override(scene, layer, override)
+    some(Sighting { problem: :misaimed(layer, override, missed) })
   } else {
     none
   })
@@ -189,7 +192,7 @@ pub fn inspect(scene: Scene, routes: Routes) -> Inspection {
 
   for button, status in statuses {
     if status is :reached | :unreachable {
-      sightings.append(misaimed_keys(screen, routes.movement, button))
+      sightings.append(misaimed_keys(scene, routes.movement, button))
     }
   }
 

@@ -1,0 +1,27 @@
+// Why a target isn't available.
+import ./scene { Scene }
+import ./screen { Override, Screen }
+
+pub type Reason = hidden | behind(dialog: Size) | in_closed(dialog: Size)
+
+pub data Miss { region: Size, reason: Reason }
+
+// For a region that the highlight can't move to while `layer` stays in front.
+pub fn of_region(screen: Screen, layer: Size, region: Size) -> Miss {
+  reason: Reason = match screen.regions[region].buttons.first().map(to => screen.layer_of(to)) {
+    some(other) if other < layer => :behind(layer)
+    some(other) if other > layer => :in_closed(other)
+    else => :hidden
+  }
+
+  Miss { region, reason }
+}
+
+// For an override that has no available target.
+pub fn of_override(scene: Scene, layer: Size, override: Override) -> List<Miss> {
+  override.targets.map(target => match target {
+    :region(region) => of_region(scene.screen, layer, region)
+    :open(region) => Miss { region, reason: :hidden }
+    :nearest | :stay | :close | :leave => panic("this target is always available")
+  })
+}
