@@ -28,6 +28,34 @@ test "a target in another layer is explained" {
     `
 }
 
+test "a button that a dialog can't close to has its reason in each combination" {
+  layout = `
+    screen s {
+      condition shown fixed condition asking fixed
+      row r at 0,0 size 9x9 { button a ok @open menu button b when shown }
+      dialog form when asking { button field at 0,0 size 9x9 }
+      dialog menu closed { button item at 0,0 size 9x9 }
+      dialog tip {
+        button go at 0,0 size 9x9
+          ok @close to b
+          up @close to field or a
+          down @close to item
+      }
+    }
+    `
+  expect report_for(layout) == `
+    f:8: hidden target: ok is aimed at b (hidden)
+      when: not shown (2 of 4 combinations)
+    f:8: hidden target: ok is aimed at b (behind the dialog form)
+      when: shown and asking (1 of 4 combinations)
+    f:9: hidden target: up is aimed at field (hidden) or a (behind the dialog tip)
+      when: not asking (2 of 4 combinations)
+    f:10: hidden target: down is aimed at item (in the closed dialog menu)
+      when: always
+    f: 4 problems in 5 buttons and 4 combinations
+    `
+}
+
 test "a dialog that never closes is a trap, and covers the screen for good" {
   layout = `
     screen s {

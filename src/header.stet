@@ -66,9 +66,11 @@ fn eat_press(edit input: Scanner) -> Press? {
   none
 }
 
-fn Parser.read_region(edit self) -> Size {
-  @names.refer_to(words.read_word(edit @input, "the name of a button, a row, a column or a grid"))
+fn read_region_name(edit input: Scanner) -> Word {
+  words.read_word(edit input, "the name of a button, a row, a column or a grid")
 }
+
+fn Parser.read_region(edit self) -> Size { @names.refer_to(read_region_name(edit @input)) }
 
 fn Parser.read_regions(edit self) -> List<Size> {
   var regions: List<Size> = [@read_region()]
@@ -87,7 +89,11 @@ fn Parser.read_target(edit self, layer: Size) -> Target {
     "nearest" => :nearest
     "stay" => :stay
     "close" if layer == 0 => fail @error_at(word, "there's no dialog to close here")
-    "close" => :close
+    "close" => if words.eat_keyword(edit @input, "to") {
+      :close_to(@names.refer_behind(read_region_name(edit @input), layer))
+    } else {
+      :close
+    }
     "leave" => :leave
     else => fail @error_at(word, "expected {expected}")
   }
@@ -97,9 +103,9 @@ fn Parser.read_override(edit self, press: Press, layer: Size) -> Override {
   line = @lines.line_at(@input.offset())
   var targets: List<Target> = [@read_target(layer)]
   while words.eat_keyword(edit @input, "or") {
-    if targets.last() is not some(:region(_) | :open(_)) {
+    if targets.last() is not some(:region(_) | :open(_) | :close_to(_)) {
       fail @input.error(
-        "except for `@open`, a target with `@` is always available, so it has to come last"
+        "except for `@open` and `@close to`, a target with `@` is always available, so it has to come last"
       )
     }
 
@@ -145,7 +151,7 @@ fn Parser.read_header(edit self, kind: Kind, layer: Size) -> Header {
   if kind is :screen | :dialog {
     @names.declare_layer(@input, name, layer)
   } else {
-    @names.declare(@input, name)
+    @names.declare(@input, name, layer)
   }
 
   var header = Header { kind, name, item: Item { name: name.text, line } }, seen = List<Text>()

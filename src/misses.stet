@@ -17,11 +17,23 @@ pub fn of_region(screen: Screen, layer: Size, region: Size) -> Miss {
   Miss { region, reason }
 }
 
+// For a region that the dialog `layer` can't close to.
+fn of_closing(scene: Scene, layer: Size, region: Size) -> Miss {
+  reason: Reason = match scene.first_shown(region).map(to => scene.screen.layer_of(to)) {
+    none => :hidden
+    some(other) if scene.screen.layers[other].starts_closed => :in_closed(other)
+    some(_) => :behind(scene.layer_behind(layer))
+  }
+
+  Miss { region, reason }
+}
+
 // For an override that has no available target.
 pub fn of_override(scene: Scene, layer: Size, override: Override) -> List<Miss> {
   override.targets.map(target => match target {
     :region(region) => of_region(scene.screen, layer, region)
     :open(region) => Miss { region, reason: :hidden }
+    :close_to(region) => of_closing(scene, layer, region)
     :nearest | :stay | :close | :leave => panic("this target is always available")
   })
 }

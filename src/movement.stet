@@ -263,6 +263,16 @@ fn close(scene: Scene, layer: Size) -> Move {
   :close(entry(scene, scene.layer_behind(layer)))
 }
 
+// Returns none unless the region shows a button, which closing this one dialog would uncover. But a
+// dialog that a key opened always goes back to its opener, or it would be a shortcut.
+fn close_to(scene: Scene, layer: Size, region: Size) -> Move? {
+  to = try scene.first_shown(region)
+  if scene.screen.layers[layer].starts_closed { return :close_to_opener }
+  if scene.screen.layer_of(to) != scene.layer_behind(layer) { return none }
+
+  :close(to)
+}
+
 // Returns none unless the dialog's `when` holds and it shows a button.
 fn open(scene: Scene, layer: Size, region: Size) -> Move? {
   if scene.screen.regions[region].layer is some(dialog)
@@ -279,6 +289,7 @@ fn aim(scene: Scene, layer: Size, target: Target, nearest: Size?) -> Move? {
   match target {
     :region(region) => :focus(try scene.first_focusable([region], layer))
     :open(region) => open(scene, layer, region)
+    :close_to(region) => close_to(scene, layer, region)
     :nearest => if nearest is some(to) { :focus(to) } else { :stay }
     :stay => :stay
     :close => close(scene, layer)

@@ -163,3 +163,57 @@ test "a dialog that's hidden, or shows no button, gives way to the next target" 
   expect play(layout, false, "ok") == "a gone"
   expect play(layout, false, "up") == "a misaimed:3"
 }
+
+test "a dialog closes to the first named button that's shown, or else the next target is tried" {
+  layout = `
+    screen s {
+      condition on
+      button first at 0,0 size 9x9
+      row r at 0,20 size 9x9 { button extra when on button tile repeat 2 }
+      dialog d ok @close to r up @close to tile down @close to extra or @close {
+        button go at 0,0 size 9x9 left @close to extra right @close to extra or @close to tile2
+      }
+    }
+    `
+  expect play(layout, true, each("ok", "down", "left", "right")) == "go extra"
+  expect play(layout, each(false, true), "up") == "go tile1"
+  expect play(layout, each(false, true), "back") == "go first"
+  expect play(layout, false, "ok") == "go tile1"
+  expect play(layout, false, "down") == "go first"
+  expect play(layout, false, "right") == "go tile2"
+  expect play(layout, false, "left") == "go misaimed:6"
+}
+
+test "closing to a button never passes a dialog that's open, or opens one" {
+  layout = `
+    screen s {
+      condition on
+      row r at 0,0 size 9x9 { button a button b }
+      dialog lower when on { row q at 0,0 size 9x9 { button x button y } }
+      dialog menu closed { button item at 0,0 size 9x9 }
+      dialog upper ok @close to b up @close to b or @close down @close to y left @close to item {
+        button go at 0,0 size 9x9
+      }
+    }
+    `
+  expect play(layout, true, "ok") == "go misaimed:6"
+  expect play(layout, true, "up") == "go x"
+  expect play(layout, true, "down back") == "go y a"
+  expect play(layout, false, each("ok", "up")) == "go b"
+  expect play(layout, false, "down") == "go misaimed:6"
+  expect play(layout, each(false, true), "left") == "go misaimed:6"
+}
+
+test "a dialog that a key opened closes to its opener, whichever shown button is named" {
+  layout = `
+    screen s {
+      condition on
+      row r at 0,0 size 9x9 ok @open outer { button a button b button c when on }
+      dialog outer closed up @close to c { button x at 0,0 size 9x9 ok @open inner }
+      dialog inner closed up @close to a { button y at 0,0 size 9x9 }
+    }
+    `
+  expect play(layout, true, "right ok ok up up") == "a b x y x b"
+  expect play(layout, true, "ok up") == "a x a"
+  expect play(layout, false, "ok up") == "a x misaimed:4"
+}

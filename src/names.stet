@@ -3,7 +3,7 @@ import scan { Scanner }
 import ./screen { Layer, Region }
 import ./words { Word }
 
-type Meaning = undeclared | layer(Size) | buttons
+type Meaning = undeclared | layer(Size) | buttons(layer: Size)
 
 type Entry {
   region: Size,
@@ -12,10 +12,14 @@ type Entry {
   first_use: Size? = none,  // The offset of the first target that takes it for buttons.
 }
 
-// The name after an `@open`, and the layer that it's written in.
-data Opening { name: Word, layer: Size }
+// The name after an `@open` or a `@close to`, and the layer that it's written in.
+data Mention { name: Word, layer: Size }
 
-pub type Names { entries: Map<Text, Entry>, openings: List<Opening> = [] }
+pub type Names {
+  entries: Map<Text, Entry>,
+  openings: List<Mention> = [],
+  closings: List<Mention> = [],
+}
 
 pub fn Names.new() -> Names { Names { entries: Map() } }
 
@@ -32,7 +36,9 @@ pub fn Names.declare_layer(edit self, input: Scanner, name: Word, layer: Size) {
   @declare_as(input, name, :layer(layer))
 }
 
-pub fn Names.declare(edit self, input: Scanner, name: Word) { @declare_as(input, name, :buttons) }
+pub fn Names.declare(edit self, input: Scanner, name: Word, layer: Size) {
+  @declare_as(input, name, :buttons(layer))
+}
 
 // Says that a declared name stands for the buttons in `first..end`.
 pub fn Names.assign(edit self, name: Str, first: Size, end: Size) {
@@ -49,8 +55,14 @@ pub fn Names.refer_to(edit self, name: Word) -> Size {
 
 // The same, for the name after an `@open` that's written in `layer`.
 pub fn Names.refer_to_dialog(edit self, name: Word, layer: Size) -> Size {
-  @openings.push(Opening { name, layer })
+  @openings.push(Mention { name, layer })
   @entries.get_or_insert(name.text, Entry { region: @entries.size }).region
+}
+
+// The same, for the name after a `@close to` that's written in `layer`.
+pub fn Names.refer_behind(edit self, name: Word, layer: Size) -> Size {
+  @closings.push(Mention { name, layer })
+  @refer_to(name)
 }
 
 // A layer can only open those after it, so no dialog is ever open twice.
@@ -63,10 +75,20 @@ pub fn Names.check_openings(self, input: Scanner, layers: [Layer]) {
         if dialog > opening.layer { continue }
         "a dialog can only open those written after it"
       }
-      :layer(_) | :buttons => "{name} isn't a `closed` dialog"
+      :layer(_) | :buttons(_) => "{name} isn't a `closed` dialog"
     }
 
     fail input.error_at(opening.name.offset, message)
+  }
+}
+
+// A dialog can only close to what's behind it. `regions` refuses the names that aren't of buttons.
+pub fn Names.check_closings(self, input: Scanner) {
+  for closing in @closings {
+    name = closing.name.text
+    if @entries[name].meaning is :buttons(layer) and layer >= closing.layer {
+      fail input.error_at(closing.name.offset, "{name} isn't on the screen or in an earlier dialog")
+    }
   }
 }
 
@@ -77,7 +99,7 @@ pub fn Names.regions(self, input: Scanner) -> List<Region> {
     match entry.meaning {
       :undeclared => fail input.error_at(offset, "nothing is named {name}")
       :layer(_) => fail input.error_at(offset, "{name} isn't a button, a row, a column or a grid")
-      :buttons => {}
+      :buttons(_) => {}
     }
   }
 

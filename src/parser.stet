@@ -27,6 +27,7 @@ pub fn parse(text: Str) -> Screen {
   parser.read_layer(:screen)
   parser.input.expect_end()
   parser.names.check_openings(parser.input, parser.screen.layers)
+  parser.names.check_closings(parser.input)
   Screen {
     ..parser.screen,
     rule: :all_of(parser.requirements),
@@ -136,7 +137,7 @@ fn Parser.add_buttons(edit self, head: Header, group_extent: Extent?) {
   if head.repeat is some(copies) {
     for index in 0..copies {
       name = "{head.name.text}{index + 1}"
-      @names.declare(@input, Word { ..head.name, text: name })
+      @names.declare(@input, Word { ..head.name, text: name }, @screen.groups[group].layer)
       @names.assign(name, first + index, first + index + 1)
       @screen.buttons.push(Button { ..button, item: Item { ..head.item, name } })
     }

@@ -93,7 +93,7 @@ test "a target that could never work is refused" {
   expect refusal(`row r back @quit`)
     == "2:13: expected open, nearest, stay, close or leave after `@`"
   expect refusal(`row r up @stay or r`)
-    == "2:18: except for `@open`, a target with `@` is always available, so it has to come last"
+    == "2:18: except for `@open` and `@close to`, a target with `@` is always available, so it has to come last"
   expect refusal(`row r up r up r`) == "2:12: `up` is given twice"
 }
 
@@ -158,6 +158,51 @@ test "anything may still be named closed or open" {
       `condition closed dialog open when closed start closed { button closed at 0,0 size 9x9 }`,
       `row closed at 0,0 size 9x9 { button open ok open or closed fallback closed }`,
       `row open at 0,0 ok @open closed or open {} dialog closed closed {}`,
+    )
+  ) == "accepted"
+}
+
+// The override is in a dialog that has others before and after it.
+fn closing_refusal(targets: Str) -> Text {
+  before = `dialog early { row r at 0,0 size 9x9 { button tile repeat 2 } row bare at 0,0 {} }`
+  own = `{ row own at 0,0 size 9x9 { button here repeat 2 } row vacant at 0,0 {} }`
+  after = `dialog late { button b at 0,0 size 9x9 row empty at 0,0 {} } button a at 0,0 size 9x9`
+  refusal("{before} dialog d\nok {targets}\n{own} {after}")
+}
+
+test "a dialog closes to buttons of the screen or of an earlier dialog, anywhere in the list" {
+  name = each("a", "r", "tile", "tile2", "bare")
+  expect closing_refusal("@close to {name}") == "accepted"
+  expect closing_refusal("here or @close to {name} or @close to a or own or @close") == "accepted"
+  expect closing_refusal("@close or @close to {name}")
+    .starts_with("3:13: except for `@open` and `@close to`")
+}
+
+test "a dialog can't close to itself or a later one, even to a group with no buttons" {
+  name = each("own", "here", "here2", "vacant", "b", "empty")
+  expect closing_refusal("@close to {name}")
+    == "3:14: {name} isn't on the screen or in an earlier dialog"
+}
+
+test "a dialog can't close to a screen or a dialog by its name" {
+  name = each("s", "early", "d", "late")
+  expect closing_refusal("@close to {name}")
+    == "3:14: {name} isn't a button, a row, a column or a grid"
+}
+
+test "@close to needs a dialog, and a name that exists" {
+  expect closing_refusal("@close to nowhere") == "3:14: nothing is named nowhere"
+  expect closing_refusal("@close to @stay")
+    == "3:14: expected the name of a button, a row, a column or a grid"
+  expect refusal(`row r at 0,0 ok @close to r {}`) == "2:18: there's no dialog to close here"
+}
+
+test "anything may still be named to" {
+  expect refusal(
+    each(
+      `button to at 0,0 size 9x9 dialog d ok @close to to or to or @close {}`,
+      `row top at 0,0 {} dialog to ok @close to top {}`,
+      `condition to dialog d ok @close when to start to { row to at 0,0 ok @close {} }`,
     )
   ) == "accepted"
 }

@@ -83,6 +83,11 @@ pub fn Scene.first_focusable(self, regions: [Size], layer: Size) -> Size? {
   none
 }
 
+// The first button of a region that's shown, whatever may cover it.
+pub fn Scene.first_shown(self, region: Size) -> Size? {
+  @screen.regions[region].buttons.first_where(button => @rects[button] is not none)
+}
+
 // The layer that comes to the front once this one, and any in front of it, have closed. It's never
 // a dialog that takes a key to open.
 pub fn Scene.layer_behind(self, layer: Size) -> Size {

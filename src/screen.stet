@@ -59,7 +59,14 @@ pub data Region { name: Text, buttons: List<Size>, layer: Size? }
 // A key goes to the first of its targets that's available.
 pub data Override { line: Int, press: Press, targets: List<Target> }
 
-pub type Target = region(Size) | open(region: Size) | nearest | stay | close | leave
+pub type Target =
+  | region(Size)
+  | open(region: Size)
+  | close_to(region: Size)
+  | nearest
+  | stay
+  | close
+  | leave
 
 pub data Point { x: Int, y: Int }
 pub data Extent { width: Int, height: Int }
