@@ -548,3 +548,262 @@ test "a wrong use of closed or @open is refused with its place" with scenarios {
       == CommandResult { exit_code: 2, stderr: "{expected}\n" }
   })
 }
+
+test "graph shows the button that a key closes a dialog to" with scenarios {
+  layout = `
+    screen details {
+      row actions at 0,0 size 100x50 gap 10 { button play button trailer button rate button subtitles }
+      dialog tip {
+        row answers at 0,200 size 100x50 gap 10 { button show_me ok @close to subtitles button skip ok @close }
+      }
+    }
+    `
+  expected = `
+    details starts on show_me
+    button     presses  up  down  left     right      back         ok
+    play       1        .   .     .        trailer    .            .
+    trailer    2        .   .     play     rate       .            .
+    rate       2        .   .     trailer  subtitles  .            .
+    subtitles  1        .   .     rate     .          .            .
+    show_me    0        .   .     .        skip       @close:play  @close:subtitles
+    skip       1        .   .     show_me  .          @close:play  @close:play
+    `
+  with_tool(() => {
+    write_file("tip.tv", layout)
+    expect run_command("graph tip.tv") == CommandResult { stdout: "{expected}\n" }
+  })
+}
+
+test "counts and budgets go on from the button that a dialog closes to" with scenarios {
+  layout = `
+    screen details {
+      row actions at 0,0 size 100x50 gap 10 {
+        button play button trailer button episodes
+        button rate important within 1
+        button subtitles important within 1
+      }
+      dialog tip { button show_me at 0,200 size 100x50 ok @close to subtitles }
+    }
+    `
+  expected = `
+    counts.tv:4: too far: rate takes more than 1 press
+      presses: ok left, starting on show_me
+    counts.tv:4: press count: rate takes 2 presses
+      presses: ok left, starting on show_me
+    counts.tv:5: press count: subtitles takes 1 press
+      presses: ok, starting on show_me
+    counts.tv: 1 problem in 6 buttons and 1 combination
+    `
+  with_tool(() => {
+    write_file("counts.tv", layout)
+    expect run_command("check counts.tv") == CommandResult { exit_code: 1, stdout: "{expected}\n" }
+  })
+}
+
+test "a dialog closes to its first available target in each combination" with scenarios {
+  layout = `
+    screen home {
+      condition online fixed
+      condition watching fixed
+      button search at 0,0 size 100x50
+      row films at 0,100 size 100x50 gap 10 when online { button resume when watching button film repeat 2 }
+      dialog welcome {
+        button go at 0,300 size 100x50 ok @close to films or @close down @close to resume or @close to film2 up @close to film or @stay
+      }
+    }
+    `
+  expected = `
+    home starts on go when not online and not watching
+    button  presses  up  down  left  right  back           ok
+    search  1        .   .     .     .      .              .
+    go      0        .   !     .     .      @close:search  @close:search
+
+    home starts on go when not online and watching
+    button  presses  up  down  left  right  back           ok
+    search  1        .   .     .     .      .              .
+    go      0        .   !     .     .      @close:search  @close:search
+
+    home starts on go when online and not watching
+    button  presses  up            down          left   right  back           ok
+    search  1        .             film1         .      .      .              .
+    film1   1        search        .             .      film2  .              .
+    film2   1        search        .             film1  .      .              .
+    go      0        @close:film1  @close:film2  .      .      @close:search  @close:film1
+
+    home starts on go when online and watching
+    button  presses  up            down           left    right  back           ok
+    search  1        .             resume         .       film2  .              .
+    resume  1        search        .              .       film1  .              .
+    film1   1        search        .              resume  film2  .              .
+    film2   2        .             .              film1   .      .              .
+    go      0        @close:film1  @close:resume  .       .      @close:search  @close:resume
+    `
+  with_tool(() => {
+    write_file("list.tv", layout)
+    expect run_command("graph list.tv") == CommandResult { stdout: "{expected}\n" }
+  })
+}
+
+test "a dialog stays open if the button that it closes to is hidden" with scenarios {
+  layout = `
+    screen home {
+      condition watching fixed
+      row hero at 0,0 size 100x50 gap 10 { button play button resume when watching }
+      dialog welcome back @stay ok @close to resume {
+        button go at 0,200 size 100x50
+      }
+    }
+    `
+  expected = `
+    hidden.tv:4: hidden target: ok is aimed at resume (hidden)
+      when: not watching (1 of 2 combinations)
+    hidden.tv:5: trap: the region around go has no exit
+      when: not watching (1 of 2 combinations)
+      example: not watching
+      presses: none, since the highlight starts on go
+      region: go
+    hidden.tv: 2 problems in 3 buttons and 2 combinations
+    `
+  with_tool(() => {
+    write_file("hidden.tv", layout)
+    expect run_command("check hidden.tv") == CommandResult { exit_code: 1, stdout: "{expected}\n" }
+  })
+}
+
+test "a trap that a dialog closes into is reported" with scenarios {
+  layout = `
+    screen home {
+      button play at 0,0 size 100x50 down @stay
+      row legal at 0,500 size 100x50 gap 10 up @stay { button terms button privacy }
+      dialog notice {
+        row answers at 0,200 size 100x50 gap 10 { button agree ok @close button read ok @close to privacy }
+      }
+    }
+    `
+  expected = `
+    trap.tv:3: trap: the region around terms has no exit
+      presses: right ok, starting on agree
+      region: terms, privacy
+    trap.tv: 1 problem in 5 buttons and 1 combination
+    `
+  with_tool(() => {
+    write_file("trap.tv", layout)
+    expect run_command("check trap.tv") == CommandResult { exit_code: 1, stdout: "{expected}\n" }
+  })
+}
+
+test "a dialog closes to a button of an earlier one, even if that's named to" with scenarios {
+  layout = `
+    screen gift {
+      button send at 0,0 size 100x50
+      dialog form {
+        row fields at 0,100 size 100x50 gap 10 { button from ok @close button to }
+      }
+      dialog warning back @close to to { button fix at 0,200 size 100x50 ok @close }
+    }
+    `
+  expected = `
+    gift starts on fix
+    button  presses  up  down  left  right  back         ok
+    send    2        .   .     .     .      .            .
+    from    1        .   .     .     to     @close:send  @close:send
+    to      1        .   .     from  .      @close:send  .
+    fix     0        .   .     .     .      @close:to    @close:from
+    `
+  with_tool(() => {
+    write_file("names.tv", layout)
+    expect run_command("graph names.tv") == CommandResult { stdout: "{expected}\n" }
+  })
+}
+
+fn closing_to(name: Str) -> Text {
+  """
+    screen s \{
+      button a at 0,0 size 100x50
+      dialog first \{ button b at 0,0 size 100x50 ok @close to {name} }
+      dialog second \{ button c at 0,0 size 100x50 }
+    }
+    """
+}
+
+test "a wrong use of @close to is refused with its place" with scenarios {
+  outside = `
+    screen s {
+      button a at 0,0 size 100x50 ok @close to a
+    }
+    `
+  expected = `
+    reachable: own.tv:3:59: b isn't on the screen or in an earlier dialog
+    reachable: later.tv:3:59: c isn't on the screen or in an earlier dialog
+    reachable: unknown.tv:3:59: nothing is named nowhere
+    reachable: screen.tv:3:59: s isn't a button, a row, a column or a grid
+    reachable: missing.tv:3:60: expected the name of a button, a row, a column or a grid
+    reachable: outside.tv:2:35: there's no dialog to close here
+    `
+  with_tool(() => {
+    write_file("own.tv", closing_to("b"))
+    write_file("later.tv", closing_to("c"))
+    write_file("unknown.tv", closing_to("nowhere"))
+    write_file("screen.tv", closing_to("s"))
+    write_file("missing.tv", closing_to(""))
+    write_file("outside.tv", outside)
+    expect run_command("check own.tv later.tv unknown.tv screen.tv missing.tv outside.tv")
+      == CommandResult { exit_code: 2, stderr: "{expected}\n" }
+  })
+}
+
+test "closing to a button doesn't move its dialog's start, so OK is no way out there"
+    with scenarios {
+  layout = `
+    screen home {
+      button play at 0,0 size 100x50
+      dialog billing back @stay {
+        column steps at 0,100 size 100x50 { button cancel ok @close button pay up @stay ok @leave }
+      }
+      dialog tip back @stay { button go at 0,300 size 100x50 ok @close to pay }
+    }
+    `
+  expected = `
+    pay.tv:2: unreachable: every combination hides or covers play
+    pay.tv:4: unreachable: no presses lead to cancel
+    pay.tv:4: trap: the region around pay has no exit
+      presses: ok, starting on go
+      region: pay
+    pay.tv: 3 problems in 4 buttons and 1 combination
+    `
+  with_tool(() => {
+    write_file("pay.tv", layout)
+    expect run_command("check pay.tv") == CommandResult { exit_code: 1, stdout: "{expected}\n" }
+  })
+}
+
+test "@close to makes a shared dialog neither a shortcut nor an escape" with scenarios {
+  layout = `
+    screen s {
+      row top at 0,0 size 100x50 { button play ok @open menu button rate button info button subtitles }
+      button film at 0,100 size 100x50 up @stay right @stay ok @open menu
+      dialog menu closed { button show_me at 0,200 size 100x50 ok @close to subtitles }
+    }
+    `
+  graph = `
+    s starts on play
+    button     presses  up  down  left  right      back             ok
+    play       0        .   film  .     rate       .                @open:show_me
+    rate       1        .   film  play  info       .                .
+    info       2        .   .     rate  subtitles  .                .
+    subtitles  3        .   .     info  .          .                .
+    film       1        .   .     .     .          .                @open:show_me
+    show_me    1        .   .     .     .          @close:(opener)  @close:(opener)
+    `
+  report = `
+    menu.tv:3: trap: the region around film has no exit
+      presses: down, starting on play
+      region: film
+    menu.tv: 1 problem in 6 buttons and 1 combination
+    `
+  with_tool(() => {
+    write_file("menu.tv", layout)
+    expect run_command("graph menu.tv") == CommandResult { stdout: "{graph}\n" }
+    expect run_command("check menu.tv") == CommandResult { exit_code: 1, stdout: "{report}\n" }
+  })
+}
