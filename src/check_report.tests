@@ -172,3 +172,11 @@ test "the whole report matches the model's where keys open dialogs" (seed: u64) 
   set_time_limit(120s)
   expect_models_report(Sketch(seed *% 8 +% u64(each(0..8)), has_openers: true))
 }
+
+test "the whole report matches the model's where keys close dialogs to buttons" (seed: u64) {
+  set_time_limit(120s)
+  variant = each(0..8)
+  expect_models_report(
+    Sketch(seed *% 8 +% u64(variant), has_openers: variant % 2 == 1, has_closers: true)
+  )
+}

@@ -58,7 +58,37 @@ fn World.close(self, layer: Size) -> Outcome {
   if @sketch.parts[layer].is_closed { :returns } else { @enter_before(layer) }
 }
 
+// The first button with this name, or in a group with it, that's shown.
+fn World.stands_for(self, name: Str) -> Size? {
+  @buttons().first_where(
+    button => @is_shown(button) and @lineage(button).any(part => @sketch.parts[part].name == name)
+  )
+}
+
+// Why a viewer wouldn't see a name's button once just the dialog `layer` had closed, if they
+// wouldn't. In a dialog that a key opened, the name only has to be shown.
+pub fn World.obstacle(self, name: Str, layer: Size) -> Text? {
+  button = @stands_for(name) else return "hidden"
+  if @sketch.parts[layer].is_closed { return none }
+
+  there = @lineage(button)[2]
+  if @sketch.parts[there].is_closed { return "in the closed dialog layer{there}" }
+
+  cover = try @parts()[there + 1..layer].last_where(
+    part => @sketch.parts[part].kind == :dialog
+      and not @sketch.parts[part].is_closed
+      and @is_shown(part)
+  )
+  "behind the dialog layer{cover}"
+}
+
 fn World.aim(self, target: Text, layer: Size) -> Outcome? {
+  if target.strip_prefix("@close to ") is some(behind) {
+    if @obstacle(behind, layer) is not none { return none }
+
+    return if @sketch.parts[layer].is_closed { :returns } else { :at(try @stands_for(behind)) }
+  }
+
   name = target.strip_prefix("@open ") else return :at(try @named([target], layer))
   :opens(try @entry(@sketch.parts.find_where(part => part.name == name) else panic("it exists")))
 }

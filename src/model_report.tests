@@ -34,10 +34,13 @@ fn presses_line(way: Way) -> Text {
 
 fn Study.layer_of(self, part: Size) -> Size { @worlds[0].lineage(part).reversed()[0] }
 
-fn Study.hidden_target(self, owner: Size, key: Str, targets: [Text]) -> Paragraph {
+fn Study.hidden_target(self, world: World, owner: Size, key: Str, targets: [Text]) -> Paragraph {
   here = @layer_of(owner)
   reasons = targets.map(name => {
     if name.strip_prefix("@open ") is some(dialog) { return "{dialog} (hidden)" }
+    if name.strip_prefix("@close to ") is some(behind) {
+      return "{behind} ({world.obstacle(behind, here) else panic("it isn't available")})"
+    }
 
     there = @layer_of(@sketch.parts.find_where(part => part.name == name) else panic("it exists"))
     if there < here { return "{name} (behind the dialog layer{here})" }
@@ -48,7 +51,7 @@ fn Study.hidden_target(self, owner: Size, key: Str, targets: [Text]) -> Paragrap
 }
 
 // Returns none for the facts whose buttons may share a paragraph.
-fn Study.paragraph_for(self, fact: Fact) -> Paragraph? {
+fn Study.paragraph_for(self, world: World, fact: Fact) -> Paragraph? {
   match fact {
     :too_far(button, way) => {
       budget = (try @sketch.parts[button].budget).with_noun("press", "presses")
@@ -65,8 +68,8 @@ fn Study.paragraph_for(self, fact: Fact) -> Paragraph? {
       headline: "vanishing selection: layer{layer} has no button to highlight",
       details: if way is some(found) { [presses_line(found)] } else { [] },
     }
-    :misaimed(owner, key) => @hidden_target(owner, key, @sketch.parts[owner].overrides[key])
-    :misaimed_start(layer) => @hidden_target(layer, "start", @sketch.parts[layer].start)
+    :misaimed(owner, key) => @hidden_target(world, owner, key, @sketch.parts[owner].overrides[key])
+    :misaimed_start(layer) => @hidden_target(world, layer, "start", @sketch.parts[layer].start)
     :takes(_, _) | :unreachable(_) | :vanishes(_, _) => none
   }
 }
@@ -75,7 +78,7 @@ fn Study.paragraph_for(self, fact: Fact) -> Paragraph? {
 fn Study.single_problems(self) -> List<Paragraph> {
   var found = Map<(Size, Text), Paragraph>()
   for index, facts in @facts {
-    for paragraph in facts.filter_map(fact => @paragraph_for(fact)) {
+    for paragraph in facts.filter_map(fact => @paragraph_for(@worlds[index], fact)) {
       found.get_or_insert((paragraph.part, paragraph.headline), paragraph).combinations
         .push_unique(index)
     }

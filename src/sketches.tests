@@ -74,6 +74,12 @@ fn add_group(edit parts: List<Part>, edit rng: Rng, layer: Size, is_uniform: Boo
   }
 }
 
+// Where another target could go, which is before any that's always available.
+fn random_place(edit rng: Rng, targets: [Text]) -> Int {
+  is_ended = targets.any(target => target is "@stay" | "@nearest" | "@leave" | "@close")
+  rng.below(if is_ended { targets.size } else { targets.size + 1 })
+}
+
 // Makes most of the dialogs closed, and has keys open them. Ways to another screen are thinned out,
 // or nearly every opener would have one.
 fn add_openers(edit parts: List<Part>, edit rng: Rng) {
@@ -97,21 +103,31 @@ fn add_openers(edit parts: List<Part>, edit rng: Rng) {
 
     while rng.below(5) < 2 {
       edit targets = part.overrides.get_or_insert(keys[min(rng.below(9), 5)], [])
-      last = if targets.any(target => target is "@stay" | "@nearest" | "@leave" | "@close") {
-        targets.size - 1
-      } else {
-        targets.size
-      }
-
-      targets.insert(rng.below(last + 1), "@open {later[rng.below(later.size)]}")
+      targets.insert(random_place(edit rng, targets), "@open {later[rng.below(later.size)]}")
     }
   }
 }
 
-pub fn Sketch.new(seed: u64, has_openers: Bool = false) -> Sketch {
+// Has keys in the dialogs close them to the groups and buttons that are written before.
+fn add_closers(edit parts: List<Part>, edit rng: Rng) {
+  var earlier = List<Text>(), own = List<Text>()
+  for edit part in parts {
+    if part.kind == :dialog { earlier.append(replace(edit own, [])) }
+    if part.kind is not :screen | :dialog | :lone { own.push(part.name) }
+    if part.kind == :lone or earlier.is_empty() { continue }
+
+    while rng.below(3) == 0 {
+      edit targets = part.overrides.get_or_insert(keys[min(rng.below(8), 5)], [])
+      name = earlier[rng.below(earlier.size)]
+      targets.insert(random_place(edit rng, targets), "@close to {name}")
+    }
+  }
+}
+
+pub fn Sketch.new(seed: u64, has_openers: Bool = false, has_closers: Bool = false) -> Sketch {
   var rng = random.new(seed), parts = List<Part>()
   is_uniform = rng.below(3) == 0
-  dialogs = if has_openers { 1 + rng.below(4) } else { rng.below(3) }
+  dialogs = if has_openers or has_closers { 1 + rng.below(4) } else { rng.below(3) }
   for _ in 0..=dialogs {
     layer = parts.size
     kind: Kind = if layer == 0 { :screen } else { :dialog }
@@ -155,6 +171,7 @@ pub fn Sketch.new(seed: u64, has_openers: Bool = false) -> Sketch {
   }
 
   if has_openers { add_openers(edit parts, edit rng) }
+  if has_closers { add_closers(edit parts, edit rng) }
 
   is_fixed = List.filled_by(3, _ => rng.below(3) == 0)
   Sketch { parts, is_fixed, requirement: Requirement.all[max(rng.below(6) - 2, 0)] }

@@ -80,7 +80,7 @@ fn facts_of(layout: Screen, problem: Problem) -> List<Text> {
 
 test "findings and press counts match the model's on random layouts" (seed: u64) {
   set_time_limit(120s)
-  sketch = Sketch(seed, has_openers: each(false, true))
+  sketch = Sketch(seed, has_openers: each(false, true), has_closers: each(false, true))
   layout = parser.parse(sketch.text())
   allowed = conditions.allowed(layout.rule, layout.conditions.size)
   found = survey(layout, allowed)
