@@ -170,6 +170,16 @@ fn World.press(self, from: Size, key: Str) -> Outcome {
   if key == "back" and layer > 0 { @close(layer) } else { :at(nearest else from) }
 }
 
+// Where a key on a shown button lands, as `graph` should word it, if it closes a dialog.
+pub fn World.landing(self, from: Size, key: Str) -> Text? {
+  match @press(from, key) {
+    :at(to) if @lineage(to)[2] != @lineage(from)[2] => "b{to}"
+    :returns => "(opener)"
+    :lost(_) => "(nothing)"
+    else => none
+  }
+}
+
 // Finds every button that's within 0 presses, then within 1, and so on, without opening a dialog.
 fn distances(outcomes: Map<Size, List<Outcome>>, start: Size) -> Map<Size, Int> {
   var found: Map<Size, Int> = Map.of_pairs([(start, 0)])
