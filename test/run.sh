@@ -102,6 +102,19 @@ expect_line 'nested.tv: 0 problems in 452 buttons and 1 combination'
 check chain.tv 0
 expect_line 'chain.tv:2002: press count: last takes 2,001 presses'
 
+# Each of 2,000 tips closes to the far button of the one behind it, and the last to the far film.
+{
+  echo 'screen s { grid films at 0,0 size 10x10 columns 100 { button film repeat 999 button end0 important }'
+  for n in $(seq 2000); do
+    echo "dialog tip$n ok @close to end$((n - 1)) {"
+    echo "row answers$n at 0,0 size 10x10 { button skip$n button end$n } }"
+  done
+  echo '}'
+} > tips.tv
+check tips.tv 0
+expect_line 'tips.tv:1: press count: end0 takes 2,000 presses'
+expect_line 'tips.tv: 0 problems in 5,000 buttons and 1 combination'
+
 # Each of 14 conditions adds a button to one trap.
 {
   echo 'screen flags {'
