@@ -33,7 +33,7 @@ fn headline(screen: Screen, problem: Problem) -> Text {
     :trap(buttons) => "trap: the region around {screen.name_of(buttons[0])} has no exit"
     :too_far(button, budget) =>
       "too far: {screen.name_of(button)} takes more than {budget.with_noun("press", "presses")}"
-    :misaimed(_, override, missed) => misaimed(screen, override.press.name, missed)
+    :misaimed(key) => misaimed(screen, key.press.name, key.missed)
     :misaimed_start(layer) => {
       missed = screen.layers[layer].start.map(region => misses.of_region(screen, layer, region))
       misaimed(screen, "start", missed)

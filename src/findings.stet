@@ -1,14 +1,14 @@
 // What a check can find. Buttons, layers and combinations are given by their indexes.
-import ./misses { Miss }
+import ./misses { MisaimedKey }
 import ./movement { Movement, Walk }
-import ./screen { Override, Press, Screen }
+import ./screen { Press, Screen }
 import ./traps { Trap }
 
 pub type Problem =
   | unreachable(buttons: List<Size>)
   | never_in_front(buttons: List<Size>)
   | trap(buttons: List<Size>)
-  | misaimed(layer: Size, override: Override, missed: List<Miss>)
+  | misaimed(MisaimedKey)
   | misaimed_start(layer: Size)
   | too_far(button: Size, budget: Int)
   | nothing_to_highlight(layer: Size)
@@ -60,7 +60,7 @@ pub spec fn Sighting.is_borne_out(self, movement: Movement) -> Bool {
     } else {
       movement.start is none
     }
-    :misaimed(_, _, _) | :misaimed_start(_) => @route is none
+    :misaimed(_) | :misaimed_start(_) => @route is none
     :too_far(button, budget) => @route is some(route)
       and route.is_shortest_to(button, movement)
       and route.presses.size > budget
@@ -74,7 +74,7 @@ pub fn Problem.line(self, screen: Screen) -> Int {
       screen.buttons[buttons[0]].item.line
     :vanishes(buttons, _) => screen.buttons[buttons[0]].item.line
     :too_far(button, _) => screen.buttons[button].item.line
-    :misaimed(_, override, _) => override.line
+    :misaimed(key) => key.line
     :misaimed_start(layer) | :nothing_to_highlight(layer) => screen.layers[layer].item.line
   }
 }

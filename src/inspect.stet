@@ -102,9 +102,8 @@ fn misaimed_keys(scene: Scene, movement: Movement, button: Size) -> List<Sightin
   claim every sighting in result { sighting.is_borne_out(movement) }
 
   Press.all.filter_map(press => if movement.move(button, press) is :misaimed(override) {
-    layer = scene.screen.layer_of(button)
-    missed = misses.of_override(scene, layer, override)
-    some(Sighting { problem: :misaimed(layer, override, missed) })
+    key = misses.of_override(scene, scene.screen.layer_of(button), override)
+    some(Sighting { problem: :misaimed(key) })
   } else {
     none
   })

@@ -31,8 +31,8 @@ test "a start or an override is misaimed only while its target is hidden" {
 
   found = inspect_text(text, [false])
   expect found.statuses == [:reached, :hidden_without_fallback]
-  expect found.sightings.map(sighting => sighting.problem)
-    is [:misaimed_start(0), :misaimed(0, _, _)]
+  expect found.sightings.map(sighting => sighting.problem) is [:misaimed_start(0), :misaimed(key)]
+    and key.layer == 0
 }
 
 test "the highlight is lost on an empty screen, or by closing a dialog over one" {

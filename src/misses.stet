@@ -1,10 +1,13 @@
 // Why a target isn't available.
 import ./scene { Scene }
-import ./screen { Override, Screen }
+import ./screen { Override, Press, Screen }
 
 pub type Reason = hidden | behind(dialog: Size) | in_closed(dialog: Size)
 
 pub data Miss { region: Size, reason: Reason }
+
+// An override that has no available target, with a miss for each.
+pub data MisaimedKey { layer: Size, line: Int, press: Press, missed: List<Miss> }
 
 // For a region that the highlight can't move to while `layer` stays in front.
 pub fn of_region(screen: Screen, layer: Size, region: Size) -> Miss {
@@ -28,12 +31,13 @@ fn of_closing(scene: Scene, layer: Size, region: Size) -> Miss {
   Miss { region, reason }
 }
 
-// For an override that has no available target.
-pub fn of_override(scene: Scene, layer: Size, override: Override) -> List<Miss> {
-  override.targets.map(target => match target {
+pub fn of_override(scene: Scene, layer: Size, override: Override) -> MisaimedKey {
+  missed = override.targets.map(target => match target {
     :region(region) => of_region(scene.screen, layer, region)
     :open(region) => Miss { region, reason: :hidden }
     :close_to(region) => of_closing(scene, layer, region)
     :nearest | :stay | :close | :leave => panic("this target is always available")
   })
+
+  MisaimedKey { layer, line: override.line, press: override.press, missed }
 }

@@ -61,7 +61,8 @@ test "an override that several buttons inherit is one finding" {
       row r at 0,0 size 9x9 back b { button a repeat 3 button b when on }
     }
     `)
-    is [(:misaimed(0, _, _), [0])]
+      is [(:misaimed(key), [0])]
+    and key.layer == 0
 }
 
 // Words a problem as the model does.
@@ -70,7 +71,7 @@ fn facts_of(layout: Screen, problem: Problem) -> List<Text> {
     :unreachable(buttons) | :never_in_front(buttons) =>
       buttons.map(button => "unreachable {layout.name_of(button)}")
     :trap(buttons) => ["trap {layout.name_of(buttons[0])}"]
-    :misaimed(_, override, _) => ["misaimed {override.press} on line {override.line}"]
+    :misaimed(key) => ["misaimed {key.press} on line {key.line}"]
     :misaimed_start(layer) => ["misaimed start {layout.layers[layer].item.name}"]
     :too_far(button, _) => ["too far {layout.name_of(button)}"]
     :nothing_to_highlight(layer) => ["empty {layout.layers[layer].item.name}"]

@@ -36,11 +36,8 @@ pub spec fn is_true(
       }
     }
     :vanishes(_, _) => true
-    :trap(_)
-      | :too_far(_, _)
-      | :nothing_to_highlight(_)
-      | :misaimed(_, _, _)
-      | :misaimed_start(_) => is_witnessed(finding, graphs)
+    :trap(_) | :too_far(_, _) | :nothing_to_highlight(_) | :misaimed(_) | :misaimed_start(_) =>
+      is_witnessed(finding, graphs)
   }
 }
 
