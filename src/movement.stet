@@ -1,6 +1,6 @@
 // The movement graph of a scene, which says what each key does on each button.
 import ./geometry
-import ./scene { Scene, is_open, is_shown }
+import ./scene { Scene, is_first_shown, is_open, is_shown }
 import ./screen { Item, Override, Press, Screen, Target }
 
 part trails
@@ -205,6 +205,24 @@ pub spec fn follows_geometry(scene: Scene, from: Size, press: Press, move: Move)
   }
 }
 
+// The item has a `@close to` for this key, whose name stands for `to`.
+spec fn has_closing(scene: Scene, item: Item, press: Press, to: Size) -> Bool {
+  any override in item.overrides {
+    override.press == press and any target in override.targets {
+      target is :close_to(region) and is_first_shown(scene.screen, scene.combination, region, to)
+    }
+  }
+}
+
+// The layout says so on the button, on its group or on its dialog.
+pub spec fn may_close_to(scene: Scene, from: Size, press: Press, to: Size) -> Bool {
+  button = scene.screen.buttons[from]
+  group = scene.screen.groups[button.group]
+  has_closing(scene, button.item, press, to)
+    or has_closing(scene, group.item, press, to)
+    or has_closing(scene, scene.screen.layers[group.layer].item, press, to)
+}
+
 // The button that's highlighted when a layer comes to the front.
 pub fn entry(scene: Scene, layer: Size) -> Size? {
   claim if result is some(button) { is_safe(scene, layer, :focus(button)) }
@@ -266,6 +284,18 @@ fn close(scene: Scene, layer: Size) -> Move {
 // Returns none unless the region shows a button, which closing this one dialog would uncover. But a
 // dialog that a key opened always goes back to its opener, or it would be a shortcut.
 fn close_to(scene: Scene, layer: Size, region: Size) -> Move? {
+  claim if not starts_closed(scene.screen, layer) {
+    every button: Size {
+      (result == :close(button))
+        == (is_first_shown(scene.screen, scene.combination, region, button)
+          and is_in_front(scene, button, layer))
+    }
+  }
+
+  claim if result is some(move) {
+    move is :close(some(_)) | :close_to_opener and is_safe(scene, layer, move)
+  }
+
   to = try scene.first_shown(region)
   if scene.screen.layers[layer].starts_closed { return :close_to_opener }
   if scene.screen.layer_of(to) != scene.layer_behind(layer) { return none }
@@ -300,7 +330,11 @@ fn aim(scene: Scene, layer: Size, target: Target, nearest: Size?) -> Move? {
 fn decide(scene: Scene, from: Size, press: Press, nearest: Size?) -> Move {
   proved require if nearest is some(to) { is_safe(scene, scene.screen.layer_of(from), :focus(to)) }
   claim is_safe(scene, scene.screen.layer_of(from), result)
-  claim if result is :close(some(to)) | :open(to) { entry(scene, scene.screen.layer_of(to)) == to }
+  claim if result is :open(to) { entry(scene, scene.screen.layer_of(to)) == to }
+  claim if result is :close(some(to)) {
+    entry(scene, scene.screen.layer_of(to)) == to or may_close_to(scene, from, press, to)
+  }
+
   claim is_overridden(scene.screen, from, press, nearest)
     or is_default(scene.screen.layer_of(from), press, nearest, result)
 
@@ -322,10 +356,16 @@ fn decide(scene: Scene, from: Size, press: Press, nearest: Size?) -> Move {
 fn moves_from(scene: Scene, from: Size) -> List<Move> {
   claim every move in result { is_safe(scene, scene.screen.layer_of(from), move) }
   claim every move in result {
-    if move is :close(some(to)) | :open(to) { entry(scene, scene.screen.layer_of(to)) == to }
+    if move is :open(to) { entry(scene, scene.screen.layer_of(to)) == to }
   }
 
   claim result.size == Press.all.size
+  claim every press: Press {
+    if result[Int(press)] is :close(some(to)) {
+      entry(scene, scene.screen.layer_of(to)) == to or may_close_to(scene, from, press, to)
+    }
+  }
+
   claim if is_shown(scene.screen, scene.combination, from) {
     every press: Press { follows_geometry(scene, from, press, result[Int(press)]) }
   }
@@ -373,7 +413,16 @@ pub fn derive(scene: Scene) -> Movement {
   claim if result.home is some(button) { result.entries[button] == button }
   claim every moves in result.moves {
     every move in moves {
-      if move is :close(some(to)) | :open(to) { result.entries[to] == to }
+      if move is :open(to) { result.entries[to] == to }
+    }
+  }
+
+  // Only a `@close to` for the key that's pressed brings it in anywhere else.
+  claim every from, moves in result.moves {
+    every press: Press {
+      if moves[Int(press)] is :close(some(to)) {
+        result.entries[to] == to or may_close_to(scene, from, press, to)
+      }
     }
   }
 

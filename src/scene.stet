@@ -21,6 +21,19 @@ pub spec fn is_shown(screen: Screen, combination: [Bool], button: Size) -> Bool 
     and is_true(layer.item.when, combination)
 }
 
+pub spec fn is_first_shown(
+  screen: Screen,
+  combination: [Bool],
+  region: Size,
+  button: Size,
+) -> Bool {
+  screen.regions.get(region) is some(found) and any place, member in found.buttons {
+    member == button
+      and is_shown(screen, combination, button)
+      and every earlier in 0..place { not is_shown(screen, combination, found.buttons[earlier]) }
+  }
+}
+
 pub type Scene {
   pub readonly screen: read Screen,
   pub readonly combination: Combination,
@@ -85,6 +98,10 @@ pub fn Scene.first_focusable(self, regions: [Size], layer: Size) -> Size? {
 
 // The first button of a region that's shown, whatever may cover it.
 pub fn Scene.first_shown(self, region: Size) -> Size? {
+  claim every button: Size {
+    (result == button) == is_first_shown(@screen, @combination, region, button)
+  }
+
   @screen.regions[region].buttons.first_where(button => @rects[button] is not none)
 }
 
