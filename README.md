@@ -28,8 +28,9 @@ some, and 2 if a file can't be read or understood.
 
 `graph` prints a table for each combination, with each button's press count and where each key
 leads. `.` is a key that does nothing, `!` an override with no available target, and `-` a button
-that can't be reached. `@open:BUTTON` opens a dialog on that button, and `@close:(opener)` goes back
-to whichever opened it. Paste a finding's `example` after `--when` to see the graph behind it.
+that can't be reached. `@open:BUTTON` opens a dialog on that button, `@close:BUTTON` closes one to
+that button, and `@close:(opener)` goes back to whichever opened it. Paste a finding's `example`
+after `--when` to see the graph behind it.
 
 ## Describing a screen
 
@@ -77,7 +78,20 @@ Pixels go up to 2,147,483,647, and counts to 65,535.
 
 Of several targets, the first that's available is used, and a group stands for its first button
 that's shown. An override's last target may be `@nearest` (go by geometry), `@stay`, `@close` (the
-dialog) or `@leave` (for another screen). `@open NAME` may come anywhere in its list.
+dialog) or `@leave` (for another screen). `@open NAME` and `@close to NAME` may come anywhere in its
+list.
+
+### Closing a dialog to a button
+
+    button show_me ok @close to subtitles or @close
+
+`@close to NAME` closes the dialog and highlights NAME, in one press. It changes no condition and no
+start. NAME is a button or a group, of the screen or of an earlier dialog. It isn't available if
+it's hidden, if it's in a `closed` dialog, or if another open dialog would still cover it. Then the
+next target is tried, and if there's none, the dialog stays open and a hidden target is reported.
+
+A `closed` dialog always goes back to its opener. So in one of those, `@close to NAME` does what
+`@close` does, provided that NAME is shown.
 
 ### Dialogs that a key opens
 
@@ -103,7 +117,7 @@ A button's override always applies. A group's applies when the key wouldn't move
 and a screen's or dialog's when geometry finds nothing. Without an override, OK does nothing, and
 back only closes a dialog. Write `back @leave` if leaving the screen should count as a way out. A
 later dialog is in front of an earlier one, and closing it goes to the start of what's open behind
-it, unless a key opened it.
+it, unless a key opened it or `@close to` names a button.
 
 The time taken grows with the number of combinations times the square of the number of buttons. 250
 buttons take about 2 seconds with 10 free conditions, and 30 with 14. Each free condition doubles
@@ -138,7 +152,10 @@ These are proved for every screen, once it has been read, and for every run that
   closing it, and then never passes another that's open. It starts somewhere if a button is in
   front, and closing a dialog only loses it if there's none behind.
 - The start that the trap search uses for a dialog is where the highlight really comes into it, at
-  first, when another closes or when a key opens it.
+  first, when another closes or when a key opens it. The one exception is a key with a `@close to`,
+  which may land on the first shown button of its name.
+- Outside a `closed` dialog, a `@close to` that's tried lands on that button just when closing the
+  one dialog uncovers it.
 - The highlight only gets into a `closed` dialog by a key that opens it. Closing that dialog goes
   back to the button that opened it, whatever was pressed in between. That `@open` names a later
   `closed` dialog is checked each time it's used.
@@ -175,9 +192,10 @@ is checked, even if a viewer could have closed it before the conditions changed.
 The proofs stop at the findings and counts, before they're put into words. The rest is only tested:
 
 - Reading the file, and placing the buttons.
-- What an override does where it applies, including which dialog it opens, and which button a screen
-  or dialog starts on.
-- Hidden targets and vanishing selections, including that none is missed.
+- What an override does where it applies, including which of its targets is tried and which dialog
+  it opens, and which button a screen or dialog starts on.
+- Hidden targets with their reasons, and vanishing selections, including that none is missed.
+- That `graph` prints the moves that the counts and findings were worked out from.
 - That a trap's region leaves out the buttons on the way to it, and lies in one screen or dialog.
 - Which of two equally short routes is given, and which buttons share a finding.
 - The `when` summaries, the words that are printed, and the choice of combinations by
