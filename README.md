@@ -144,54 +144,56 @@ These are proved for every screen, once it has been read, and for every run that
 **Combinations.** `check` looks at each combination that the screen allows, once, and at no other.
 `one_of` holds when exactly one of its choices does. A file only passes if nothing was found.
 
-**Output.** An exit code of 0, 1 or 2 means that all that was printed has been written.
+**Output.** An exit code of 0, 1 or 2 means that nothing printed to standard output was lost.
 
 **Movement.**
 
-- The highlight never starts on or moves to a hidden button. It only gets behind a dialog by
-  closing it, and then never passes another that's open. It starts somewhere if a button is in
-  front, and closing a dialog only loses it if there's none behind.
-- The start that the trap search uses for a dialog is where the highlight really comes into it, at
-  first, when another closes or when a key opens it. The one exception is a key with a `@close to`,
-  which may land on the first shown button of its name.
-- Outside a `closed` dialog, a `@close to` that's tried lands on that button just when closing the
-  one dialog uncovers it.
+- The highlight never starts on or moves to a hidden button.
+- It only gets behind a dialog by closing it, and then never passes another that's open.
+- It starts somewhere if a button is in front. Closing a dialog only loses it if the screen or
+  dialog that comes to the front shows no button.
+- It comes into a screen or dialog on its start, unless it's going back to an opener or the key has
+  a `@close to`. That key may land on the first shown button of the name that it gives.
+- Outside a `closed` dialog, `@close to NAME` is available just when closing the one dialog uncovers
+  NAME's first shown button. That the key then goes there is only tested.
 - The highlight only gets into a `closed` dialog by a key that opens it. Closing that dialog goes
-  back to the button that opened it, whatever was pressed in between. That `@open` names a later
-  `closed` dialog is checked each time it's used.
-- Where no override applies, an arrow goes to the button that "How the highlight moves" prefers, and
-  only stays if it has none to consider. Back closes a dialog, and OK does nothing.
+  back to the button that opened it, whatever was pressed in between, and even by `@close to`. That
+  `@open` names a later `closed` dialog is checked each time it's used.
+- Where no override applies, back closes a dialog, OK does nothing, and an arrow goes to the button
+  that "How the highlight moves" prefers. It only stays if it has none to consider.
 - A tie has one winner. Two buttons only rank equally if their top left corners coincide, and then
   the first wins.
 
-**Findings and counts,** across all the combinations, for the graph that was derived for each. The
-presses may open and close any dialogs, to any depth:
+**Findings and counts.** These hold in every combination, given the moves that were worked out for
+it. The presses may open and close any dialogs, to any depth.
 
 - No presses lead to a button that's called unreachable, in any combination that its finding lists.
   None leads, in any combination, to one that "every combination hides or covers".
 - A button that's shown and has no route is reported in each combination where a viewer can get to
   another button of its screen or dialog. One that has no route in any combination is reported too.
-- Each trap's presses are a shortest way into it in its example. No key leads from it to a button
-  outside it, except by opening a dialog, or loses the highlight. None but OK leads to another
-  screen. It never holds the screen's own start, nor both a button whose OK leaves and the start of
-  that button's dialog. Here a button also has the keys to `@leave` that its dialogs can reach.
+- A reported trap has no [way out](#what-counts-as-a-way-out), and doesn't hold the screen's own
+  start. Its presses are a shortest way into it, in its example.
 - Whatever is pressed in a trap, the only buttons that are highlighted are its own, and those of
   dialogs opened from it.
-- Wherever a viewer can get among buttons like those, a trap is reported around one of them, in that
-  combination. So after a clean report, they can't get stuck among buttons whose only way out is OK
-  to another screen, unless their screen or dialog starts among them.
-- Every important button is counted. Both ends of its range are the fewest presses in some
-  combination, none falls outside them, and the worst case's presses are a shortest route there.
-- A button is "too far" in just the combinations where its shortest route is over its budget.
-- The presses to a layer with nothing to highlight are a shortest way to lose the highlight by
-  closing a dialog.
+- No trap is missed. If a viewer can get among buttons that have no way out and don't include the
+  screen's start, a trap is reported around one of them, in that combination. So after a clean
+  report, they can't get stuck among buttons whose only way out is OK to another screen, unless
+  their screen or dialog starts among them.
+- Every important button is counted. Its range goes from its shortest route in the best combination
+  to its shortest in the worst, and the presses shown are that worst case's route.
+- A button is "too far" in just the combinations where its shortest route is over its budget. Its
+  range and its budget both leave out the combinations where it has no route.
+- If a finding gives presses that close a dialog and leave nothing to highlight, they really do, and
+  no fewer can.
 
-Those are about presses from each combination's start. Behind a dialog that can't be closed, nothing
-is checked, even if a viewer could have closed it before the conditions changed.
+Those are about presses from each combination's start, while the conditions stay the same. **A
+viewer can still get stuck after a clean report, if the conditions change.** Nothing is checked
+behind a dialog that can't be closed, or inside one that can't be opened, though a viewer may have
+got there before the change.
 
 The proofs stop at the findings and counts, before they're put into words. The rest is only tested:
 
-- Reading the file, and placing the buttons.
+- Reading the command line and the file, and placing the buttons.
 - What an override does where it applies, including which of its targets is tried and which dialog
   it opens, and which button a screen or dialog starts on.
 - Hidden targets with their reasons, and vanishing selections, including that none is missed.
