@@ -82,3 +82,61 @@ README.md or NOTES.md allows each of these, but each could hurt a user.
   600 channels in a `one_of`, each with its own button, take 2 s, or 28 s if those are `important`.
 - NOTES.md calls `then` "the smallest change that hides the button". The program gives the smallest
   that hides it with no fallback in view, which is the useful answer.
+
+## 2027-01-08, a second review, of commit 40cf3de
+
+No new bug was found. The code hasn't changed since the review above, so its bug is still open.
+
+### For the owner to decide
+
+README.md allows each of these, but each could hurt a user. They're numbered on from those above.
+
+5. **A selection can vanish after a clean report.** Here a viewer who isn't a member opens `shop`,
+   goes offline, and presses right to `downloads`. When they're back online it's hidden, with no
+   fallback. `check` finds 0 problems, since `shop` can't be opened while offline.
+
+       screen s { condition online condition member fixed
+         row r at 0,0 size 9x9 fallback play { button play button buy when online ok @open shop }
+         dialog shop closed { row choices at 0,0 size 9x9 {
+           button cancel ok @close
+           button downloads when member or not online } } }
+
+6. **A working fallback is called unreachable, so a sound layout fails.** Here a viewer opens `shop`
+   and goes offline, and the highlight falls back to `retry`. `check` accepts that fallback as in
+   view, and yet says "every combination hides or covers retry" and exits with 1.
+
+       screen s { condition online
+         row r at 0,0 size 9x9 fallback play { button play button buy when online ok @open shop }
+         dialog shop closed {
+           button pay at 0,0 size 9x9 when online fallback retry
+           button retry at 0,0 size 9x9 when not online fallback pay } }
+
+7. **A dialog that no key closes passes, if it starts among films.** A viewer who opens a film comes
+   back to the same tile, so here they never get to `play`. The report is clean, by NOTES.md's rule
+   9, since a layout can't tell a film from Pay or Quit.
+
+       screen s { condition picking
+         button play at 0,0 size 9x9
+         dialog picker when picking back @stay {
+           grid films at 0,0 size 9x9 columns 4 ok @leave { button film repeat 12 } } }
+
+8. **`graph --when` pays for every combination, even when it names just one.** With one button, 26
+   free conditions and `--when 'f0 and f1 and … and f25'`, it takes 40 s and 8 GB to print one
+   table. With 24 it takes 9 s and 2 GB. No limit or warning stops a larger screen.
+
+### What else was tried
+
+- The parts of the report that the last review didn't compare, on 4,000 random layouts with up to
+  six conditions, four dialogs and `repeat`. All agreed with a script that searched `graph`'s moves
+  with a stack of openers. It checked that each route is the first of the shortest, each hidden
+  target's line and reasons, the `when` and `reached` summaries, `then`, and that the buttons said
+  to vanish are just the right ones. About 1,400 examples were pasted after `--when`.
+- Those layouts gave the same report when moved to the edge of the pixel range, with CRLF and a
+  comment on each line. They gave the same graphs with every word on a line of its own.
+- Each refusal of `@close to` in the ticket, and closing to a repeated button, to an empty group, to
+  a button named `to` and to one that's written below the dialog.
+- A link, a loop of links, `-`, a file named `-h`, a NUL byte, and 999 nested `one_of`s. If `--when`
+  is given twice, the last is used with no warning.
+- Times. README.md's 250 buttons with 14 conditions take 29 s, as it says. A corridor of 20,000
+  buttons takes 11 s, 3,000 traps 1 s, and 200 countries by 40 languages 3 s. Six other shapes of
+  `require`, with 31 to 200 conditions, each take under a second.
