@@ -807,3 +807,19 @@ test "@close to makes a shared dialog neither a shortcut nor an escape" with sce
     expect run_command("check menu.tv") == CommandResult { exit_code: 1, stdout: "{report}\n" }
   })
 }
+
+test "a closed dialog can't jump to a button, and is refused with the reason" with scenarios {
+  layout = `
+    screen player {
+      row controls at 0,0 size 100x50 gap 10 {
+        button play ok @open help button forward button audio button subtitles important within 2
+      }
+      dialog help closed { button show_me at 0,200 size 100x50 ok @close to subtitles or @close }
+    }
+    `
+  reason = "a `closed` dialog always goes back to its opener, so it can't have `@close to`"
+  with_tool(() => {
+    write_file("jump.tv", layout)
+    expect run_command("{each("check", "graph")} jump.tv") == refusal("jump.tv:5:73: {reason}")
+  })
+}
