@@ -284,17 +284,14 @@ fn close(scene: Scene, layer: Size) -> Move {
 // Returns none unless the region shows a button, which closing this one dialog would uncover. But a
 // dialog that a key opened always goes back to its opener, or it would be a shortcut.
 fn close_to(scene: Scene, layer: Size, region: Size) -> Move? {
-  claim if not starts_closed(scene.screen, layer) {
-    every button: Size {
-      (result == :close(button))
-        == (is_first_shown(scene.screen, scene.combination, region, button)
-          and is_in_front(scene, button, layer))
-    }
+  claim every button: Size {
+    (result == :close(button))
+      == (is_first_shown(scene.screen, scene.combination, region, button)
+        and is_in_front(scene, button, layer))
   }
 
-  claim if result is some(move) {
-    move is :close(some(_)) | :close_to_opener and is_safe(scene, layer, move)
-  }
+  // A key that names a button never goes anywhere else.
+  claim if result is some(move) { move is :close(some(_)) and is_safe(scene, layer, move) }
 
   to = try scene.first_shown(region)
   if scene.screen.layers[layer].starts_closed { return :close_to_opener }

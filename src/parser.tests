@@ -206,3 +206,19 @@ test "anything may still be named to" {
     )
   ) == "accepted"
 }
+
+test "@close to is refused anywhere in a closed dialog, and nowhere in another" {
+  var on: List<Text> = ["", "", "", "", ""]
+  on[each(0..5)] =
+    "{each("ok", "back", "up")} {each("", "b or ")}@close to a{each("", " or @stay")}"
+  mark = each("closed", "")
+  inside = "row r at 0,0 size 9x9 {on[2]} \{ button b {on[3]} } button c at 0,0 size 9x9 {on[4]}"
+  answer = refusal(
+    "button a at 0,0 size 9x9 dialog early closed \{} dialog d {on[0]} {mark} {on[1]} \{ {inside} }"
+  )
+  if mark == "closed" {
+    expect answer.ends_with("always goes back to its opener, so it can't have `@close to`")
+  } else {
+    expect answer == "accepted"
+  }
+}
