@@ -2,10 +2,7 @@
 
 ## Open questions
 
-- Should `@close to NAME` be able to move the highlight from a `closed` dialog? Its ticket allows it
-  in any dialog, but rule 10 says that closing such a dialog goes back to its opener. The rule is
-  kept: if NAME is shown, the dialog closes to its opener and not to NAME. So if a real screen does
-  jump to NAME from there, `check` doesn't follow that jump.
+None.
 
 ## Rules that always hold
 

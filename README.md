@@ -90,8 +90,8 @@ start. NAME is a button or a group, of the screen or of an earlier dialog. It is
 it's hidden, if it's in a `closed` dialog, or if another open dialog would still cover it. Then the
 next target is tried, and if there's none, the dialog stays open and a hidden target is reported.
 
-A `closed` dialog always goes back to its opener. So in one of those, `@close to NAME` does what
-`@close` does, provided that NAME is shown.
+A `closed` dialog always goes back to its opener, so a file that has `@close to` on or within one is
+refused.
 
 ### Dialogs that a key opens
 
@@ -154,11 +154,11 @@ These are proved for every screen, once it has been read, and for every run that
   dialog that comes to the front shows no button.
 - It comes into a screen or dialog on its start, unless it's going back to an opener or the key has
   a `@close to`. That key may land on the first shown button of the name that it gives.
-- Outside a `closed` dialog, `@close to NAME` is available just when closing the one dialog uncovers
-  NAME's first shown button. That the key then goes there is only tested.
+- `@close to NAME` is available just when closing the one dialog uncovers NAME's first shown button.
+  That the key then goes there is only tested.
 - The highlight only gets into a `closed` dialog by a key that opens it. Closing that dialog goes
-  back to the button that opened it, whatever was pressed in between, and even by `@close to`. That
-  `@open` names a later `closed` dialog is checked each time it's used.
+  back to the button that opened it, whatever was pressed in between. That `@open` names a later
+  `closed` dialog, and that `@close to` isn't in one, is checked each time they're used.
 - Where no override applies, back closes a dialog, OK does nothing, and an arrow goes to the button
   that "How the highlight moves" prefers. It only stays if it has none to consider.
 - A tie has one winner. Two buttons only rank equally if their top left corners coincide, and then

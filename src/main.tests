@@ -777,12 +777,12 @@ test "closing to a button doesn't move its dialog's start, so OK is no way out t
   })
 }
 
-test "@close to makes a shared dialog neither a shortcut nor an escape" with scenarios {
+test "a shared dialog is neither a shortcut nor an escape" with scenarios {
   layout = `
     screen s {
       row top at 0,0 size 100x50 { button play ok @open menu button rate button info button subtitles }
       button film at 0,100 size 100x50 up @stay right @stay ok @open menu
-      dialog menu closed { button show_me at 0,200 size 100x50 ok @close to subtitles }
+      dialog menu closed { button show_me at 0,200 size 100x50 ok @close }
     }
     `
   graph = `

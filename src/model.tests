@@ -66,11 +66,9 @@ fn World.stands_for(self, name: Str) -> Size? {
 }
 
 // Why a viewer wouldn't see a name's button once just the dialog `layer` had closed, if they
-// wouldn't. In a dialog that a key opened, the name only has to be shown.
+// wouldn't.
 pub fn World.obstacle(self, name: Str, layer: Size) -> Text? {
   button = @stands_for(name) else return "hidden"
-  if @sketch.parts[layer].is_closed { return none }
-
   there = @lineage(button)[2]
   if @sketch.parts[there].is_closed { return "in the closed dialog layer{there}" }
 
@@ -86,7 +84,7 @@ fn World.aim(self, target: Text, layer: Size) -> Outcome? {
   if target.strip_prefix("@close to ") is some(behind) {
     if @obstacle(behind, layer) is not none { return none }
 
-    return if @sketch.parts[layer].is_closed { :returns } else { :at(try @stands_for(behind)) }
+    return :at(try @stands_for(behind))
   }
 
   name = target.strip_prefix("@open ") else return :at(try @named([target], layer))

@@ -281,8 +281,7 @@ fn close(scene: Scene, layer: Size) -> Move {
   :close(entry(scene, scene.layer_behind(layer)))
 }
 
-// Returns none unless the region shows a button, which closing this one dialog would uncover. But a
-// dialog that a key opened always goes back to its opener, or it would be a shortcut.
+// Returns none unless the region shows a button, which closing this one dialog would uncover.
 fn close_to(scene: Scene, layer: Size, region: Size) -> Move? {
   claim every button: Size {
     (result == :close(button))
@@ -293,8 +292,11 @@ fn close_to(scene: Scene, layer: Size, region: Size) -> Move? {
   // A key that names a button never goes anywhere else.
   claim if result is some(move) { move is :close(some(_)) and is_safe(scene, layer, move) }
 
+  if scene.screen.layers[layer].starts_closed {
+    panic("the parser refuses `@close to` in a dialog that starts closed")
+  }
+
   to = try scene.first_shown(region)
-  if scene.screen.layers[layer].starts_closed { return :close_to_opener }
   if scene.screen.layer_of(to) != scene.layer_behind(layer) { return none }
 
   :close(to)

@@ -203,17 +203,3 @@ test "closing to a button never passes a dialog that's open, or opens one" {
   expect play(layout, false, "down") == "go misaimed:6"
   expect play(layout, each(false, true), "left") == "go misaimed:6"
 }
-
-test "a dialog that a key opened closes to its opener, whichever shown button is named" {
-  layout = `
-    screen s {
-      condition on
-      row r at 0,0 size 9x9 ok @open outer { button a button b button c when on }
-      dialog outer closed up @close to c { button x at 0,0 size 9x9 ok @open inner }
-      dialog inner closed up @close to a { button y at 0,0 size 9x9 }
-    }
-    `
-  expect play(layout, true, "right ok ok up up") == "a b x y x b"
-  expect play(layout, true, "ok up") == "a x a"
-  expect play(layout, false, "ok up") == "a x misaimed:4"
-}

@@ -82,9 +82,17 @@ pub fn Names.check_openings(self, input: Scanner, layers: [Layer]) {
   }
 }
 
-// A dialog can only close to what's behind it. `regions` refuses the names that aren't of buttons.
-pub fn Names.check_closings(self, input: Scanner) {
+// A dialog can only close to what's behind it, and only if it has no opener to go back to.
+// `regions` refuses the names that aren't of buttons.
+pub fn Names.check_closings(self, input: Scanner, layers: [Layer]) {
   for closing in @closings {
+    if layers[closing.layer].starts_closed {
+      fail input.error_at(
+        closing.name.offset,
+        "a `closed` dialog always goes back to its opener, so it can't have `@close to`",
+      )
+    }
+
     name = closing.name.text
     if @entries[name].meaning is :buttons(layer) and layer >= closing.layer {
       fail input.error_at(closing.name.offset, "{name} isn't on the screen or in an earlier dialog")

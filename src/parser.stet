@@ -27,7 +27,7 @@ pub fn parse(text: Str) -> Screen {
   parser.read_layer(:screen)
   parser.input.expect_end()
   parser.names.check_openings(parser.input, parser.screen.layers)
-  parser.names.check_closings(parser.input)
+  parser.names.check_closings(parser.input, parser.screen.layers)
   Screen {
     ..parser.screen,
     rule: :all_of(parser.requirements),

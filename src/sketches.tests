@@ -108,13 +108,18 @@ fn add_openers(edit parts: List<Part>, edit rng: Rng) {
   }
 }
 
-// Has keys in the dialogs close them to the groups and buttons that are written before.
+// Has keys in the dialogs close them to the groups and buttons that are written before. That's
+// refused in a `closed` dialog.
 fn add_closers(edit parts: List<Part>, edit rng: Rng) {
-  var earlier = List<Text>(), own = List<Text>()
+  var earlier = List<Text>(), own = List<Text>(), is_in_closed = false
   for edit part in parts {
-    if part.kind == :dialog { earlier.append(replace(edit own, [])) }
+    if part.kind == :dialog {
+      earlier.append(replace(edit own, []))
+      is_in_closed = part.is_closed
+    }
+
     if part.kind is not :screen | :dialog | :lone { own.push(part.name) }
-    if part.kind == :lone or earlier.is_empty() { continue }
+    if part.kind == :lone or earlier.is_empty() or is_in_closed { continue }
 
     while rng.below(3) == 0 {
       edit targets = part.overrides.get_or_insert(keys[min(rng.below(8), 5)], [])
