@@ -823,3 +823,49 @@ test "a closed dialog can't jump to a button, and is refused with the reason" wi
     expect run_command("{each("check", "graph")} jump.tv") == refusal("jump.tv:5:73: {reason}")
   })
 }
+
+// Declares the features and then the deciders, with a `require` line for each kind of viewer. Each
+// row has a + or a - for each feature, and the first is for the viewer whose deciders are all on.
+fn table_of_features(deciders: [Text], rows: [Text]) -> Text {
+  features = List.filled_by(rows[0].size, index => "f{index + 1}")
+  var lines = (features + deciders).map(name => "condition {name}")
+  for kind, row in rows {
+    viewer = List.filled_by(deciders.size, index => {
+      is_on = ((kind >> (deciders.size - 1 - index)) & 1) == 0
+      if is_on { deciders[index] } else { "not {deciders[index]}" }
+    })
+
+    settings = List.filled_by(row.size, at => if row[at] == '+' {
+      features[at]
+    } else {
+      "not {features[at]}"
+    })
+
+    lines.push("require {viewer.join(" and ")} implies {settings.join(" and ")}")
+  }
+
+  "screen plans \{ button play at 0,0 size 100x50 {lines.join("\n")} }"
+}
+
+test "a table of features is answered at once, though its deciders come last" with scenarios {
+  (on, off) = ("+".repeat(30), "-".repeat(30))
+  mixed: List<Text> = [
+    "+++-+----+-+-++--+-+-+---+--+-+-+-+-++-+",
+    "+---+---+-+--+-++++-+-++--+-+--+-----+--",
+    "---+-+-++--+++-+++++++--+-+++-++++++++++",
+    "+---+--+-++++----+++--++++-+--+---+----+",
+    "+++-++--+-++----++--++++++---+--++--+-+-",
+    "+---+-+--++-++-+++--++-----++-+--+--+-++",
+    "-++-+-+-++-+--++++--+++-++++---+++----+-",
+    "++++---+---------+-----+-+-++-+++--+-+++",
+  ]
+  expected = `
+    flags.tv: 0 problems in 1 button and 4 combinations
+    mixed.tv: 0 problems in 1 button and 8 combinations
+    `
+  with_tool(() => {
+    write_file("flags.tv", table_of_features(["member", "kids"], [off, on, off, off]))
+    write_file("mixed.tv", table_of_features(["member", "kids", "abroad"], mixed))
+    expect run_command("check flags.tv mixed.tv") == CommandResult { stdout: "{expected}\n" }
+  })
+}
