@@ -56,3 +56,64 @@ test "conditions that follow from others cost little, in whatever order they com
   found = allowed(formula_parser.parse(rules.join(" and "), names), names.size)
   expect found.size == 3 and found.is_sorted()
 }
+
+// Conditions, each with its value.
+type Settings = List<(Text, Bool)>
+
+fn write_all_of(settings: Settings) -> Text {
+  settings.map(((name, is_on)) => if is_on { name } else { "not {name}" }).join(" and ")
+}
+
+// A kind of viewer has a value for every decider. `named` has those that its line mentions.
+data Kind { deciders: Settings = [], named: Settings = [] }
+
+// Splits each kind of viewer by one condition, or by a choice of one among several.
+fn split_kinds(kinds: [Kind], choices: [Text]) -> List<Kind> {
+  answers: List<Kind> = if choices is [only] {
+    [false, true].map(is_on => Kind { deciders: [(only, is_on)], named: [(only, is_on)] })
+  } else {
+    choices.map(chosen => Kind {
+      deciders: choices.map(name => (name, name == chosen)),
+      named: [(chosen, true)],
+    })
+  }
+
+  kinds.flat_map(kind => answers.map(answer => Kind {
+    deciders: kind.deciders + answer.deciders,
+    named: kind.named + answer.named,
+  }))
+}
+
+// Features may be on for half the viewers, for a few or for none. Some have rules of their own too.
+test "a table of features gives just its rows, at once, in whatever order it's declared" (
+  seed: u64,
+) {
+  var rng = random.new(seed), kinds: List<Kind> = [Kind {}], rules = List<Text>()
+  for question in 0..=rng.below(3) {
+    choices = List.filled_by([1, 1, 2, 3][rng.below(4)], choice => "decider{question}_{choice}")
+    if choices.size > 1 { rules.push("one_of({choices.join(", ")})") }
+    kinds = split_kinds(kinds, choices)
+  }
+
+  (count, percent) = ([3, 30, 60, 200][rng.below(4)], each(0, 5, 50, 95))
+  var rows = List<Settings>()
+  for kind in kinds {
+    features: Settings =
+      List.filled_by(count, index => ("feature{index}", rng.below(100) < percent))
+    rules.push("({write_all_of(kind.named)} implies {write_all_of(features)})")
+    rows.push(features + kind.deciders)
+  }
+
+  for _ in 0..rng.below(2) * count {
+    (one, other) = (rng.below(count), rng.below(count))
+    if rows.all(row => not row[one].1 or row[other].1) {
+      rules.push("(feature{one} implies feature{other})")
+    }
+  }
+
+  var order: List<Size> = List.filled_by(rows[0].size, index => index)
+  if rng.below(2) == 0 { rng.shuffle(edit order) }
+  rng.shuffle(edit rules)
+  rule = formula_parser.parse(rules.join(" and "), order.map(index => rows[0][index].0))
+  expect allowed(rule, order.size) == rows.map(row => order.map(index => row[index].1)).sorted()
+}
