@@ -122,7 +122,12 @@ it, unless a key opened it or `@close to` names a button.
 The time taken grows with the number of combinations times the square of the number of buttons. 250
 buttons take about 2 seconds with 10 free conditions, and 30 with 14. Each free condition doubles
 the time and the memory for combinations, so use `require` to rule out those that can't happen.
-Conditions that others decide cost little, in whatever order they're declared.
+
+Conditions that others decide cost little, in whatever order they're declared. A table of 200
+features, with a `require` line for each kind of viewer, takes a few hundredths of a second for 32
+kinds. Its time grows with the square of each: 256 kinds take about a second, and 2,000 features for
+four kinds a quarter of one. What can still take minutes or more is a tangle, where many `require`
+lines each tie a few conditions together and no small set decides the rest, however little it allows.
 
 ## What counts as a way out
 
@@ -202,7 +207,7 @@ The proofs stop at the findings and counts, before they're put into words. The r
 - Which of two equally short routes is given, and which buttons share a finding.
 - The `when` summaries, the words that are printed, and the choice of combinations by
   `graph --when`.
-- How long it takes. A tangle of `require` lines can still be slow, though it allows little.
+- How long it takes.
 
 The tests use examples, and compare the whole of `check`'s report with a separate, plain model's on
 random layouts. Those have every kind of group, buttons of many sizes and up to four dialogs, but

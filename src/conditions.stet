@@ -99,13 +99,56 @@ fn Formula.verdict(self, decided: [Bool?]) -> Bool? {
   }
 }
 
-fn Formula.count_mentions(self, edit mentions: [Int]) {
+// For an `all_of` or an `any_of`, whether one part with the `wanted` value gives it that value.
+fn Formula.is_met_by_one_part(self, wanted: Bool) -> Bool { (self is :any_of(_)) == wanted }
+
+// Whether the verdict goes against `wanted`. This is quicker than working the verdict out, since it
+// skips the right of an `implies` while the left is open.
+fn Formula.rules_out(self, wanted: Bool, decided: [Bool?]) -> Bool {
+  claim every whole: Combination {
+    if agrees(decided, whole) and result { is_true(self, whole) != wanted }
+  }
+
+  match self {
+    :condition(index) => decided[index] == some(not wanted)
+    :negation(inner) => inner.rules_out(not wanted, decided)
+    :all_of(parts) | :any_of(parts) => if @is_met_by_one_part(wanted) {
+      parts.all(part => part.rules_out(wanted, decided))
+    } else {
+      parts.any(part => part.rules_out(wanted, decided))
+    }
+    :constant(_) | :one_of(_) => @verdict(decided) == some(not wanted)
+  }
+}
+
+// How many things all have to be so, at most, for the formula to have the `wanted` value.
+fn Formula.demands(self, wanted: Bool) -> Int {
+  match self {
+    :constant(_) | :condition(_) | :one_of(_) => 1
+    :negation(inner) => inner.demands(not wanted)
+    :all_of(parts) | :any_of(parts) => if @is_met_by_one_part(wanted) {
+      parts.map(part => part.demands(wanted)).max() else 1
+    } else {
+      max(parts.sum(part => part.demands(wanted)), 1)
+    }
+  }
+}
+
+// Adds `weight` for each mention of a condition. A mention counts for more if it can waive many
+// demands at once, as those on the left of `gold and kids implies f1 and f2 and f3` can.
+fn Formula.weigh_mentions(self, wanted: Bool, weight: Int, edit weights: [Int]) {
   match self {
     :constant(_) => {}
-    :condition(index) => mentions[index] += 1
-    :negation(inner) => inner.count_mentions(edit mentions)
+    :condition(index) => weights[index] += weight
+    :negation(inner) => inner.weigh_mentions(not wanted, weight, edit weights)
+    :all_of(parts) | :any_of(parts) if @is_met_by_one_part(wanted) => {
+      most = @demands(wanted)
+      for part in parts {
+        part.weigh_mentions(wanted, weight * (most / part.demands(wanted)), edit weights)
+      }
+    }
     :all_of(parts) | :any_of(parts) | :one_of(parts) => for part in parts {
-      part.count_mentions(edit mentions)
+      part.weigh_mentions(wanted, weight, edit weights)
     }
   }
 }
@@ -118,19 +161,19 @@ fn with_value(decided: [Bool?], condition: Size, is_on: Bool) -> List<Bool?> {
 
 // Whether the rule leaves an open condition at most one value.
 fn is_forced(rule: Formula, decided: [Bool?], condition: Size) -> Bool {
-  [false, true].any(is_on => rule.verdict(with_value(decided, condition, is_on)) == false)
+  [false, true].any(is_on => rule.rules_out(true, with_value(decided, condition, is_on)))
 }
 
-// Chooses a condition that's forced, or else the one that the rule mentions most. Any open one
+// Chooses a condition that's forced, or else the one whose mentions weigh most. Any open one
 // would give the same combinations, but these lead into few dead ends.
-fn next_to_decide(rule: Formula, mentions: [Int], decided: [Bool?]) -> Size? {
+fn next_to_decide(rule: Formula, weights: [Int], decided: [Bool?]) -> Size? {
   claim if result is none { not decided.has(none) }
 
   var best: Size? = none
   for condition, value in decided {
     if value is not none { continue }
     if is_forced(rule, decided, condition) { return condition }
-    if best is some(other) and mentions[other] >= mentions[condition] { continue }
+    if best is some(other) and weights[other] >= weights[condition] { continue }
     best = condition
   }
 
@@ -151,8 +194,8 @@ pub spec fn lists_allowed(combinations: [Combination], rule: Formula, count: Siz
 pub fn allowed(rule: Formula, count: Size) -> List<Combination> {
   claim lists_allowed(result, rule, count)
 
-  var mentions = List.filled(count, 0)
-  rule.count_mentions(edit mentions)
+  var weights = List.filled(count, 0)
+  rule.weigh_mentions(true, 1, edit weights)
 
   var found = Set<Combination>(), waiting: List<List<Bool?>> = [List.filled(count, none)]
   while waiting.pop() is some(decided) {
@@ -164,11 +207,16 @@ pub fn allowed(rule: Formula, count: Size) -> List<Combination> {
       }
     }
 
-    if rule.verdict(decided) == false { continue }
+    if next_to_decide(rule, weights, decided) is some(condition) {
+      before = waiting.size
+      for is_on in [false, true] {
+        next = with_value(decided, condition, is_on)
+        if not rule.rules_out(true, next) { waiting.push(next) }
+      }
 
-    if next_to_decide(rule, mentions, decided) is some(condition) {
-      waiting.push(with_value(decided, condition, false))
-      waiting.push(with_value(decided, condition, true))
+      // A condition that has no value left is decided sooner from now on, so that the same dead
+      // end isn't met under every setting of the others. It gains about what a mention can weigh.
+      if waiting.size == before { weights[condition] += count }
     } else {
       complete = decided.map(value => value == true)
       if rule.holds(complete) { found.add(complete) }

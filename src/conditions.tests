@@ -117,3 +117,37 @@ test "a table of features gives just its rows, at once, in whatever order it's d
   rule = formula_parser.parse(rules.join(" and "), order.map(index => rows[0][index].0))
   expect allowed(rule, order.size) == rows.map(row => order.map(index => row[index].1)).sorted()
 }
+
+// The lines that give `features` the values in each row, for the viewer that its formula describes.
+fn table_lines(kinds: [Text], features: [Text], edit rng: Rng) -> List<Text> {
+  kinds.map(
+    viewer => "({viewer} implies {write_all_of(features.map(name => (name, rng.below(2) == 0)))})"
+  )
+}
+
+const viewers: List<Text> = ["a and b", "a and not b", "not a and b", "not a and not b"]
+
+fn numbered(prefix: Str, count: Size) -> List<Text> { List.filled_by(count, n => "{prefix}{n}") }
+
+test "a table is quick if its lines go by names for the kinds of viewer" (seed: u64) {
+  var rng = random.new(seed)
+  (features, kinds) = (numbered("feature", 60), numbered("kind", 4))
+  var rules = table_lines(kinds, features, edit rng)
+  for index, kind in kinds { rules.push(tie(edit rng, kind, "({viewers[index]})")) }
+
+  names = features + kinds + ["a", "b"]
+  expect allowed(formula_parser.parse(rules.join(" and "), names), names.size).size == 4
+}
+
+test "a table is quick if each feature decides more conditions than its own deciders do" {
+  var rng = random.new(1), names = numbered("feature", 24)
+  var rules = table_lines(viewers, names, edit rng)
+  for index in 0..24 {
+    options = numbered("option{index}_", 30)
+    rules += table_lines(["feature{index}", "not feature{index}"], options, edit rng)
+    names += options
+  }
+
+  names += ["a", "b"]
+  expect allowed(formula_parser.parse(rules.join(" and "), names), names.size).size == 4
+}

@@ -148,3 +148,21 @@ expect_line 'channels.tv: 0 problems in 1 button and 600 combinations'
 } > features.tv
 check features.tv 0
 expect_line 'features.tv: 0 problems in 1 button and 2 combinations'
+
+# Six conditions decide 200 features, by a line for each of 64 kinds of viewer, and come last.
+awk 'BEGIN {
+  print "screen plans { button watch at 0,0 size 10x10"
+  for (f = 0; f < 200; f++) print "condition feature" f
+  for (d = 0; d < 6; d++) print "condition decider" d
+  for (kind = 0; kind < 64; kind++) {
+    printf "require"
+    for (d = 0; d < 6; d++)
+      printf " %s %s decider%d", (d ? "and" : ""), (int(kind / 2 ^ d) % 2 ? "" : "not"), d
+    for (f = 0; f < 200; f++)
+      printf " %s %s feature%d", (f ? "and" : "implies"), (kind * (f + 3) % 67 % 2 ? "" : "not"), f
+    print ""
+  }
+  print "}"
+}' > table.tv
+check table.tv 0
+expect_line 'table.tv: 0 problems in 1 button and 64 combinations'
