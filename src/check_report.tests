@@ -130,7 +130,7 @@ test "a button that's never reached has no count" {
 // The model leaves the summaries of combinations to the real code, which summary.tests checks.
 fn write_out(sketch: Sketch, expected: Paragraph) -> Text {
   var lines: List<Text> = ["{expected.part + 1}: {expected.headline}"]
-  if expected.combinations.first() is some(first) {
+  if not expected.combinations.is_empty() {
     worlds = model.worlds_of(sketch)
     allowed = worlds.map(world => world.values)
     when = summary.summarize(parser.parse(sketch.text()), allowed, expected.combinations)
@@ -139,11 +139,12 @@ fn write_out(sketch: Sketch, expected: Paragraph) -> Text {
     } else {
       lines.push("when: {when.text}")
       if not when.is_exact or not expected.details.is_empty() {
-        lines.push("example: {model_report.formula_for(worlds[first])}")
+        lines.push("example: {model_report.formula_for(worlds[expected.example])}")
       }
     }
   }
 
+  if expected.left_open is some(dialog) { lines.push("left open: layer{dialog}") }
   (lines + expected.details).join("\n  ")
 }
 
@@ -171,6 +172,13 @@ test "the whole report matches the model's on random layouts" (seed: u64) {
 test "the whole report matches the model's where keys open dialogs" (seed: u64) {
   set_time_limit(120s)
   expect_models_report(Sketch(seed *% 8 +% u64(each(0..8)), has_openers: true))
+}
+
+test "the whole report matches the model's where dialogs are left open" (seed: u64) {
+  set_time_limit(120s)
+  expect_models_report(
+    Sketch(seed *% 8 +% u64(each(0..8)), has_openers: true).with_passing_openers(seed)
+  )
 }
 
 test "the whole report matches the model's where keys close dialogs to buttons" (seed: u64) {

@@ -234,6 +234,42 @@ pub fn World.ways(self) -> Map<Size, Way> {
   ways_from(@outcomes(), start)
 }
 
+pub fn World.layer_of(self, part: Size) -> Size { @lineage(part).reversed()[0] }
+
+// The ways from a dialog's own start, as if it had just been opened.
+fn World.ways_inside(self, dialog: Size) -> Map<Size, Way> {
+  ways_from(@outcomes(), @entry(dialog) else panic("it shows a button"))
+}
+
+fn World.layers_along(self, ways: Map<Size, Way>) -> List<Size> {
+  ways.keys().map(button => @layer_of(button))
+}
+
+// The dialogs that are left open in each of the worlds. It goes on adding until it finds no more.
+pub fn left_open_in(worlds: [World]) -> List<List<Size>> {
+  from_start = worlds.map(world => world.layers_along(world.ways()))
+  var opened = copy from_start, found = worlds.map(_ => List<Size>()), is_growing = true
+  while replace(edit is_growing, false) {
+    for here, world in worlds {
+      for dialog, part in world.sketch.parts {
+        if not part.is_closed or world.buttons_in(dialog).is_empty() { continue }
+        if from_start[here].has(dialog) or found[here].has(dialog) { continue }
+
+        for there, other in worlds {
+          if other.can_become(world) and opened[there].has(dialog) {
+            found[here].push(dialog)
+            opened[here] += world.layers_along(world.ways_inside(dialog))
+            is_growing = true
+            break
+          }
+        }
+      }
+    }
+  }
+
+  found
+}
+
 // The keys that a button counts as having for `@leave`, from the dialogs that it opens.
 fn borrowed_keys(outcomes: Map<Size, List<Outcome>>, button: Size) -> List<Size> {
   var found = List<Size>()
@@ -286,14 +322,36 @@ pub type Fact =
   | empty(layer: Size, way: Way?)
   | vanishes(button: Size, way: Way)
 
-// `worlds` has all the allowed combinations.
-pub fn World.facts(self, worlds: [World]) -> List<Fact> {
-  start = match @enter_before(@sketch.parts.size) {
-    :at(button) => button
-    :lost(layer) => return [:empty(layer, none)]
-    else => panic("entering a layer has no other outcome")
-  }
+// For each world, what a viewer meets from its start, and then in each dialog that's left open.
+pub fn facts_in(worlds: [World]) -> List<List<Fact>> {
+  left_open = left_open_in(worlds)
+  List.filled_by(worlds.size, index => {
+    world = worlds[index]
+    from_start: List<Fact> = match world.enter_before(world.sketch.parts.size) {
+      :at(button) => world.facts_from(button, worlds)
+      :lost(layer) => [:empty(layer, none)]
+      else => panic("entering a layer has no other outcome")
+    }
 
+    from_start + left_open[index].flat_map(dialog => world.facts_inside(dialog, worlds))
+  })
+}
+
+// Nothing is counted in a dialog that's left open, and those that it opens have their own turn.
+fn World.facts_inside(self, dialog: Size, worlds: [World]) -> List<Fact> {
+  @facts_from(@entry(dialog) else panic("it shows a button"), worlds).filter(fact => match fact {
+    :takes(_, _) | :too_far(_, _) => false
+    :unreachable(part)
+      | :misaimed(part, _)
+      | :misaimed_start(part)
+      | :empty(part, _)
+      | :vanishes(part, _) => @layer_of(part) == dialog
+    :trap(region, _) => @layer_of(region[0]) == dialog
+  })
+}
+
+// `worlds` has all the allowed combinations.
+fn World.facts_from(self, start: Size, worlds: [World]) -> List<Fact> {
   outcomes = @outcomes()
   ways = ways_from(outcomes, start)
   reached = Map.of(ways.keys(), button => (button, ways[button].keys.size))
@@ -386,5 +444,19 @@ fn Fact.words(self) -> Text {
 // Each fact begins with its combination.
 pub fn expected_facts(sketch: Sketch) -> Set<Text> {
   worlds = worlds_of(sketch)
-  Set.of(worlds.flat_map(world => world.facts(worlds).map(fact => "{world.values} {fact.words()}")))
+  var expected = Set<Text>()
+  for index, facts in facts_in(worlds) {
+    for fact in facts { expected.add("{worlds[index].values} {fact.words()}") }
+  }
+
+  expected
+}
+
+// Whether the button is ever shown in a dialog that's left open.
+pub fn is_shown_left_open(worlds: [World], left_open: [List<Size>], button: Size) -> Bool {
+  for index, world in worlds {
+    if world.is_shown(button) and left_open[index].has(world.layer_of(button)) { return true }
+  }
+
+  false
 }

@@ -7,11 +7,18 @@ pub data Paragraph {
   part: Size,
   headline: Text,
   combinations: List<Size> = [],
+  example: Size = 0,
+  left_open: Size? = none,
   details: List<Text> = [],
 }
 
-// `facts` has a list for each of the worlds.
-data Study { sketch: Sketch, worlds: List<World>, facts: List<List<Fact>> }
+// `facts` and `left_open` have a list for each of the worlds.
+data Study {
+  sketch: Sketch,
+  worlds: List<World>,
+  facts: List<List<Fact>>,
+  left_open: List<List<Size>>,
+}
 
 fn Study.where_any(self, is_wanted: fn(Fact) -> Bool) -> List<Size> {
   indexes: List<Size> = List.filled_by(@worlds.size, index => index)
@@ -32,7 +39,21 @@ fn presses_line(way: Way) -> Text {
   "presses: {way.keys.map(key => keys[key]).join(" ")}, starting on b{way.start}"
 }
 
-fn Study.layer_of(self, part: Size) -> Size { @worlds[0].lineage(part).reversed()[0] }
+fn Study.layer_of(self, part: Size) -> Size { @worlds[0].layer_of(part) }
+
+// The first of the combinations in which the part's dialog isn't left open, or else the first of
+// all.
+fn Study.example_of(self, part: Size, combinations: [Size]) -> Size {
+  combinations.first_where(index => not @left_open[index].has(@layer_of(part))) else combinations[0]
+}
+
+fn Study.with_example(self, paragraph: Paragraph) -> Paragraph {
+  if paragraph.combinations.is_empty() { return paragraph }
+
+  example = @example_of(paragraph.part, paragraph.combinations)
+  left_open = @left_open[example].first_where(dialog => dialog == @layer_of(paragraph.part))
+  Paragraph { ..paragraph, example, left_open }
+}
 
 fn Study.hidden_target(self, world: World, owner: Size, key: Str, targets: [Text]) -> Paragraph {
   here = @layer_of(owner)
@@ -74,17 +95,21 @@ fn Study.paragraph_for(self, world: World, fact: Fact) -> Paragraph? {
   }
 }
 
-// Facts with the same line and headline are one paragraph, whose details are the first one's.
+// Facts with the same line and headline are one paragraph, whose details are the example's.
 fn Study.single_problems(self) -> List<Paragraph> {
-  var found = Map<(Size, Text), Paragraph>()
+  var found = Map<(Size, Text), Map<Size, Paragraph>>()
   for index, facts in @facts {
     for paragraph in facts.filter_map(fact => @paragraph_for(@worlds[index], fact)) {
-      found.get_or_insert((paragraph.part, paragraph.headline), paragraph).combinations
-        .push_unique(index)
+      _ = found
+        .get_or_insert((paragraph.part, paragraph.headline), Map())
+        .get_or_insert(index, paragraph)
     }
   }
 
-  found.values()
+  found.map(((part, _), seen) => Paragraph {
+    ..seen[@example_of(part, seen.keys())],
+    combinations: seen.keys(),
+  })
 }
 
 fn Study.unreachable_in(self, button: Size) -> List<Size> {
@@ -95,9 +120,13 @@ fn Study.reached_in(self, button: Size) -> List<Size> {
   @where_any(fact => fact is :takes(which, _) and which == button)
 }
 
+fn Study.is_never_in_front(self, button: Size) -> Bool {
+  @reached_in(button).is_empty() and not model.is_shown_left_open(@worlds, @left_open, button)
+}
+
 fn Study.out_of_reach(self, group: [Size]) -> List<Paragraph> {
   group
-    .filter(button => @unreachable_in(button).size > 0 or @reached_in(button).is_empty())
+    .filter(button => @unreachable_in(button).size > 0 or @is_never_in_front(button))
     .group_by(button => @unreachable_in(button))
     .map((combinations, buttons) => {
       why = if combinations.is_empty() {
@@ -114,9 +143,16 @@ fn Study.vanishes_in(self, button: Size) -> List<Size> {
   @where_any(fact => fact is :vanishes(which, _) and which == button)
 }
 
-// The fewest changes that lose a button, from the first combination where it can vanish.
+fn Study.way_to_vanishing(self, button: Size) -> Way {
+  @facts[@example_of(button, @vanishes_in(button))].filter_map(fact => match fact {
+    :vanishes(which, way) if which == button => some(way)
+    else => none
+  })[0]
+}
+
+// The fewest changes that lose a button, from its example.
 fn Study.changes_that_lose(self, button: Size) -> List<Text> {
-  before = @worlds[@vanishes_in(button)[0]]
+  before = @worlds[@example_of(button, @vanishes_in(button))]
   @worlds
     .filter(after => before.can_become(after) and after.loses(button))
     .map(
@@ -135,10 +171,7 @@ fn Study.vanishing(self, group: [Size]) -> List<Paragraph> {
       part: buttons[0],
       headline: "vanishing selection: {names(buttons)} can be hidden with no fallback in view",
       combinations,
-      details: [
-        presses_line(@worlds[combinations[0]].ways()[buttons[0]]),
-        "then: {changes.join(" and ")}",
-      ],
+      details: [presses_line(@way_to_vanishing(buttons[0])), "then: {changes.join(" and ")}"],
     })
 }
 
@@ -167,12 +200,21 @@ pub data Report { problems: List<Paragraph>, press_counts: List<Paragraph> }
 
 pub fn report_for(sketch: Sketch) -> Report {
   worlds = model.worlds_of(sketch)
-  study = Study { sketch, worlds, facts: worlds.map(world => world.facts(worlds)) }
+  study = Study {
+    sketch,
+    worlds,
+    facts: model.facts_in(worlds),
+    left_open: model.left_open_in(worlds),
+  }
+
   buttons = worlds[0].buttons()
   var problems = study.single_problems()
   for _, group in buttons.group_by(button => worlds[0].lineage(button)[1]) {
     problems += study.out_of_reach(group) + study.vanishing(group)
   }
 
-  Report { problems, press_counts: buttons.map(button => study.press_count(button)) }
+  Report {
+    problems: problems.map(problem => study.with_example(problem)),
+    press_counts: buttons.map(button => study.press_count(button)),
+  }
 }

@@ -182,6 +182,28 @@ pub fn Sketch.new(seed: u64, has_openers: Bool = false, has_closers: Bool = fals
   Sketch { parts, is_fixed, requirement: Requirement.all[max(rng.below(6) - 2, 0)] }
 }
 
+// Has each `closed` dialog opened by one button that comes and goes, often in the dialog before. So
+// they're often left open, and some can only be opened from others that are.
+pub fn Sketch.with_passing_openers(self, seed: u64) -> Sketch {
+  var rng = random.new(seed), parts = copy @parts, openers = List<Size>()
+  for edit part in parts {
+    part.overrides.retain((_, targets) => not targets.any(target => target.starts_with("@open")))
+  }
+
+  for index, part in @parts {
+    if part.is_button() { openers.push(index) }
+    if not part.is_closed { continue }
+
+    edit opener = parts[openers[rng.below(openers.size)]]
+    opener.overrides[keys[rng.below(keys.size)]] = ["@open {part.name}"]
+    opener.when = random_formula(edit rng)
+    if rng.below(4) > 0 { parts[index].when = [] }
+    if rng.below(4) > 0 { openers.clear() }
+  }
+
+  Sketch { ..self, parts }
+}
+
 fn write_all_of(literals: [Literal]) -> Text {
   literals
     .map(((condition, is_on)) => "{if is_on { "" } else { "not " }}c{condition}")

@@ -107,11 +107,14 @@ test "findings and press counts match the model's on random layouts" (seed: u64)
   expect facts.difference(expected).keys() == []
   expect expected.difference(facts).keys() == []
 
+  worlds = model.worlds_of(sketch)
+  left_open = model.left_open_in(worlds)
   for button, presses in counts {
     spread = found.press_counts[button].spread
     expect spread?.fewest == presses.min() and spread?.longest.presses.size == presses.max()
 
     is_never_in_front = presses.is_empty()
+      and not model.is_shown_left_open(worlds, left_open, worlds[0].buttons()[button])
       and not expected.any(fact => fact.ends_with("unreachable {layout.name_of(button)}"))
     expect is_never_in_front == found.findings.any(
       finding => finding.example.problem is :never_in_front(buttons) and buttons.has(button)
