@@ -2,7 +2,10 @@
 
 ## Open questions
 
-None.
+- Is a `closed` dialog left open where a dialog that can't be closed is in the way of its opener? Its
+  ticket's definition says so, but the ticket also says that checking behind such a dialog doesn't
+  change. The definition is followed, for rule 12's sake: that `closed` dialog is checked there,
+  wherever it's written. The screen and the other dialogs behind are still not.
 
 ## Rules that always hold
 
@@ -14,7 +17,8 @@ None.
 5. Each trap comes with the fewest presses that really take me into it. No key takes me from it to a
    button outside it, except into a dialog that it opens. None but OK takes me to another screen,
    from it or from those dialogs.
-6. A button is called unreachable only if no presses lead to it.
+6. A button is called unreachable only if no presses lead to it. In a dialog that's left open, those
+   are presses from that dialog's start.
 7. Every combination of conditions that I allow is checked, and no other.
 8. A clean report means that, from its start, no combination has an unreachable button, a trap or a
    broken budget.
@@ -24,6 +28,9 @@ None.
     dialog is never a shortcut or an escape to another button.
 11. The button that `graph` shows for a closing key is the one that the counts and the findings'
     presses go on from.
+12. After a clean report, a dialog that's left open has no trap, no unreachable button and no
+    selection that can vanish.
+13. A finding's presses really lead where it says, from the button that it says they start on.
 
 ## Other rules
 
@@ -34,7 +41,10 @@ None.
 - Of equally short routes, the first in the order up, down, left, right, back, ok is given.
 - Only keys open a `closed` dialog, as often as the viewer likes. Conditions open the others, and one
   of those that the viewer has closed stays closed.
-- A `closed` dialog is only checked in the combinations where the viewer can open it.
+- A `closed` dialog is only checked in the combinations where the viewer can open it, or where it's
+  left open.
+- An important button that can only be reached in a dialog that's left open "is never reached" in
+  its press count, which isn't a problem.
 - A button counts as having each key to `@leave` that presses can reach in the dialogs it opens,
   even if that key is in a trap there.
 - A plain hidden target that's a button of another dialog is worded by the file's order: "behind the
@@ -44,7 +54,8 @@ None.
 - The reason for a `@close to` that isn't available is "hidden" if no button of NAME is shown, even
   if that's by its dialog's `when`. Otherwise it's "in the closed dialog", or "behind the dialog"
   that would come to the front. An override has a finding for each set of reasons.
-- While a dialog can't be closed, nothing behind it is reported for that combination.
+- While a dialog can't be closed, nothing behind it is reported for that combination, except in a
+  dialog that's left open.
 - OK that leads to `@leave` is a way out only for the region that holds the start of its own dialog,
   in that combination. A region's buttons all lead to each other, so a Pay button that has no way
   back to the dialog's start is a trap.
@@ -52,7 +63,8 @@ None.
 - Buttons of one group that are unreachable in the same combinations are one finding. So are those
   that can vanish in the same combinations, if they'd have the same `then`.
 - The presses for buttons that vanish together lead to the first that's named, not the nearest.
-- `then` is the smallest change that hides the button, from the finding's example.
+- `then` is the smallest change that hides the button with no fallback in view, from the finding's
+  example.
 - Any conditions that aren't `fixed` may change at once, to any allowed combination.
 - A button needs a fallback even if a dialog opens as it hides, but not if its own dialog closes. A
   `closed` dialog stays open through a change so long as its own `when` holds.

@@ -103,8 +103,33 @@ button. The screen can open any `closed` dialog, and a dialog only those written
 
 Opening takes one press, which counts, and always begins on the dialog's start. Closing it goes back
 to the button that opened it, so many buttons can share one. It's checked in each combination where
-the viewer can open it, and its buttons are reported if they never can. `graph` lists it wherever
-its `when` holds.
+the viewer can open it, or where it's left open, and its buttons are reported if they never can.
+`graph` lists it wherever its `when` holds.
+
+### Dialogs that are left open
+
+A viewer may open the shop while online, and then go offline, where nothing would open it. A `closed`
+dialog is *left open* in a combination if it shows a button there, no presses from that
+combination's start open it, and it can be opened in some combination with the same `fixed`
+conditions. Being opened from a dialog that's left open counts too.
+
+There it's checked as if it had just been opened, for unreachable buttons, traps, hidden targets and
+vanishing selections. Closing it is a way out, and isn't followed further. Press counts, budgets and
+`graph` take no account of it.
+
+    stuck.tv:5: trap: the region around info has no exit
+      when: not online (1 of 2 combinations)
+      example: not online
+      left open: shop
+      presses: none, since the highlight starts on info
+      region: info
+
+A finding's `when` includes these combinations. Its example is the first in which its dialog isn't
+left open. If there's none, it's the first of all, the finding says `left open`, and its presses are
+the fewest from that dialog's start.
+
+A layout can't say when a change will come, so **a dialog that's left open is checked from its
+start, wherever the change really left the highlight.**
 
 ## How the highlight moves
 
@@ -121,7 +146,8 @@ it, unless a key opened it or `@close to` names a button.
 
 The time taken grows with the number of combinations times the square of the number of buttons. 250
 buttons take about 2 seconds with 10 free conditions, and 30 with 14. Each free condition doubles
-the time and the memory for combinations, so use `require` to rule out those that can't happen.
+the time and the memory for combinations, so use `require` to rule out those that can't happen. A
+combination in which a dialog is left open takes up to about four times as long.
 
 Conditions that others decide cost little, in whatever order they're declared. A table of 200
 features, with a `require` line for each kind of viewer, takes a few hundredths of a second for 32

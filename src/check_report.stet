@@ -75,6 +75,10 @@ fn details(screen: Screen, allowed: [Combination], finding: Finding) -> List<Tex
     }
   }
 
+  if example.left_open is some(dialog) {
+    lines.push("left open: {screen.layers[dialog].item.name}")
+  }
+
   if example.route is some(route) { lines.push("presses: {describe_route(screen, route)}") }
   if example.problem is :trap(buttons) { lines.push("region: {list_names(screen, buttons)}") }
   if example.problem is :vanishes(_, after) {

@@ -188,3 +188,48 @@ test "the whole report matches the model's where keys close dialogs to buttons" 
     Sketch(seed *% 8 +% u64(variant), has_openers: variant % 2 == 1, has_closers: true)
   )
 }
+
+test "a dialog is left open where one that can't be closed is in the way, but the screen isn't checked" {
+  layout = `
+    screen s {
+      condition due
+      button buy at 0,0 size 9x9 ok @open shop up gift
+      button gift at 0,20 size 9x9 when not due fallback buy
+      dialog shop closed back @stay {
+        row r at 0,0 size 9x9 fallback info { button info button cancel when not due ok @close }
+      }
+      dialog billing when due back @stay { button pay at 0,0 size 9x9 ok @leave }
+    }
+    `
+  expect report_for(layout) == `
+    f:6: trap: the region around info has no exit
+      when: due (1 of 2 combinations)
+      example: due
+      left open: shop
+      presses: none, since the highlight starts on info
+      region: info
+    f: 1 problem in 5 buttons and 2 combinations
+    `
+}
+
+test "a dialog isn't left open by a button that no presses lead to in another that is" {
+  layout = `
+    screen s {
+      condition online
+      row r at 0,0 size 9x9 fallback play { button play button buy when online ok @open shop }
+      dialog shop closed fallback cancel {
+        button cancel at 0,0 size 9x9
+        button why at 5,5 size 9x9 when not online ok @open network important
+      }
+      dialog network closed back @stay { button advice at 0,0 size 9x9 }
+    }
+    `
+  expect report_for(layout) == `
+    f:6: unreachable: no presses lead to why
+      when: not online (1 of 2 combinations)
+      left open: shop
+    f:8: unreachable: every combination hides or covers advice
+    f:6: press count: why is never reached
+    f: 2 problems in 5 buttons and 2 combinations
+    `
+}

@@ -16,10 +16,12 @@ pub type Problem =
 
 pub data Route { start: Size, presses: List<Press> }
 
-// A problem in one combination, and the presses that show it, if it takes any.
-pub data Sighting { problem: Problem, route: Route? = none }
+// A problem in one combination, and the presses that show it, if it takes any. If it's in a dialog
+// that's left open there, `left_open` has that dialog, and the presses are from its start.
+pub data Sighting { problem: Problem, route: Route? = none, left_open: Size? = none }
 
-// `example` was seen in the first of the combinations.
+// `example` was seen in the first of the combinations. Those where its dialog is left open come
+// last.
 pub data Finding { example: Sighting, combinations: List<Size> }
 
 pub spec fn Finding.occurs_in(self, combination: Int) -> Bool {

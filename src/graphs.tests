@@ -6,5 +6,5 @@ import ./screen { Press }
 pub fn movement_of(button_count: Size, edges: [(Size, Press, Move)]) -> Movement {
   var moves = List.filled(button_count, Press.all.map(_ => Move.stay))
   for (from, press, move) in edges { moves[from][Int(press)] = move }
-  Movement { start: 0, home: 0, entries: List.filled(button_count, some(0)), moves }
+  Movement { start: 0, home: 0, starts: [0], entries: List.filled(button_count, some(0)), moves }
 }

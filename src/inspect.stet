@@ -6,13 +6,27 @@ import ./outlook { is_part_of }
 import ./routes { Routes }
 import ./scene { Scene, is_shown }
 import ./screen { Press, Screen }
-import ./traps
+import ./traps { Trap }
 
 // A button is covered if it's behind a dialog that the viewer can't get rid of.
 pub type Status = hidden | hidden_without_fallback | covered | unreachable | reached
 
 // A button's status in each combination.
 pub type History = List<Status>
+
+// The combinations in which a button is shown in a dialog that's left open, by whether presses from
+// that dialog's start lead to it. Its History has it as covered there.
+pub data LeftOpenHistory { reached_in: List<Size> = [], cut_off_in: List<Size> = [] }
+
+// For a combination in which the button was checked, its dialog if that was left open.
+pub fn left_open_at(
+  screen: Screen,
+  histories: [History],
+  button: Size,
+  combination: Size,
+) -> Size? {
+  if histories[button][combination] == :covered { screen.layer_of(button) } else { none }
+}
 
 pub fn combinations_where(history: History, wanted: Status) -> List<Size> {
   claim every combination in result { history.get(combination) == wanted }
@@ -50,7 +64,7 @@ pub spec fn is_cut_off(
     and not movement.reaches(button)
 }
 
-fn layers_in_front(screen: Screen, routes: Routes) -> List<Bool> {
+pub fn layers_in_front(screen: Screen, routes: Routes) -> List<Bool> {
   claim result.size == screen.layers.size
   claim every layer, is_in_front in result {
     is_in_front == comes_to_front(screen, routes.movement, layer)
@@ -95,6 +109,15 @@ pub fn route_to(routes: Routes, button: Size) -> Route {
   claim result.is_shortest_to(button, routes.movement)
 
   from_start(routes, routes.presses_to(button) else panic("the caller saw that it's reached"))
+}
+
+fn trap_sighting(routes: Routes, trap: Trap) -> Sighting {
+  Sighting { problem: :trap(trap.buttons), route: from_start(routes, trap.presses) }
+}
+
+fn is_start_misaimed(scene: Scene, layer: Size) -> Bool {
+  start = scene.screen.layers[layer].start
+  not start.is_empty() and scene.first_focusable(start, layer) is none
 }
 
 // Finds the keys on a button that are aimed at nothing available.
@@ -182,10 +205,9 @@ pub fn inspect(scene: Scene, routes: Routes) -> Inspection {
     sightings.push(Sighting { problem: :nothing_to_highlight(scene.front_layer()) })
   }
 
-  for index, layer in screen.layers {
-    if not in_front[index] or layer.start.is_empty() { continue }
-    if scene.first_focusable(layer.start, index) is none {
-      sightings.push(Sighting { problem: :misaimed_start(index) })
+  for layer, is_in_front in in_front {
+    if is_in_front and is_start_misaimed(scene, layer) {
+      sightings.push(Sighting { problem: :misaimed_start(layer) })
     }
   }
 
@@ -197,12 +219,45 @@ pub fn inspect(scene: Scene, routes: Routes) -> Inspection {
 
   if lost_highlight(scene, routes) is some(sighting) { sightings.push(sighting) }
 
-  for trap in traps.find(routes) {
-    sightings.push(Sighting {
-      problem: :trap(trap.buttons),
-      route: from_start(routes, trap.presses),
-    })
-  }
+  for trap in traps.find(routes) { sightings.push(trap_sighting(routes, trap)) }
 
   Inspection { statuses, sightings }
+}
+
+// The buttons that a dialog shows, by whether presses from its start lead to them.
+pub data DialogInspection { reached: List<Size>, cut_off: List<Size>, sightings: List<Sighting> }
+
+// Looks at one dialog that's left open, and not at those that it opens. The routes are from its
+// start.
+pub fn inspect_left_open(
+  scene: Scene,
+  routes: Routes,
+  inherited: [List<Press>],
+  dialog: Size,
+) -> DialogInspection {
+  var reached = List<Size>(), cut_off = List<Size>(), sightings = List<Sighting>()
+  if is_start_misaimed(scene, dialog) {
+    sightings.push(Sighting { problem: :misaimed_start(dialog) })
+  }
+
+  for button in 0..scene.rects.size {
+    if not scene.can_focus(button, dialog) { continue }
+
+    if routes.count_to(button) is none { cut_off.push(button) } else { reached.push(button) }
+    sightings.append(misaimed_keys(scene, routes.movement, button))
+  }
+
+  for trap in traps.find_among(
+    routes,
+    inherited,
+    button => scene.screen.layer_of(button) == dialog,
+  ) {
+    sightings.push(trap_sighting(routes, trap))
+  }
+
+  DialogInspection {
+    reached,
+    cut_off,
+    sightings: sightings.map(sighting => Sighting { ..sighting, left_open: dialog }),
+  }
 }

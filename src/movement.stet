@@ -17,6 +17,7 @@ pub type Move =
 pub data Movement {
   start: Size?,             // This is none if the front layer has nothing to highlight.
   home: Size?,              // Where the screen itself starts, once no dialog is over it.
+  starts: List<Size?>,      // Where each layer starts, if it shows a button.
   entries: List<Size?>,     // For each button, where its own screen or dialog starts.
   moves: List<List<Move>>,  // These are indexed by button, and then by press.
 }
@@ -431,5 +432,6 @@ pub fn derive(scene: Scene) -> Movement {
     home: by_layer[scene.layer_behind(1)],
     entries: List.filled_by(scene.rects.size, button => by_layer[scene.screen.layer_of(button)]),
     moves: List.filled_by(scene.rects.size, from => moves_from(scene, from)),
+    starts: by_layer,
   }
 }

@@ -1,8 +1,10 @@
 // Inspects every combination, and sums up what it finds.
 import ./conditions { Combination }
+import ./dialog_exits
 import ./findings { Finding, Problem, Sighting }
 import ./gathering { Entry, Gathering, are_alike }
-import ./inspect { History, Status, is_cut_off }
+import ./inspect { History, LeftOpenHistory, Status, is_cut_off }
+import ./left_open
 import ./movement { Movement }
 import ./outlook { is_part_of }
 import ./press_counts { PressCount, is_over_budget }
@@ -21,7 +23,7 @@ pub data Survey {
 }
 
 // Buttons of one group that are out of reach in the same combinations share a finding.
-fn out_of_reach(screen: Screen, histories: [History]) -> List<Finding> {
+fn out_of_reach(screen: Screen, histories: [History], later: [LeftOpenHistory]) -> List<Finding> {
   claim every finding in result { agrees_with(finding, histories) }
   claim accounts_for(result, histories)
 
@@ -36,20 +38,24 @@ fn out_of_reach(screen: Screen, histories: [History]) -> List<Finding> {
         or any _, buttons in alike { buttons.has(earlier) }
     }
 
-    combinations = inspect.combinations_where(history, :unreachable)
-    if combinations.is_empty() and history.has(:reached) { continue }
+    combinations = inspect.combinations_where(history, :unreachable) + later[button].cut_off_in
+    is_reached = history.has(:reached) or not later[button].reached_in.is_empty()
+    if combinations.is_empty() and is_reached { continue }
 
     alike.get_or_insert((screen.buttons[button].group, combinations), []).push(button)
   }
 
   alike.map(((_, combinations), buttons) => {
-    problem: Problem = if combinations.is_empty() {
-      :never_in_front(buttons)
+    example = if combinations.first() is some(first) {
+      Sighting {
+        problem: :unreachable(buttons),
+        left_open: inspect.left_open_at(screen, histories, buttons[0], first),
+      }
     } else {
-      :unreachable(buttons)
+      Sighting { problem: :never_in_front(buttons) }
     }
 
-    Finding { example: Sighting { problem }, combinations }
+    Finding { example, combinations }
   })
 }
 
@@ -87,6 +93,26 @@ fn measure_all(edit counts: List<PressCount>, routes: Routes, combination: Size)
   var sightings = List<Sighting>()
   for edit count in counts {
     if count.measure(routes, combination) is some(sighting) { sightings.push(sighting) }
+  }
+
+  sightings
+}
+
+// Checks the dialogs that are left open in one combination, each as if it had just been opened.
+fn check_left_open(
+  scene: Scene,
+  combination: Size,
+  dialogs: [Size],
+  edit later: List<LeftOpenHistory>,
+) -> List<Sighting> {
+  var graph = movement.derive(scene), sightings = List<Sighting>()
+  inherited = dialog_exits.find(graph)
+  for dialog in dialogs {
+    graph.start = graph.starts[dialog]
+    inspection = inspect.inspect_left_open(scene, Routes(graph), inherited, dialog)
+    for button in inspection.reached { later[button].reached_in.push(combination) }
+    for button in inspection.cut_off { later[button].cut_off_in.push(combination) }
+    sightings += inspection.sightings
   }
 
   sightings
@@ -143,9 +169,20 @@ pub fn survey(screen: Screen, combinations: [Combination]) -> Survey {
     spec graphs = graphs + [graph]
   }
 
-  cut_off = out_of_reach(screen, histories)
+  // Which dialogs are left open depends on the other combinations, so they take a second pass. That
+  // also makes one the example of a finding only if the finding has no other.
+  families = screen.number_families(combinations)
+  var later = List.filled(screen.buttons.size, LeftOpenHistory {})
+  for index, dialogs in left_open.find(screen, combinations, families, histories) {
+    if dialogs.is_empty() { continue }
+
+    scene = Scene(screen, combinations[index])
+    seen.record_all(check_left_open(scene, index, dialogs, edit later), index)
+  }
+
+  cut_off = out_of_reach(screen, histories, later)
   sighted = seen.findings()
-  lost = vanishing.find(screen, combinations, histories)
+  lost = vanishing.find(screen, combinations, families, histories, later)
   found = merge_by_line(screen, cut_off, sighted, lost)
 
   proof histories_carry_over(found, cut_off, histories, screen, combinations, graphs)

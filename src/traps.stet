@@ -132,11 +132,21 @@ pub fn find(routes: Routes) -> List<Trap> {
     }
   }
 
+  find_among(routes, dialog_exits.find(routes.movement), _ => true)
+}
+
+// Finds just the traps that have a button that's wanted. `inherited` is from `dialog_exits.find`.
+pub fn find_among(
+  routes: Routes,
+  inherited: [List<Press>],
+  is_wanted: fn(Size) -> Bool,
+) -> List<Trap> {
   movement = routes.movement
-  inherited = dialog_exits.find(movement)
   var outlook = settle_ways_out(movement, inherited), suspects = List<Size>()
   for button, is_settled in outlook.is_settled {
-    if not is_settled and routes.count_to(button) is not none { suspects.push(button) }
+    if not is_settled and is_wanted(button) and routes.count_to(button) is not none {
+      suspects.push(button)
+    }
   }
 
   if suspects.is_empty() { return [] }

@@ -1,26 +1,11 @@
 // Buttons that can be hidden while they're highlighted, with nowhere for the highlight to go.
 import ./conditions { Combination }
 import ./findings { Finding, Sighting }
-import ./inspect { History }
+import ./inspect { History, LeftOpenHistory }
 import ./movement
 import ./routes { Routes }
 import ./scene { Scene }
 import ./screen { Screen }
-
-// Gives the same number to combinations that agree on every fixed condition. Any one of a family
-// can turn into any other, since conditions that exclude each other have to change together.
-fn number_families(screen: Screen, combinations: [Combination]) -> List<Size> {
-  var numbers = Map<List<Bool>, Size>(), families = List<Size>()
-  for combination in combinations {
-    fixed = List.filled_by(
-      combination.size,
-      index => combination[index] and screen.conditions[index].is_fixed,
-    )
-    families.push(numbers.get_or_insert(fixed, numbers.size))
-  }
-
-  families
-}
 
 fn count_changes(before: [Bool], after: [Bool]) -> Int {
   var changes = 0
@@ -35,11 +20,18 @@ fn count_changes(before: [Bool], after: [Bool]) -> Int {
 // the smallest change that loses it is to `after`. Buttons with equal risks share a finding.
 data Risk { group: Size, combinations: List<Size>, after: Size }
 
-fn risk_of(group: Size, history: History, combinations: [Combination], families: [Size]) -> Risk? {
+fn risk_of(
+  group: Size,
+  history: History,
+  later: LeftOpenHistory,
+  combinations: [Combination],
+  families: [Size],
+) -> Risk? {
   lost_in = inspect.combinations_where(history, :hidden_without_fallback)
   risky_families = Set.of(lost_in.map(index => families[index]))
-  exposed_in = inspect.combinations_where(history, :reached)
-    .filter(index => risky_families.has(families[index]))
+  exposed_in = (inspect.combinations_where(history, :reached) + later.reached_in).filter(
+    index => risky_families.has(families[index])
+  )
 
   before = try exposed_in.first()
   related = lost_in.filter(index => families[index] == families[before])
@@ -49,25 +41,37 @@ fn risk_of(group: Size, history: History, combinations: [Combination], families:
   Risk { group, combinations: exposed_in, after }
 }
 
-pub fn find(screen: Screen, combinations: [Combination], histories: [History]) -> List<Finding> {
+pub fn find(
+  screen: Screen,
+  combinations: [Combination],
+  families: [Size],
+  histories: [History],
+  later: [LeftOpenHistory],
+) -> List<Finding> {
   claim every finding in result { finding.example.problem is :vanishes(_, _) }
 
-  families = number_families(screen, combinations)
   var alike = Map<Risk, List<Size>>()
   for button, history in histories {
-    risk = risk_of(screen.buttons[button].group, history, combinations, families) else continue
+    risk = risk_of(screen.buttons[button].group, history, later[button], combinations, families)
+      else continue
     alike.get_or_insert(risk, []).push(button)
   }
 
   // Keeping every combination's graph would take too much memory, so the examples' are made again.
   var found = List<Finding>()
   for before, entries in alike.entry_list().group_by(entry => entry.key.combinations[0]) {
-    graph = movement.derive(Scene(screen, combinations[before]))
-    routes = Routes(graph)
-    for entry in entries {
-      route = inspect.route_to(routes, entry.value[0])
-      example = Sighting { problem: :vanishes(entry.value, entry.key.after), route }
-      found.push(Finding { example, combinations: entry.key.combinations })
+    var graph = movement.derive(Scene(screen, combinations[before]))
+    start = graph.start
+    by_dialog =
+      entries.group_by(entry => inspect.left_open_at(screen, histories, entry.value[0], before))
+    for left_open, members in by_dialog {
+      graph.start = if left_open is some(dialog) { graph.starts[dialog] } else { start }
+      routes = Routes(graph)
+      for entry in members {
+        route = inspect.route_to(routes, entry.value[0])
+        example = Sighting { problem: :vanishes(entry.value, entry.key.after), route, left_open }
+        found.push(Finding { example, combinations: entry.key.combinations })
+      }
     }
   }
 

@@ -102,6 +102,22 @@ expect_line 'nested.tv: 0 problems in 452 buttons and 1 combination'
 check chain.tv 0
 expect_line 'chain.tv:2002: press count: last takes 2,001 presses'
 
+# Each of 2,000 dialogs opens the next, but only after the connection has come or gone once more.
+{
+  echo 'screen s { condition online grid films at 0,0 size 10x10 columns 100 fallback film {'
+  echo 'button film repeat 1000 button buy when online ok @open d1 }'
+  for n in $(seq 1999); do
+    [ $((n % 2)) = 0 ] && when=online || when='not online'
+    echo "dialog d$n closed { row r$n at 0,0 size 10x10 fallback wait$n {"
+    echo "button wait$n button next$n when $when ok @open d$((n + 1)) } }"
+  done
+  echo 'dialog d2000 closed back @stay { button last at 0,0 size 10x10 } }'
+} > flicker.tv
+check flicker.tv 1
+expect_line 'flicker.tv:4001: trap: the region around last has no exit'
+expect_line '  left open: d2000'
+expect_line 'flicker.tv: 1 problem in 5,000 buttons and 2 combinations'
+
 # Each of 2,000 tips closes to the far button of the one behind it, and the last to the far film.
 {
   echo 'screen s { grid films at 0,0 size 10x10 columns 100 { button film repeat 999 button end0 important }'
