@@ -70,6 +70,15 @@ pub spec fn Sighting.is_borne_out(self, movement: Movement) -> Bool {
   }
 }
 
+// It's borne out from the start, or from that of a dialog which it names and which is left open.
+pub spec fn Sighting.is_met(self, graph: Movement, left_open: [Size]) -> Bool {
+  if @left_open is some(dialog) {
+    left_open.has(dialog) and @is_borne_out(graph.inside(dialog))
+  } else {
+    @is_borne_out(graph)
+  }
+}
+
 pub fn Problem.line(self, screen: Screen) -> Int {
   match self {
     :unreachable(buttons) | :never_in_front(buttons) | :trap(buttons) =>

@@ -1,4 +1,5 @@
 // Looks for problems in one combination of conditions.
+import ./dialog_exits { lists_exits }
 import ./findings { Route, Sighting }
 import ./misses
 import ./movement { Movement }
@@ -111,8 +112,17 @@ pub fn route_to(routes: Routes, button: Size) -> Route {
   from_start(routes, routes.presses_to(button) else panic("the caller saw that it's reached"))
 }
 
-fn trap_sighting(routes: Routes, trap: Trap) -> Sighting {
-  Sighting { problem: :trap(trap.buttons), route: from_start(routes, trap.presses) }
+fn trap_sightings(routes: Routes, found: [Trap]) -> List<Sighting> {
+  proved require every trap in found { traps.is_real(trap, routes.movement) }
+  claim every sighting in result { sighting.is_met(routes.movement, []) }
+  claim every trap in found {
+    any sighting in result { sighting.problem == :trap(trap.buttons) }
+  }
+
+  found.map(trap => Sighting {
+    problem: :trap(trap.buttons),
+    route: from_start(routes, trap.presses),
+  })
 }
 
 fn is_start_misaimed(scene: Scene, layer: Size) -> Bool {
@@ -122,7 +132,7 @@ fn is_start_misaimed(scene: Scene, layer: Size) -> Bool {
 
 // Finds the keys on a button that are aimed at nothing available.
 fn misaimed_keys(scene: Scene, movement: Movement, button: Size) -> List<Sighting> {
-  claim every sighting in result { sighting.is_borne_out(movement) }
+  claim every sighting in result { sighting.is_met(movement, []) }
 
   Press.all.filter_map(press => if movement.move(button, press) is :misaimed(override) {
     key = misses.of_override(scene, scene.screen.layer_of(button), override)
@@ -145,7 +155,7 @@ fn key_that_loses_highlight(movement: Movement, button: Size) -> Press? {
 // Finds the shortest way to close a dialog over an empty layer. Since a viewer can't get past such
 // a layer, there's at most one to meet.
 fn lost_highlight(scene: Scene, routes: Routes) -> Sighting? {
-  claim if result is some(sighting) { sighting.is_borne_out(routes.movement) }
+  claim if result is some(sighting) { sighting.is_met(routes.movement, []) }
 
   movement = routes.movement
   var closers = List<Size>()
@@ -184,13 +194,9 @@ pub fn inspect(scene: Scene, routes: Routes) -> Inspection {
   }
 
   // Every trap that's reported has presses that enter it, and no way out. And none is missed.
-  claim every sighting in result.sightings { sighting.is_borne_out(routes.movement) }
+  claim every sighting in result.sightings { sighting.is_met(routes.movement, []) }
   claim every region: List<Size> {
-    if traps.strands(routes.movement, region) {
-      any sighting in result.sightings {
-        sighting.problem is :trap(buttons) and is_part_of(buttons, region)
-      }
-    }
+    if traps.strands(routes.movement, region) { shows_trap(result.sightings, region) }
   }
 
   screen = scene.screen
@@ -219,9 +225,22 @@ pub fn inspect(scene: Scene, routes: Routes) -> Inspection {
 
   if lost_highlight(scene, routes) is some(sighting) { sightings.push(sighting) }
 
-  for trap in traps.find(routes) { sightings.push(trap_sighting(routes, trap)) }
+  sightings.append(trap_sightings(routes, traps.find(routes)))
 
   Inspection { statuses, sightings }
+}
+
+// A viewer can be stranded among these buttons, which are all the dialog's own.
+pub spec fn strands_in(screen: Screen, movement: Movement, dialog: Size, region: [Size]) -> Bool {
+  traps.strands(movement, region) and every button in region {
+    button < screen.buttons.size and screen.layer_of(button) == dialog
+  }
+}
+
+pub spec fn shows_trap(sightings: [Sighting], region: [Size]) -> Bool {
+  any sighting in sightings {
+    sighting.problem is :trap(buttons) and is_part_of(buttons, region)
+  }
 }
 
 // The buttons that a dialog shows, by whether presses from its start lead to them.
@@ -235,29 +254,59 @@ pub fn inspect_left_open(
   inherited: [List<Press>],
   dialog: Size,
 ) -> DialogInspection {
+  proved require lists_exits(inherited, routes.movement)
+  claim every button: Size {
+    if is_shown(scene.screen, scene.combination, button)
+        and scene.screen.layer_of(button) == dialog {
+      result.reached.has(button) == routes.movement.reaches(button)
+        and result.cut_off.has(button) != routes.movement.reaches(button)
+    } else {
+      not result.reached.has(button) and not result.cut_off.has(button)
+    }
+  }
+
+  claim every sighting in result.sightings {
+    sighting.left_open == dialog and sighting.is_borne_out(routes.movement)
+  }
+
+  claim every region: List<Size> {
+    if strands_in(scene.screen, routes.movement, dialog, region) {
+      shows_trap(result.sightings, region)
+    }
+  }
+
   var reached = List<Size>(), cut_off = List<Size>(), sightings = List<Sighting>()
   if is_start_misaimed(scene, dialog) {
     sightings.push(Sighting { problem: :misaimed_start(dialog) })
   }
 
   for button in 0..scene.rects.size {
+    invariant every sighting in sightings { sighting.is_borne_out(routes.movement) }
+
     if not scene.can_focus(button, dialog) { continue }
 
     if routes.count_to(button) is none { cut_off.push(button) } else { reached.push(button) }
     sightings.append(misaimed_keys(scene, routes.movement, button))
   }
 
-  for trap in traps.find_among(
-    routes,
-    inherited,
-    button => scene.screen.layer_of(button) == dialog,
-  ) {
-    sightings.push(trap_sighting(routes, trap))
+  found = traps.find_among(routes, inherited, button => scene.screen.layer_of(button) == dialog)
+  sightings.append(trap_sightings(routes, found))
+  prove every sighting in sightings { sighting.is_borne_out(routes.movement) }
+  DialogInspection { reached, cut_off, sightings: as_left_open(sightings, dialog) }
+}
+
+fn as_left_open(sightings: [Sighting], dialog: Size) -> List<Sighting> {
+  claim every movement: Movement {
+    if (every sighting in sightings { sighting.is_borne_out(movement) }) {
+      every sighting in result {
+        sighting.left_open == dialog and sighting.is_borne_out(movement)
+      }
+    }
   }
 
-  DialogInspection {
-    reached,
-    cut_off,
-    sightings: sightings.map(sighting => Sighting { ..sighting, left_open: dialog }),
+  claim every sighting in sightings {
+    any marked in result { marked.problem == sighting.problem }
   }
+
+  sightings.map(sighting => Sighting { ..sighting, left_open: dialog })
 }

@@ -50,6 +50,8 @@ pub fn find(
   families: [Size],
   histories: [History],
 ) -> List<List<Size>> {
+  claim result.size == combinations.size
+
   count = combinations.size
   is_covered = layers_where(screen, histories, count, :covered)
   var is_opened = layers_where(screen, histories, count, :reached)

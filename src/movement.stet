@@ -24,6 +24,11 @@ pub data Movement {
 
 pub fn Movement.move(self, from: Size, press: Press) -> Move { @moves[from][Int(press)] }
 
+// The same moves, from the start of a dialog that has just been opened.
+pub spec fn Movement.inside(self, dialog: Size) -> Movement {
+  Movement { ..self, start: if @starts.get(dialog) is some(start) { start } else { none } }
+}
+
 pub spec fn Movement.move_at(self, from: Size, press: Press) -> Move? {
   (try @moves.get(from)).get(Int(press))
 }
@@ -409,6 +414,8 @@ pub fn derive(scene: Scene) -> Movement {
     found == entry(scene, scene.screen.layer_of(button))
   }
 
+  claim result.starts.size == scene.screen.layers.size
+  claim every layer, found in result.starts { found == entry(scene, layer) }
   claim if result.start is some(button) { result.entries[button] == button }
   claim if result.home is some(button) { result.entries[button] == button }
   claim every moves in result.moves {

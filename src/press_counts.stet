@@ -59,7 +59,7 @@ pub fn PressCount.measure(edit self, routes: Routes, combination: Size) -> Sight
     sighting.problem is :too_far(button, budget)
       and button == @button
       and budget == @budget
-      and sighting.is_borne_out(routes.movement)
+      and sighting.is_met(routes.movement, [])
   }
 
   @graphs = proof_only(@graphs + [routes.movement])

@@ -3,13 +3,15 @@ import ./conditions { Combination }
 import ./dialog_exits
 import ./findings { Finding, Problem, Sighting }
 import ./gathering { Entry, Gathering, are_alike }
-import ./inspect { History, LeftOpenHistory, Status, is_cut_off }
-import ./left_open
+import ./inspect {
+  DialogInspection, History, LeftOpenHistory, Status, is_cut_off, shows_trap, strands_in,
+}
+import ./left_open as left_open_dialogs
 import ./movement { Movement }
 import ./outlook { is_part_of }
 import ./press_counts { PressCount, is_over_budget }
 import ./routes { Routes }
-import ./scene { Scene }
+import ./scene { Scene, is_shown }
 import ./screen { Screen }
 import ./traps
 import ./vanishing
@@ -19,22 +21,26 @@ part survey_claims, survey_lemmas
 pub data Survey {
   findings: List<Finding>,
   press_counts: List<PressCount>,
-  graphs: ProofOnly<List<Movement>>,  // There's one for each combination.
+  graphs: ProofOnly<List<Movement>>,       // There's one for each combination.
+  left_open: ProofOnly<List<List<Size>>>,  // The dialogs that are left open in each.
 }
 
 // Buttons of one group that are out of reach in the same combinations share a finding.
 fn out_of_reach(screen: Screen, histories: [History], later: [LeftOpenHistory]) -> List<Finding> {
-  claim every finding in result { agrees_with(finding, histories) }
-  claim accounts_for(result, histories)
+  proved require later.size == histories.size
+  claim every finding in result { agrees_with(finding, histories, later) }
+  claim accounts_for(result, histories, later)
 
   var alike = Map<(Size, List<Size>), List<Size>>()
   for button, history in histories {
     invariant every key, buttons in alike {
-      buttons.size > 0 and every member in buttons { belongs(histories, member, key.1) }
+      buttons.size > 0 and every member in buttons { belongs(histories, later, member, key.1) }
     }
 
     invariant every earlier in 0..button {
-      (histories[earlier].has(:reached) and not histories[earlier].has(:unreachable))
+      (is_ever_reached(histories[earlier], later[earlier])
+          and not histories[earlier].has(:unreachable)
+          and later[earlier].cut_off_in.is_empty())
         or any _, buttons in alike { buttons.has(earlier) }
     }
 
@@ -88,7 +94,7 @@ fn measure_all(edit counts: List<PressCount>, routes: Routes, combination: Size)
     is_measured((old counts)[at], count, routes.movement, result)
   }
 
-  claim every sighting in result { sighting.is_borne_out(routes.movement) }
+  claim every sighting in result { sighting.is_met(routes.movement, []) }
 
   var sightings = List<Sighting>()
   for edit count in counts {
@@ -98,24 +104,133 @@ fn measure_all(edit counts: List<PressCount>, routes: Routes, combination: Size)
   sightings
 }
 
+fn add_outcomes(
+  edit later: List<LeftOpenHistory>,
+  inspection: DialogInspection,
+  combination: Size,
+) {
+  claim later.size == (old later).size
+  claim every button, history in later {
+    gains(
+      (old later)[button].reached_in,
+      history.reached_in,
+      combination,
+      inspection.reached.has(button),
+    )
+      and gains(
+        (old later)[button].cut_off_in,
+        history.cut_off_in,
+        combination,
+        inspection.cut_off.has(button),
+      )
+  }
+
+  for done, button in inspection.reached {
+    invariant later.size == (old later).size and every other, history in later {
+      gains(
+        (old later)[other].reached_in,
+        history.reached_in,
+        combination,
+        inspection.reached[..done].has(other),
+      ) and history.cut_off_in == (old later)[other].cut_off_in
+    }
+
+    later[button].reached_in.push(combination)
+  }
+
+  for done, button in inspection.cut_off {
+    invariant later.size == (old later).size and every other, history in later {
+      gains(
+        (old later)[other].reached_in,
+        history.reached_in,
+        combination,
+        inspection.reached.has(other),
+      )
+        and gains(
+          (old later)[other].cut_off_in,
+          history.cut_off_in,
+          combination,
+          inspection.cut_off[..done].has(other),
+        )
+    }
+
+    later[button].cut_off_in.push(combination)
+  }
+}
+
 // Checks the dialogs that are left open in one combination, each as if it had just been opened.
 fn check_left_open(
   scene: Scene,
+  graph: Movement,
   combination: Size,
   dialogs: [Size],
   edit later: List<LeftOpenHistory>,
 ) -> List<Sighting> {
-  var graph = movement.derive(scene), sightings = List<Sighting>()
+  proved require later.size == scene.screen.buttons.size
+  claim is_added(old later, later, scene.screen, scene.combination, combination, graph, dialogs)
+  claim every sighting in result { sighting.is_met(graph, dialogs) }
+  claim shows_every_trap(result, scene.screen, graph, dialogs)
+
+  var inside = copy graph, sightings = List<Sighting>()
   inherited = dialog_exits.find(graph)
-  for dialog in dialogs {
-    graph.start = graph.starts[dialog]
-    inspection = inspect.inspect_left_open(scene, Routes(graph), inherited, dialog)
-    for button in inspection.reached { later[button].reached_in.push(combination) }
-    for button in inspection.cut_off { later[button].cut_off_in.push(combination) }
+  for done, dialog in dialogs {
+    invariant inside == Movement { ..graph, start: inside.start }
+    invariant is_added(
+      old later,
+      later,
+      scene.screen,
+      scene.combination,
+      combination,
+      graph,
+      dialogs[..done],
+    )
+    invariant every sighting in sightings { sighting.is_met(graph, dialogs) }
+    invariant shows_every_trap(sightings, scene.screen, graph, dialogs[..done])
+
+    inside.start = graph.starts[dialog]
+    inspection = inspect.inspect_left_open(scene, Routes(inside), inherited, dialog)
+    add_outcomes(edit later, inspection, combination)
     sightings += inspection.sightings
   }
 
   sightings
+}
+
+// `seen` has all the other sightings already, so one of these is only a finding's example if that
+// finding has no other.
+fn check_all_left_open(
+  screen: Screen,
+  combinations: [Combination],
+  left_open: [List<Size>],
+  edit seen: Gathering,
+  graphs: ProofOnly<List<Movement>>,
+) -> List<LeftOpenHistory> {
+  proved require graphs.size == left_open.size == combinations.size
+  proved require every index, combination in combinations {
+    graphs[index] == movement.derive(Scene(screen, combination))
+  }
+
+  proved require is_sound(seen.log, graphs, [])
+  claim is_sound(seen.log, graphs, left_open) and keeps_entries(old seen.log, seen.log)
+  claim has_traps_left_open(seen.log, screen, graphs, left_open, left_open.size)
+  claim are_left_open_histories(result, screen, combinations, graphs, left_open, left_open.size)
+
+  var later = List.filled(screen.buttons.size, LeftOpenHistory {})
+  for index, dialogs in left_open {
+    invariant is_sound(seen.log, graphs, left_open) and keeps_entries(old seen.log, seen.log)
+    invariant has_traps_left_open(seen.log, screen, graphs, left_open, index)
+    invariant are_left_open_histories(later, screen, combinations, graphs, left_open, index)
+
+    if dialogs.is_empty() { continue }
+
+    scene = Scene(screen, combinations[index])
+    seen.record_all(
+      check_left_open(scene, movement.derive(scene), index, dialogs, edit later),
+      index,
+    )
+  }
+
+  later
 }
 
 fn merge_by_line(
@@ -139,11 +254,16 @@ pub fn survey(screen: Screen, combinations: [Combination]) -> Survey {
   }
 
   claim counts_all(screen, result.press_counts, result.graphs)
-  claim every finding in result.findings { is_true(finding, screen, combinations, result.graphs) }
+  claim every finding in result.findings {
+    is_true(finding, screen, combinations, result.graphs, result.left_open)
+  }
 
   // Nothing of these kinds is missed, so a clean report rules them out.
-  claim reports_every_unreachable(result.findings, screen, combinations, result.graphs)
+  claim reports_every_unreachable(
+    result.findings, screen, combinations, result.graphs, result.left_open,
+  )
   claim reports_every_trap(result.findings, result.graphs)
+  claim reports_every_trap_left_open(result.findings, screen, result.graphs, result.left_open)
   claim reports_every_excess(result.findings, result.press_counts, result.graphs)
 
   var seen = Gathering(), counts = important_buttons(screen)
@@ -156,7 +276,7 @@ pub fn survey(screen: Screen, combinations: [Combination]) -> Survey {
     }
 
     invariant are_histories(histories, screen, combinations, graphs)
-    invariant is_sound(seen.log, graphs)
+    invariant is_sound(seen.log, graphs, [])
     invariant has_every_trap(seen.log, graphs)
     invariant has_every_excess(seen.log, counts, graphs)
 
@@ -169,27 +289,31 @@ pub fn survey(screen: Screen, combinations: [Combination]) -> Survey {
     spec graphs = graphs + [graph]
   }
 
-  // Which dialogs are left open depends on the other combinations, so they take a second pass. That
-  // also makes one the example of a finding only if the finding has no other.
+  // Which dialogs are left open depends on the other combinations, so they take a second pass.
   families = screen.number_families(combinations)
-  var later = List.filled(screen.buttons.size, LeftOpenHistory {})
-  for index, dialogs in left_open.find(screen, combinations, families, histories) {
-    if dialogs.is_empty() { continue }
-
-    scene = Scene(screen, combinations[index])
-    seen.record_all(check_left_open(scene, index, dialogs, edit later), index)
-  }
+  left_open = left_open_dialogs.find(screen, combinations, families, histories)
+  spec first_log = seen.log
+  later = check_all_left_open(screen, combinations, left_open, edit seen, proof_only(graphs))
 
   cut_off = out_of_reach(screen, histories, later)
   sighted = seen.findings()
   lost = vanishing.find(screen, combinations, families, histories, later)
   found = merge_by_line(screen, cut_off, sighted, lost)
 
-  proof histories_carry_over(found, cut_off, histories, screen, combinations, graphs)
-  proof sightings_carry_over(found, sighted, seen.log, screen, combinations, graphs)
+  proof log_carries_over(first_log, seen.log, counts, graphs)
+  proof histories_carry_over(
+    found, cut_off, histories, later, screen, combinations, graphs, left_open,
+  )
+  proof sightings_carry_over(found, sighted, seen.log, screen, combinations, graphs, left_open)
+  proof traps_left_open_carry_over(found, sighted, seen.log, screen, graphs, left_open)
   proof excesses_carry_over(found, sighted, seen.log, counts, graphs)
 
   // Without this step, the claim that every finding is true takes a long search.
-  proof truth_carries_over(found, cut_off, sighted, lost, screen, combinations, graphs)
-  Survey { findings: found, press_counts: counts, graphs: proof_only(graphs) }
+  proof truth_carries_over(found, cut_off, sighted, lost, screen, combinations, graphs, left_open)
+  Survey {
+    findings: found,
+    press_counts: counts,
+    graphs: proof_only(graphs),
+    left_open: proof_only(left_open),
+  }
 }

@@ -1,16 +1,51 @@
-// The terms of the claims on `survey`. `graphs` has the movement graph of each combination.
+// The terms of the claims on `survey`. `graphs` has the movement graph of each combination, and
+// `left_open` the dialogs that are left open in each.
 part of survey
 
 // The example's presses show the problem in the first combination, and it occurs in all the others.
-pub spec fn is_witnessed(finding: Finding, graphs: [Movement]) -> Bool {
-  finding.combinations.first() is some(first)
+pub spec fn is_witnessed(finding: Finding, graphs: [Movement], left_open: [List<Size>]) -> Bool {
+  left_open.size == graphs.size
+    and finding.combinations.first() is some(first)
     and graphs.get(first) is some(graph)
-    and finding.example.is_borne_out(graph)
+    and finding.example.is_met(graph, left_open[first])
     and every index in finding.combinations {
       index < graphs.size and any other: Sighting {
-        are_alike(other.problem, finding.example.problem) and other.is_borne_out(graphs[index])
+        are_alike(other.problem, finding.example.problem)
+          and other.is_met(graphs[index], left_open[index])
       }
     }
+}
+
+pub spec fn is_shown_left_open(
+  screen: Screen,
+  combination: [Bool],
+  dialogs: [Size],
+  button: Size,
+) -> Bool {
+  is_shown(screen, combination, button) and dialogs.has(screen.layer_of(button))
+}
+
+pub spec fn is_reached_inside(
+  screen: Screen,
+  combination: [Bool],
+  graph: Movement,
+  dialogs: [Size],
+  button: Size,
+) -> Bool {
+  is_shown_left_open(screen, combination, dialogs, button)
+    and graph.inside(screen.layer_of(button)).reaches(button)
+}
+
+// The button is shown in one of these dialogs, and no presses from its start lead to it.
+pub spec fn is_cut_off_inside(
+  screen: Screen,
+  combination: [Bool],
+  graph: Movement,
+  dialogs: [Size],
+  button: Size,
+) -> Bool {
+  is_shown_left_open(screen, combination, dialogs, button)
+    and not graph.inside(screen.layer_of(button)).reaches(button)
 }
 
 // Nothing is reported that a viewer wouldn't meet. This says nothing of a button that vanishes.
@@ -19,13 +54,15 @@ pub spec fn is_true(
   screen: Screen,
   combinations: [Combination],
   graphs: [Movement],
+  left_open: [List<Size>],
 ) -> Bool {
   opaque
 
-  match finding.example.problem {
+  left_open.size == graphs.size and match finding.example.problem {
     :unreachable(buttons) => finding.combinations.size > 0 and every index in finding.combinations {
       index < combinations.size and index < graphs.size and every button in buttons {
         is_cut_off(screen, combinations[index], graphs[index], button)
+          or is_cut_off_inside(screen, combinations[index], graphs[index], left_open[index], button)
       }
     }
     :never_in_front(buttons) => every button in buttons {
@@ -33,16 +70,26 @@ pub spec fn is_true(
         index < combinations.size
           and not graph.reaches(button)
           and not is_cut_off(screen, combinations[index], graph, button)
+          and not is_shown_left_open(screen, combinations[index], left_open[index], button)
       }
     }
     :vanishes(_, _) => true
     :trap(_) | :too_far(_, _) | :nothing_to_highlight(_) | :misaimed(_) | :misaimed_start(_) =>
-      is_witnessed(finding, graphs)
+      is_witnessed(finding, graphs, left_open)
   }
 }
 
-pub spec fn is_never_reached(graphs: [Movement], button: Size) -> Bool {
-  every graph in graphs { not graph.reaches(button) }
+pub spec fn is_never_reached(
+  screen: Screen,
+  combinations: [Combination],
+  graphs: [Movement],
+  left_open: [List<Size>],
+  button: Size,
+) -> Bool {
+  graphs.size == left_open.size == combinations.size and every index, graph in graphs {
+    not graph.reaches(button)
+      and not is_reached_inside(screen, combinations[index], graph, left_open[index], button)
+  }
 }
 
 pub spec fn reports_unreachable(found: [Finding], combination: Int, button: Size) -> Bool {
@@ -81,13 +128,17 @@ pub spec fn reports_every_unreachable(
   screen: Screen,
   combinations: [Combination],
   graphs: [Movement],
+  left_open: [List<Size>],
 ) -> Bool {
   opaque
 
-  graphs.size == combinations.size and every button in 0..screen.buttons.size {
-    (if is_never_reached(graphs, button) { reports_out_of_reach(found, button) })
+  graphs.size == left_open.size == combinations.size and every button in 0..screen.buttons.size {
+    (if is_never_reached(screen, combinations, graphs, left_open, button) {
+      reports_out_of_reach(found, button)
+    })
       and every index, graph in graphs {
-        if is_cut_off(screen, combinations[index], graph, button) {
+        if is_cut_off(screen, combinations[index], graph, button)
+            or is_cut_off_inside(screen, combinations[index], graph, left_open[index], button) {
           reports_unreachable(found, index, button)
         }
       }
@@ -100,6 +151,25 @@ pub spec fn reports_every_trap(found: [Finding], graphs: [Movement]) -> Bool {
   every index, graph in graphs {
     every region: List<Size> {
       if traps.strands(graph, region) { reports_trap(found, index, region) }
+    }
+  }
+}
+
+pub spec fn reports_every_trap_left_open(
+  found: [Finding],
+  screen: Screen,
+  graphs: [Movement],
+  left_open: [List<Size>],
+) -> Bool {
+  opaque
+
+  left_open.size == graphs.size and every index, graph in graphs {
+    every dialog in left_open[index] {
+      every region: List<Size> {
+        if strands_in(screen, graph.inside(dialog), dialog, region) {
+          reports_trap(found, index, region)
+        }
+      }
     }
   }
 }

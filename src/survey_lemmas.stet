@@ -15,19 +15,58 @@ spec fn is_measured(
     }
 }
 
-spec fn is_sound(log: [Entry], graphs: [Movement]) -> Bool {
+// `left_open` is empty until it's known.
+spec fn is_sound(log: [Entry], graphs: [Movement], left_open: [List<Size>]) -> Bool {
   every entry in log {
-    entry.combination < graphs.size and entry.sighting.is_borne_out(graphs[entry.combination])
+    entry.combination < graphs.size
+      and entry.sighting.is_met(graphs[entry.combination], left_open.get(entry.combination) else [])
+  }
+}
+
+spec fn keeps_entries(before: [Entry], log: [Entry]) -> Bool {
+  every entry in before { log.has(entry) }
+}
+
+spec fn has_trap(log: [Entry], combination: Int, region: [Size]) -> Bool {
+  any entry in log {
+    entry.combination == combination
+      and entry.sighting.problem is :trap(buttons)
+      and is_part_of(buttons, region)
   }
 }
 
 spec fn has_traps(log: [Entry], combination: Int, graph: Movement) -> Bool {
   every region: List<Size> {
-    if traps.strands(graph, region) {
-      any entry in log {
-        entry.combination == combination
-          and entry.sighting.problem is :trap(buttons)
-          and is_part_of(buttons, region)
+    if traps.strands(graph, region) { has_trap(log, combination, region) }
+  }
+}
+
+spec fn shows_every_trap(
+  sightings: [Sighting],
+  screen: Screen,
+  graph: Movement,
+  dialogs: [Size],
+) -> Bool {
+  every dialog in dialogs {
+    every region: List<Size> {
+      if strands_in(screen, graph.inside(dialog), dialog, region) { shows_trap(sightings, region) }
+    }
+  }
+}
+
+spec fn has_traps_left_open(
+  log: [Entry],
+  screen: Screen,
+  graphs: [Movement],
+  left_open: [List<Size>],
+  done: Int,
+) -> Bool {
+  done <= graphs.size and done <= left_open.size and every index in 0..done {
+    every dialog in left_open[index] {
+      every region: List<Size> {
+        if strands_in(screen, graphs[index].inside(dialog), dialog, region) {
+          has_trap(log, index, region)
+        }
       }
     }
   }
@@ -64,23 +103,103 @@ spec fn are_histories(
     }
 }
 
+// `after` has the combinations of `before`, and also this one if `is_new`.
+spec fn gains(before: [Size], after: [Size], combination: Size, is_new: Bool) -> Bool {
+  every index: Size {
+    after.has(index) == (before.has(index) or (is_new and index == combination))
+  }
+}
+
+spec fn is_added(
+  before: [LeftOpenHistory],
+  later: [LeftOpenHistory],
+  screen: Screen,
+  combination: [Bool],
+  index: Size,
+  graph: Movement,
+  dialogs: [Size],
+) -> Bool {
+  later.size == before.size and every button in 0..later.size {
+    gains(
+      before[button].reached_in,
+      later[button].reached_in,
+      index,
+      is_reached_inside(screen, combination, graph, dialogs, button),
+    )
+      and gains(
+        before[button].cut_off_in,
+        later[button].cut_off_in,
+        index,
+        is_cut_off_inside(screen, combination, graph, dialogs, button),
+      )
+  }
+}
+
+spec fn are_left_open_histories(
+  later: [LeftOpenHistory],
+  screen: Screen,
+  combinations: [Combination],
+  graphs: [Movement],
+  left_open: [List<Size>],
+  done: Int,
+) -> Bool {
+  later.size == screen.buttons.size
+    and done <= graphs.size
+    and graphs.size == left_open.size == combinations.size
+    and every button in 0..later.size {
+      every index: Size {
+        later[button].reached_in.has(index)
+            == (index < done
+              and is_reached_inside(
+                screen,
+                combinations[index],
+                graphs[index],
+                left_open[index],
+                button,
+              ))
+          and later[button].cut_off_in.has(index)
+            == (index < done
+              and is_cut_off_inside(
+                screen,
+                combinations[index],
+                graphs[index],
+                left_open[index],
+                button,
+              ))
+      }
+    }
+}
+
+spec fn is_ever_reached(history: History, later: LeftOpenHistory) -> Bool {
+  history.has(:reached) or later.reached_in.size > 0
+}
+
 // The button is unreachable in just these combinations. If there are none, it's never reached.
-spec fn belongs(histories: [History], button: Size, combinations: [Size]) -> Bool {
+spec fn belongs(
+  histories: [History],
+  later: [LeftOpenHistory],
+  button: Size,
+  combinations: [Size],
+) -> Bool {
   histories.get(button) is some(history)
-    and (every index in combinations { history.get(index) == :unreachable })
+    and later.get(button) is some(inside)
+    and (every index in combinations {
+      history.get(index) == :unreachable or inside.cut_off_in.has(index)
+    })
     and (every index, status in history {
       if status == :unreachable {
         any listed in combinations { listed == index }
       }
     })
-    and (combinations.size > 0 or not history.has(:reached))
+    and (every index in inside.cut_off_in { combinations.has(index) })
+    and (combinations.size > 0 or not is_ever_reached(history, inside))
 }
 
-spec fn agrees_with(finding: Finding, histories: [History]) -> Bool {
+spec fn agrees_with(finding: Finding, histories: [History], later: [LeftOpenHistory]) -> Bool {
   finding.example.problem is :unreachable(buttons) | :never_in_front(buttons)
     and (finding.example.problem is :unreachable(_)) == (finding.combinations.size > 0)
     and buttons.size > 0
-    and every button in buttons { belongs(histories, button, finding.combinations) }
+    and every button in buttons { belongs(histories, later, button, finding.combinations) }
 }
 
 spec fn has_every_trap(log: [Entry], graphs: [Movement]) -> Bool {
@@ -93,9 +212,10 @@ spec fn has_every_excess(log: [Entry], counts: [PressCount], graphs: [Movement])
   }
 }
 
-spec fn accounts_for(found: [Finding], histories: [History]) -> Bool {
-  every button in 0..histories.size {
-    (histories[button].has(:reached) or reports_out_of_reach(found, button))
+spec fn accounts_for(found: [Finding], histories: [History], later: [LeftOpenHistory]) -> Bool {
+  later.size == histories.size and every button in 0..histories.size {
+    (is_ever_reached(histories[button], later[button]) or reports_out_of_reach(found, button))
+      and (every index in later[button].cut_off_in { reports_unreachable(found, index, button) })
       and every index, status in histories[button] {
         if status == :unreachable { reports_unreachable(found, index, button) }
       }
@@ -110,16 +230,19 @@ proof fn histories_carry_over(
   found: [Finding],
   cut_off: [Finding],
   histories: [History],
+  later: [LeftOpenHistory],
   screen: Screen,
   combinations: [Combination],
   graphs: [Movement],
+  left_open: [List<Size>],
 ) {
   require includes(found, cut_off) and graphs.size == combinations.size
   require are_histories(histories, screen, combinations, graphs)
-    and accounts_for(cut_off, histories)
-  require every finding in cut_off { agrees_with(finding, histories) }
-  claim every finding in cut_off { is_true(finding, screen, combinations, graphs) }
-  claim reports_every_unreachable(found, screen, combinations, graphs)
+    and are_left_open_histories(later, screen, combinations, graphs, left_open, graphs.size)
+    and accounts_for(cut_off, histories, later)
+  require every finding in cut_off { agrees_with(finding, histories, later) }
+  claim every finding in cut_off { is_true(finding, screen, combinations, graphs, left_open) }
+  claim reports_every_unreachable(found, screen, combinations, graphs, left_open)
 }
 
 proof fn sightings_carry_over(
@@ -129,11 +252,35 @@ proof fn sightings_carry_over(
   screen: Screen,
   combinations: [Combination],
   graphs: [Movement],
+  left_open: [List<Size>],
 ) {
-  require includes(found, sighted) and is_sound(log, graphs) and has_every_trap(log, graphs)
+  require includes(found, sighted)
+    and is_sound(log, graphs, left_open)
+    and has_every_trap(log, graphs)
+  require left_open.size == graphs.size
   require gathering.sums_up(sighted, log)
-  claim every finding in sighted { is_true(finding, screen, combinations, graphs) }
+  claim every finding in sighted { is_true(finding, screen, combinations, graphs, left_open) }
   claim reports_every_trap(found, graphs)
+}
+
+proof fn log_carries_over(before: [Entry], log: [Entry], counts: [PressCount], graphs: [Movement]) {
+  require keeps_entries(before, log)
+  require has_every_trap(before, graphs) and has_every_excess(before, counts, graphs)
+  claim has_every_trap(log, graphs) and has_every_excess(log, counts, graphs)
+}
+
+proof fn traps_left_open_carry_over(
+  found: [Finding],
+  sighted: [Finding],
+  log: [Entry],
+  screen: Screen,
+  graphs: [Movement],
+  left_open: [List<Size>],
+) {
+  require includes(found, sighted) and gathering.sums_up(sighted, log)
+  require left_open.size == graphs.size
+    and has_traps_left_open(log, screen, graphs, left_open, graphs.size)
+  claim reports_every_trap_left_open(found, screen, graphs, left_open)
 }
 
 proof fn excesses_carry_over(
@@ -156,13 +303,15 @@ proof fn truth_carries_over(
   screen: Screen,
   combinations: [Combination],
   graphs: [Movement],
+  left_open: [List<Size>],
 ) {
   require every finding in found {
     cut_off.has(finding) or sighted.has(finding) or lost.has(finding)
   }
 
-  require every finding in cut_off { is_true(finding, screen, combinations, graphs) }
-  require every finding in sighted { is_true(finding, screen, combinations, graphs) }
+  require every finding in cut_off { is_true(finding, screen, combinations, graphs, left_open) }
+  require every finding in sighted { is_true(finding, screen, combinations, graphs, left_open) }
+  require left_open.size == graphs.size
   require every finding in lost { finding.example.problem is :vanishes(_, _) }
-  claim every finding in found { is_true(finding, screen, combinations, graphs) }
+  claim every finding in found { is_true(finding, screen, combinations, graphs, left_open) }
 }

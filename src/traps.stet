@@ -141,6 +141,14 @@ pub fn find_among(
   inherited: [List<Press>],
   is_wanted: fn(Size) -> Bool,
 ) -> List<Trap> {
+  proved require lists_exits(inherited, routes.movement)
+  claim every trap in result { is_real(trap, routes.movement) }
+  claim every region: List<Size> {
+    if strands(routes.movement, region) and region.all(button => is_wanted(button)) {
+      any trap in result { is_part_of(trap.buttons, region) }
+    }
+  }
+
   movement = routes.movement
   var outlook = settle_ways_out(movement, inherited), suspects = List<Size>()
   for button, is_settled in outlook.is_settled {
@@ -157,7 +165,7 @@ pub fn find_among(
   for done, suspect in order {
     invariant every button in order { movement.reaches(button) }
     invariant every button, is_settled in outlook.is_settled {
-      if movement.reaches(button) { is_settled or order[done..].has(button) }
+      if movement.reaches(button) and is_wanted(button) { is_settled or order[done..].has(button) }
     }
 
     invariant every from, is_settled in outlook.is_settled {
@@ -184,7 +192,7 @@ pub fn find_among(
 
   // A region that strands a viewer has a reached button, and only a trap inside it can settle that.
   prove every button, is_settled in outlook.is_settled {
-    if movement.reaches(button) { is_settled }
+    if movement.reaches(button) and is_wanted(button) { is_settled }
   }
 
   traps
