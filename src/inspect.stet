@@ -1,4 +1,5 @@
 // Looks for problems in one combination of conditions.
+import ./conditions { Combination }
 import ./dialog_exits { lists_exits }
 import ./findings { Route, Sighting }
 import ./misses
@@ -45,7 +46,7 @@ pub fn combinations_where(history: History, wanted: Status) -> List<Size> {
 
 pub data Inspection { statuses: List<Status>, sightings: List<Sighting> }
 
-spec fn comes_to_front(screen: Screen, movement: Movement, layer: Size) -> Bool {
+pub spec fn comes_to_front(screen: Screen, movement: Movement, layer: Size) -> Bool {
   any button in 0..screen.buttons.size {
     screen.layer_of(button) == layer and movement.reaches(button)
   }
@@ -63,6 +64,38 @@ pub spec fn is_cut_off(
   is_shown(screen, combination, button)
     and comes_to_front(screen, movement, screen.layer_of(button))
     and not movement.reaches(button)
+}
+
+// The button is shown, but a viewer can't get to any of its screen or dialog.
+pub spec fn is_covered(
+  screen: Screen,
+  combination: [Bool],
+  movement: Movement,
+  button: Size,
+) -> Bool {
+  opaque
+
+  is_shown(screen, combination, button)
+    and not comes_to_front(screen, movement, screen.layer_of(button))
+}
+
+// A history has a status for each of these graphs.
+pub spec fn are_histories(
+  histories: [History],
+  screen: Screen,
+  combinations: [Combination],
+  graphs: [Movement],
+) -> Bool {
+  histories.size == screen.buttons.size
+    and graphs.size <= combinations.size
+    and every button in 0..screen.buttons.size {
+      histories[button].size == graphs.size and every index, status in histories[button] {
+        (status == :reached) == graphs[index].reaches(button)
+          and (status == :unreachable)
+            == is_cut_off(screen, combinations[index], graphs[index], button)
+          and (status == :covered) == is_covered(screen, combinations[index], graphs[index], button)
+      }
+    }
 }
 
 pub fn layers_in_front(screen: Screen, routes: Routes) -> List<Bool> {
@@ -191,6 +224,8 @@ pub fn inspect(scene: Scene, routes: Routes) -> Inspection {
     (status == :reached) == routes.movement.reaches(button)
       and (status == :unreachable)
         == is_cut_off(scene.screen, scene.combination, routes.movement, button)
+      and (status == :covered)
+        == is_covered(scene.screen, scene.combination, routes.movement, button)
   }
 
   // Every trap that's reported has presses that enter it, and no way out. And none is missed.

@@ -1,5 +1,5 @@
 // A screen as its layout file describes it. Its parts refer to each other by their indexes.
-import ./conditions { Combination, Formula }
+import ./conditions { Formula }
 import ./geometry { Direction }
 
 // The keys of the remote control. Of two equally short routes, we report the one that comes first
@@ -82,19 +82,6 @@ pub fn Screen.layer_of(self, button: Size) -> Size { @groups[@buttons[button].gr
 pub fn Screen.name_of(self, button: Size) -> Str { @buttons[button].item.name }
 
 pub fn Screen.name(self) -> Str { @layers[0].item.name }
-
-// Gives the same number to combinations that agree on every fixed condition. Any one of a family
-// can turn into any other, since conditions that exclude each other have to change together.
-pub fn Screen.number_families(self, combinations: [Combination]) -> List<Size> {
-  var numbers = Map<List<Bool>, Size>(), families = List<Size>()
-  for combination in combinations {
-    fixed =
-      List.filled_by(combination.size, index => combination[index] and @conditions[index].is_fixed)
-    families.push(numbers.get_or_insert(fixed, numbers.size))
-  }
-
-  families
-}
 
 pub fn Screen.describe_condition(self, condition: Size, is_on: Bool) -> Text {
   name = @conditions[condition].name

@@ -1,10 +1,12 @@
 // Inspects every combination, and sums up what it finds.
 import ./conditions { Combination }
 import ./dialog_exits
+import ./families { number_families }
 import ./findings { Finding, Problem, Sighting }
 import ./gathering { Entry, Gathering, are_alike }
 import ./inspect {
-  DialogInspection, History, LeftOpenHistory, Status, is_cut_off, shows_trap, strands_in,
+  DialogInspection, History, LeftOpenHistory, Status, are_histories, is_cut_off, shows_trap,
+  strands_in,
 }
 import ./left_open as left_open_dialogs
 import ./movement { Movement }
@@ -253,6 +255,9 @@ pub fn survey(screen: Screen, combinations: [Combination]) -> Survey {
     result.graphs[index] == movement.derive(Scene(screen, combination))
   }
 
+  claim left_open_dialogs.lists_left_open(
+    result.left_open, screen, combinations, result.graphs, screen.layers.size,
+  )
   claim counts_all(screen, result.press_counts, result.graphs)
   claim every finding in result.findings {
     is_true(finding, screen, combinations, result.graphs, result.left_open)
@@ -290,8 +295,8 @@ pub fn survey(screen: Screen, combinations: [Combination]) -> Survey {
   }
 
   // Which dialogs are left open depends on the other combinations, so they take a second pass.
-  families = screen.number_families(combinations)
-  left_open = left_open_dialogs.find(screen, combinations, families, histories)
+  families = number_families(screen, combinations)
+  left_open = left_open_dialogs.find(screen, combinations, families, histories, proof_only(graphs))
   spec first_log = seen.log
   later = check_all_left_open(screen, combinations, left_open, edit seen, proof_only(graphs))
 

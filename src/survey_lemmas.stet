@@ -86,23 +86,6 @@ spec fn has_excess(
   }
 }
 
-spec fn are_histories(
-  histories: [History],
-  screen: Screen,
-  combinations: [Combination],
-  graphs: [Movement],
-) -> Bool {
-  histories.size == screen.buttons.size
-    and graphs.size <= combinations.size
-    and every button in 0..screen.buttons.size {
-      histories[button].size == graphs.size and every index, status in histories[button] {
-        (status == :reached) == graphs[index].reaches(button)
-          and (status == :unreachable)
-            == is_cut_off(screen, combinations[index], graphs[index], button)
-      }
-    }
-}
-
 // `after` has the combinations of `before`, and also this one if `is_new`.
 spec fn gains(before: [Size], after: [Size], combination: Size, is_new: Bool) -> Bool {
   every index: Size {
