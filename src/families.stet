@@ -27,17 +27,6 @@ spec fn is_fixed_part(screen: Screen, fixed: [Bool], combination: [Bool]) -> Boo
     }
 }
 
-proof fn fixed_parts_agree(
-  screen: Screen,
-  first: [Bool],
-  second: [Bool],
-  one: [Bool],
-  other: [Bool],
-) {
-  require is_fixed_part(screen, first, one) and is_fixed_part(screen, second, other)
-  claim (first == second) == agree_on_fixed(screen, one, other)
-}
-
 // Gives the same number to the combinations of a family, counting up from 0.
 pub fn number_families(screen: Screen, combinations: [Combination]) -> List<Size> {
   claim are_families(result, screen, combinations)
@@ -62,14 +51,6 @@ pub fn number_families(screen: Screen, combinations: [Combination]) -> List<Size
     )
     spec keys = keys + [fixed]
     families.push(numbers.get_or_insert(fixed, numbers.size))
-  }
-
-  prove every one in 0..keys.size {
-    every other in 0..keys.size {
-      (keys[one] == keys[other]) == agree_on_fixed(screen, combinations[one], combinations[other])
-    }
-  } by {
-    fixed_parts_agree(screen, keys[one], keys[other], combinations[one], combinations[other])
   }
 
   families

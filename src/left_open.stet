@@ -179,11 +179,7 @@ fn left_open_in(families: [Size], is_unopened_in: [Bool], is_opened_in: [Bool]) 
 fn mark_opened(edit is_opened: List<List<Bool>>, dialogs: [Size], combination: Size) {
   claim is_marked(old is_opened, is_opened, dialogs, combination)
 
-  for done, dialog in dialogs {
-    invariant is_marked(old is_opened, is_opened, dialogs[..done], combination)
-
-    is_opened[dialog][combination] = true
-  }
+  for dialog in dialogs { is_opened[dialog][combination] = true }
 }
 
 // Lists the dialogs that are left open in each combination. A dialog only opens later ones, so
