@@ -147,7 +147,7 @@ it, unless a key opened it or `@close to` names a button.
 The time taken grows with the number of combinations times the square of the number of buttons. 250
 buttons take about 2 seconds with 10 free conditions, and 30 with 14. Each free condition doubles
 the time and the memory for combinations, so use `require` to rule out those that can't happen. A
-combination in which a dialog is left open takes up to about four times as long.
+combination in which a dialog is left open takes three to five times as long.
 
 Conditions that others decide cost little, in whatever order they're declared. A table of 200
 features, with a `require` line for each kind of viewer, takes a few hundredths of a second for 32
@@ -196,12 +196,17 @@ These are proved for every screen, once it has been read, and for every run that
   the first wins.
 
 **Findings and counts.** These hold in every combination, given the moves that were worked out for
-it. The presses may open and close any dialogs, to any depth.
+it. The presses may open and close any dialogs, to any depth. They're from the combination's start,
+except that problems in a dialog that's left open go by presses from that dialog's start.
 
+- The dialogs that are taken to be left open are just those that
+  [the rule](#dialogs-that-are-left-open) gives.
 - No presses lead to a button that's called unreachable, in any combination that its finding lists.
-  None leads, in any combination, to one that "every combination hides or covers".
+  None leads, in any combination, to one that "every combination hides or covers", and no dialog
+  that's left open shows it.
 - A button that's shown and has no route is reported in each combination where a viewer can get to
-  another button of its screen or dialog. One that has no route in any combination is reported too.
+  another button of its screen or dialog, or its dialog is left open. One that has no route in any
+  combination, even in a dialog that's left open, is reported too.
 - A reported trap has no [way out](#what-counts-as-a-way-out), and doesn't hold the screen's own
   start. Its presses are a shortest way into it, in its example.
 - Whatever is pressed in a trap, the only buttons that are highlighted are its own, and those of
@@ -210,6 +215,8 @@ it. The presses may open and close any dialogs, to any depth.
   screen's start, a trap is reported around one of them, in that combination. So after a clean
   report, they can't get stuck among buttons whose only way out is OK to another screen, unless
   their screen or dialog starts among them.
+- Nor is a trap missed in a dialog that's left open. So after a clean report, such a dialog has no
+  trap and no unreachable button. That it has no selection that can vanish is only tested.
 - Every important button is counted. Its range goes from its shortest route in the best combination
   to its shortest in the worst, and the presses shown are that worst case's route.
 - A button is "too far" in just the combinations where its shortest route is over its budget. Its
@@ -217,20 +224,23 @@ it. The presses may open and close any dialogs, to any depth.
 - If a finding gives presses that close a dialog and leave nothing to highlight, they really do, and
   no fewer can.
 
-Those are about presses from each combination's start, while the conditions stay the same. **A
-viewer can still get stuck after a clean report, if the conditions change.** Nothing is checked
-behind a dialog that can't be closed, or inside one that can't be opened, though a viewer may have
-got there before the change.
+Those are about presses from a start, while the conditions stay the same. **A viewer can still get
+stuck after a clean report, if the conditions change.** Nothing is checked behind a dialog that can't
+be closed, unless it's a dialog that's left open, though a viewer may have got there before the
+change. Nor is a viewer followed from wherever a change leaves the highlight, or once they've closed
+a dialog that was left open.
 
 The proofs stop at the findings and counts, before they're put into words. The rest is only tested:
 
 - Reading the command line and the file, and placing the buttons.
 - What an override does where it applies, including which of its targets is tried and which dialog
   it opens, and which button a screen or dialog starts on.
-- Hidden targets with their reasons, and vanishing selections, including that none is missed.
+- Hidden targets with their reasons, and vanishing selections with their presses, including that
+  none is missed.
 - That `graph` prints the moves that the counts and findings were worked out from.
 - That a trap's region leaves out the buttons on the way to it, and lies in one screen or dialog.
 - Which of two equally short routes is given, and which buttons share a finding.
+- Which combination is a finding's example, and that just the right findings say `left open`.
 - The `when` summaries, the words that are printed, and the choice of combinations by
   `graph --when`.
 - How long it takes.
