@@ -18,7 +18,7 @@ import ./screen { Screen }
 import ./traps
 import ./vanishing
 
-part survey_claims, survey_lemmas
+part survey_claims, survey_left_open, survey_lemmas
 
 pub data Survey {
   findings: List<Finding>,
@@ -28,26 +28,32 @@ pub data Survey {
 }
 
 // Buttons of one group that are out of reach in the same combinations share a finding.
-fn out_of_reach(screen: Screen, histories: [History], later: [LeftOpenHistory]) -> List<Finding> {
-  proved require later.size == histories.size
-  claim every finding in result { agrees_with(finding, histories, later) }
-  claim accounts_for(result, histories, later)
+fn out_of_reach(
+  screen: Screen,
+  histories: [History],
+  open_histories: [LeftOpenHistory],
+) -> List<Finding> {
+  proved require open_histories.size == histories.size
+  claim every finding in result { agrees_with(finding, histories, open_histories) }
+  claim accounts_for(result, histories, open_histories)
 
   var alike = Map<(Size, List<Size>), List<Size>>()
   for button, history in histories {
     invariant every key, buttons in alike {
-      buttons.size > 0 and every member in buttons { belongs(histories, later, member, key.1) }
+      buttons.size > 0
+        and every member in buttons { belongs(histories, open_histories, member, key.1) }
     }
 
     invariant every earlier in 0..button {
-      (is_ever_reached(histories[earlier], later[earlier])
+      (is_ever_reached(histories[earlier], open_histories[earlier])
           and not histories[earlier].has(:unreachable)
-          and later[earlier].cut_off_in.is_empty())
+          and open_histories[earlier].cut_off_in.is_empty())
         or any _, buttons in alike { buttons.has(earlier) }
     }
 
-    combinations = inspect.combinations_where(history, :unreachable) + later[button].cut_off_in
-    is_reached = history.has(:reached) or not later[button].reached_in.is_empty()
+    combinations =
+      inspect.combinations_where(history, :unreachable) + open_histories[button].cut_off_in
+    is_reached = history.has(:reached) or not open_histories[button].reached_in.is_empty()
     if combinations.is_empty() and is_reached { continue }
 
     alike.get_or_insert((screen.buttons[button].group, combinations), []).push(button)
@@ -104,135 +110,6 @@ fn measure_all(edit counts: List<PressCount>, routes: Routes, combination: Size)
   }
 
   sightings
-}
-
-fn add_outcomes(
-  edit later: List<LeftOpenHistory>,
-  inspection: DialogInspection,
-  combination: Size,
-) {
-  claim later.size == (old later).size
-  claim every button, history in later {
-    gains(
-      (old later)[button].reached_in,
-      history.reached_in,
-      combination,
-      inspection.reached.has(button),
-    )
-      and gains(
-        (old later)[button].cut_off_in,
-        history.cut_off_in,
-        combination,
-        inspection.cut_off.has(button),
-      )
-  }
-
-  for done, button in inspection.reached {
-    invariant later.size == (old later).size and every other, history in later {
-      gains(
-        (old later)[other].reached_in,
-        history.reached_in,
-        combination,
-        inspection.reached[..done].has(other),
-      ) and history.cut_off_in == (old later)[other].cut_off_in
-    }
-
-    later[button].reached_in.push(combination)
-  }
-
-  for done, button in inspection.cut_off {
-    invariant later.size == (old later).size and every other, history in later {
-      gains(
-        (old later)[other].reached_in,
-        history.reached_in,
-        combination,
-        inspection.reached.has(other),
-      )
-        and gains(
-          (old later)[other].cut_off_in,
-          history.cut_off_in,
-          combination,
-          inspection.cut_off[..done].has(other),
-        )
-    }
-
-    later[button].cut_off_in.push(combination)
-  }
-}
-
-// Checks the dialogs that are left open in one combination, each as if it had just been opened.
-fn check_left_open(
-  scene: Scene,
-  graph: Movement,
-  combination: Size,
-  dialogs: [Size],
-  edit later: List<LeftOpenHistory>,
-) -> List<Sighting> {
-  proved require later.size == scene.screen.buttons.size
-  claim is_added(old later, later, scene.screen, scene.combination, combination, graph, dialogs)
-  claim every sighting in result { sighting.is_met(graph, dialogs) }
-  claim shows_every_trap(result, scene.screen, graph, dialogs)
-
-  var inside = copy graph, sightings = List<Sighting>()
-  inherited = dialog_exits.find(graph)
-  for done, dialog in dialogs {
-    invariant inside == Movement { ..graph, start: inside.start }
-    invariant is_added(
-      old later,
-      later,
-      scene.screen,
-      scene.combination,
-      combination,
-      graph,
-      dialogs[..done],
-    )
-    invariant every sighting in sightings { sighting.is_met(graph, dialogs) }
-    invariant shows_every_trap(sightings, scene.screen, graph, dialogs[..done])
-
-    inside.start = graph.starts[dialog]
-    inspection = inspect.inspect_left_open(scene, Routes(inside), inherited, dialog)
-    add_outcomes(edit later, inspection, combination)
-    sightings += inspection.sightings
-  }
-
-  sightings
-}
-
-// `seen` has all the other sightings already, so one of these is only a finding's example if that
-// finding has no other.
-fn check_all_left_open(
-  screen: Screen,
-  combinations: [Combination],
-  left_open: [List<Size>],
-  edit seen: Gathering,
-  graphs: ProofOnly<List<Movement>>,
-) -> List<LeftOpenHistory> {
-  proved require graphs.size == left_open.size == combinations.size
-  proved require every index, combination in combinations {
-    graphs[index] == movement.derive(Scene(screen, combination))
-  }
-
-  proved require is_sound(seen.log, graphs, [])
-  claim is_sound(seen.log, graphs, left_open) and keeps_entries(old seen.log, seen.log)
-  claim has_traps_left_open(seen.log, screen, graphs, left_open, left_open.size)
-  claim are_left_open_histories(result, screen, combinations, graphs, left_open, left_open.size)
-
-  var later = List.filled(screen.buttons.size, LeftOpenHistory {})
-  for index, dialogs in left_open {
-    invariant is_sound(seen.log, graphs, left_open) and keeps_entries(old seen.log, seen.log)
-    invariant has_traps_left_open(seen.log, screen, graphs, left_open, index)
-    invariant are_left_open_histories(later, screen, combinations, graphs, left_open, index)
-
-    if dialogs.is_empty() { continue }
-
-    scene = Scene(screen, combinations[index])
-    seen.record_all(
-      check_left_open(scene, movement.derive(scene), index, dialogs, edit later),
-      index,
-    )
-  }
-
-  later
 }
 
 fn merge_by_line(
@@ -298,16 +175,17 @@ pub fn survey(screen: Screen, combinations: [Combination]) -> Survey {
   families = number_families(screen, combinations)
   left_open = left_open_dialogs.find(screen, combinations, families, histories, proof_only(graphs))
   spec first_log = seen.log
-  later = check_all_left_open(screen, combinations, left_open, edit seen, proof_only(graphs))
+  open_histories =
+    check_all_left_open(screen, combinations, left_open, edit seen, proof_only(graphs))
 
-  cut_off = out_of_reach(screen, histories, later)
+  cut_off = out_of_reach(screen, histories, open_histories)
   sighted = seen.findings()
-  lost = vanishing.find(screen, combinations, families, histories, later)
+  lost = vanishing.find(screen, combinations, families, histories, open_histories)
   found = merge_by_line(screen, cut_off, sighted, lost)
 
   proof log_carries_over(first_log, seen.log, counts, graphs)
   proof histories_carry_over(
-    found, cut_off, histories, later, screen, combinations, graphs, left_open,
+    found, cut_off, histories, open_histories, screen, combinations, graphs, left_open,
   )
   proof sightings_carry_over(found, sighted, seen.log, screen, combinations, graphs, left_open)
   proof traps_left_open_carry_over(found, sighted, seen.log, screen, graphs, left_open)

@@ -93,25 +93,38 @@ spec fn gains(before: [Size], after: [Size], combination: Size, is_new: Bool) ->
   }
 }
 
+spec fn gain_all(
+  before: [LeftOpenHistory],
+  after: [LeftOpenHistory],
+  combination: Size,
+  reached: [Size],
+  cut_off: [Size],
+) -> Bool {
+  after.size == before.size and every button, history in after {
+    gains(before[button].reached_in, history.reached_in, combination, reached.has(button))
+      and gains(before[button].cut_off_in, history.cut_off_in, combination, cut_off.has(button))
+  }
+}
+
 spec fn is_added(
   before: [LeftOpenHistory],
-  later: [LeftOpenHistory],
+  open_histories: [LeftOpenHistory],
   screen: Screen,
   combination: [Bool],
   index: Size,
   graph: Movement,
   dialogs: [Size],
 ) -> Bool {
-  later.size == before.size and every button in 0..later.size {
+  open_histories.size == before.size and every button in 0..open_histories.size {
     gains(
       before[button].reached_in,
-      later[button].reached_in,
+      open_histories[button].reached_in,
       index,
       is_reached_inside(screen, combination, graph, dialogs, button),
     )
       and gains(
         before[button].cut_off_in,
-        later[button].cut_off_in,
+        open_histories[button].cut_off_in,
         index,
         is_cut_off_inside(screen, combination, graph, dialogs, button),
       )
@@ -119,19 +132,19 @@ spec fn is_added(
 }
 
 spec fn are_left_open_histories(
-  later: [LeftOpenHistory],
+  open_histories: [LeftOpenHistory],
   screen: Screen,
   combinations: [Combination],
   graphs: [Movement],
   left_open: [List<Size>],
   done: Int,
 ) -> Bool {
-  later.size == screen.buttons.size
+  open_histories.size == screen.buttons.size
     and done <= graphs.size
     and graphs.size == left_open.size == combinations.size
-    and every button in 0..later.size {
+    and every button in 0..open_histories.size {
       every index: Size {
-        later[button].reached_in.has(index)
+        open_histories[button].reached_in.has(index)
             == (index < done
               and is_reached_inside(
                 screen,
@@ -140,7 +153,7 @@ spec fn are_left_open_histories(
                 left_open[index],
                 button,
               ))
-          and later[button].cut_off_in.has(index)
+          and open_histories[button].cut_off_in.has(index)
             == (index < done
               and is_cut_off_inside(
                 screen,
@@ -153,19 +166,19 @@ spec fn are_left_open_histories(
     }
 }
 
-spec fn is_ever_reached(history: History, later: LeftOpenHistory) -> Bool {
-  history.has(:reached) or later.reached_in.size > 0
+spec fn is_ever_reached(history: History, inside: LeftOpenHistory) -> Bool {
+  history.has(:reached) or inside.reached_in.size > 0
 }
 
 // The button is unreachable in just these combinations. If there are none, it's never reached.
 spec fn belongs(
   histories: [History],
-  later: [LeftOpenHistory],
+  open_histories: [LeftOpenHistory],
   button: Size,
   combinations: [Size],
 ) -> Bool {
   histories.get(button) is some(history)
-    and later.get(button) is some(inside)
+    and open_histories.get(button) is some(inside)
     and (every index in combinations {
       history.get(index) == :unreachable or inside.cut_off_in.has(index)
     })
@@ -178,11 +191,17 @@ spec fn belongs(
     and (combinations.size > 0 or not is_ever_reached(history, inside))
 }
 
-spec fn agrees_with(finding: Finding, histories: [History], later: [LeftOpenHistory]) -> Bool {
+spec fn agrees_with(
+  finding: Finding,
+  histories: [History],
+  open_histories: [LeftOpenHistory],
+) -> Bool {
   finding.example.problem is :unreachable(buttons) | :never_in_front(buttons)
     and (finding.example.problem is :unreachable(_)) == (finding.combinations.size > 0)
     and buttons.size > 0
-    and every button in buttons { belongs(histories, later, button, finding.combinations) }
+    and every button in buttons {
+      belongs(histories, open_histories, button, finding.combinations)
+    }
 }
 
 spec fn has_every_trap(log: [Entry], graphs: [Movement]) -> Bool {
@@ -195,10 +214,17 @@ spec fn has_every_excess(log: [Entry], counts: [PressCount], graphs: [Movement])
   }
 }
 
-spec fn accounts_for(found: [Finding], histories: [History], later: [LeftOpenHistory]) -> Bool {
-  later.size == histories.size and every button in 0..histories.size {
-    (is_ever_reached(histories[button], later[button]) or reports_out_of_reach(found, button))
-      and (every index in later[button].cut_off_in { reports_unreachable(found, index, button) })
+spec fn accounts_for(
+  found: [Finding],
+  histories: [History],
+  open_histories: [LeftOpenHistory],
+) -> Bool {
+  open_histories.size == histories.size and every button in 0..histories.size {
+    (is_ever_reached(histories[button], open_histories[button])
+        or reports_out_of_reach(found, button))
+      and (every index in open_histories[button].cut_off_in {
+        reports_unreachable(found, index, button)
+      })
       and every index, status in histories[button] {
         if status == :unreachable { reports_unreachable(found, index, button) }
       }
@@ -213,7 +239,7 @@ proof fn histories_carry_over(
   found: [Finding],
   cut_off: [Finding],
   histories: [History],
-  later: [LeftOpenHistory],
+  open_histories: [LeftOpenHistory],
   screen: Screen,
   combinations: [Combination],
   graphs: [Movement],
@@ -221,9 +247,11 @@ proof fn histories_carry_over(
 ) {
   require includes(found, cut_off) and graphs.size == combinations.size
   require are_histories(histories, screen, combinations, graphs)
-    and are_left_open_histories(later, screen, combinations, graphs, left_open, graphs.size)
-    and accounts_for(cut_off, histories, later)
-  require every finding in cut_off { agrees_with(finding, histories, later) }
+    and are_left_open_histories(
+      open_histories, screen, combinations, graphs, left_open, graphs.size,
+    )
+    and accounts_for(cut_off, histories, open_histories)
+  require every finding in cut_off { agrees_with(finding, histories, open_histories) }
   claim every finding in cut_off { is_true(finding, screen, combinations, graphs, left_open) }
   claim reports_every_unreachable(found, screen, combinations, graphs, left_open)
 }

@@ -23,13 +23,13 @@ data Risk { group: Size, combinations: List<Size>, after: Size }
 fn risk_of(
   group: Size,
   history: History,
-  later: LeftOpenHistory,
+  inside: LeftOpenHistory,
   combinations: [Combination],
   families: [Size],
 ) -> Risk? {
   lost_in = inspect.combinations_where(history, :hidden_without_fallback)
   risky_families = Set.of(lost_in.map(index => families[index]))
-  exposed_in = (inspect.combinations_where(history, :reached) + later.reached_in).filter(
+  exposed_in = (inspect.combinations_where(history, :reached) + inside.reached_in).filter(
     index => risky_families.has(families[index])
   )
 
@@ -46,14 +46,19 @@ pub fn find(
   combinations: [Combination],
   families: [Size],
   histories: [History],
-  later: [LeftOpenHistory],
+  open_histories: [LeftOpenHistory],
 ) -> List<Finding> {
   claim every finding in result { finding.example.problem is :vanishes(_, _) }
 
   var alike = Map<Risk, List<Size>>()
   for button, history in histories {
-    risk = risk_of(screen.buttons[button].group, history, later[button], combinations, families)
-      else continue
+    risk = risk_of(
+      screen.buttons[button].group,
+      history,
+      open_histories[button],
+      combinations,
+      families,
+    ) else continue
     alike.get_or_insert(risk, []).push(button)
   }
 
