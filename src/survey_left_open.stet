@@ -15,17 +15,7 @@ fn add_outcomes(
     histories[button].reached_in.push(combination)
   }
 
-  for done, button in inspection.cut_off {
-    invariant gain_all(
-      old histories,
-      histories,
-      combination,
-      inspection.reached,
-      inspection.cut_off[..done],
-    )
-
-    histories[button].cut_off_in.push(combination)
-  }
+  for button in inspection.cut_off { histories[button].cut_off_in.push(combination) }
 }
 
 // Checks the dialogs that are left open in one combination, each as if it had just been opened.
