@@ -2,10 +2,10 @@
 
 ## Open questions
 
-- Is a `closed` dialog left open where a dialog that can't be closed is in the way of its opener? Its
-  ticket's definition says so, but the ticket also says that checking behind such a dialog doesn't
-  change. The definition is followed, for rule 12's sake: that `closed` dialog is checked there,
-  wherever it's written. The screen and the other dialogs behind are still not.
+- Is a `closed` dialog left open where a dialog that can't be closed is in the way of its opener?
+  Its ticket's definition says so, but the ticket also says that checking behind such a dialog
+  doesn't change. The definition is followed, for rule 12's sake: that `closed` dialog is checked
+  there, wherever it's written. The screen and the other dialogs behind are still not.
 
 ## Rules that always hold
 
@@ -39,8 +39,8 @@
 - A press count includes the presses that open and close dialogs, but not the OK that activates the
   button.
 - Of equally short routes, the first in the order up, down, left, right, back, ok is given.
-- Only keys open a `closed` dialog, as often as the viewer likes. Conditions open the others, and one
-  of those that the viewer has closed stays closed.
+- Only keys open a `closed` dialog, as often as the viewer likes. Conditions open the others, and
+  one of those that the viewer has closed stays closed.
 - A `closed` dialog is only checked in the combinations where the viewer can open it, or where it's
   left open.
 - An important button that can only be reached in a dialog that's left open "is never reached" in

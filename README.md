@@ -108,8 +108,8 @@ the viewer can open it, or where it's left open, and its buttons are reported if
 
 ### Dialogs that are left open
 
-A viewer may open the shop while online, and then go offline, where nothing would open it. A `closed`
-dialog is *left open* in a combination if it shows a button there, no presses from that
+A viewer may open the shop while online, and then go offline, where nothing would open it. A
+`closed` dialog is *left open* in a combination if it shows a button there, no presses from that
 combination's start open it, and it can be opened in some combination with the same `fixed`
 conditions. Being opened from a dialog that's left open counts too.
 
@@ -153,7 +153,8 @@ Conditions that others decide cost little, in whatever order they're declared. A
 features, with a `require` line for each kind of viewer, takes a few hundredths of a second for 32
 kinds. Its time grows with the square of each: 256 kinds take about a second, and 2,000 features for
 four kinds a quarter of one. What can still take minutes or more is a tangle, where many `require`
-lines each tie a few conditions together and no small set decides the rest, however little it allows.
+lines each tie a few conditions together and no small set decides the rest, however little it
+allows.
 
 ## What counts as a way out
 
@@ -225,10 +226,10 @@ except that problems in a dialog that's left open go by presses from that dialog
   no fewer can.
 
 Those are about presses from a start, while the conditions stay the same. **A viewer can still get
-stuck after a clean report, if the conditions change.** Nothing is checked behind a dialog that can't
-be closed, unless it's a dialog that's left open, though a viewer may have got there before the
-change. Nor is a viewer followed from wherever a change leaves the highlight, or once they've closed
-a dialog that was left open.
+stuck after a clean report, if the conditions change.** Nothing is checked behind a dialog that
+can't be closed, unless it's a dialog that's left open, though a viewer may have got there before
+the change. Nor is a viewer followed from wherever a change leaves the highlight, or once they've
+closed a dialog that was left open.
 
 The proofs stop at the findings and counts, before they're put into words. The rest is only tested:
 
