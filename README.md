@@ -115,7 +115,11 @@ conditions. Being opened from a dialog that's left open counts too.
 
 There it's checked as if it had just been opened, for unreachable buttons, traps, hidden targets and
 vanishing selections. Closing it is a way out, and isn't followed further. Press counts, budgets and
-`graph` take no account of it.
+`graph` take no account of it. So the count of a button that can only be reached there says "is
+never reached", which isn't a problem.
+
+A `closed` dialog is left open, and is checked, even where a dialog that can't be closed is in the
+way of its opener. Nothing else behind that dialog is checked.
 
     stuck.tv:5: trap: the region around info has no exit
       when: not online (1 of 2 combinations)
