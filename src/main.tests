@@ -4,16 +4,40 @@ import server/scenarios { CommandResult, run_command, write_file }
 const home: [u8] = embed "../examples/home.tv"
 const player: [u8] = embed "../examples/player.tv"
 
-fn with_tool(scene: fn()) {
+// A layout file's name and its text.
+pub type File = (Text, Text)
+
+// Runs the command in a folder that has the examples and these files.
+pub fn run_tool(command: Str, files: [File] = []) -> CommandResult {
+  var result = CommandResult {}
   scenarios.run(main, autostart: false, () => {
     write_file("player.tv", player)
     write_file("home.tv", home)
-    scene()
+    for (name, layout) in files { write_file(name, layout) }
+    result = run_command(command)
   })
+
+  result
 }
 
-fn refusal(message: Str) -> CommandResult {
-  CommandResult { exit_code: 2, stderr: "reachable: {message}\n" }
+pub fn run_check_all(files: [File]) -> CommandResult {
+  run_tool("check {files.map(((name, _)) => name).join(" ")}", files)
+}
+
+pub fn run_check(name: Str, layout: Str) -> CommandResult { run_check_all([(name, layout)]) }
+
+pub fn run_graph(name: Str, layout: Str, options: Str = "") -> CommandResult {
+  run_tool("graph {name} {options}", [(name, layout)])
+}
+
+pub fn success(output: Str) -> CommandResult { CommandResult { stdout: "{output}\n" } }
+
+pub fn problems(report: Str) -> CommandResult { CommandResult { ..success(report), exit_code: 1 } }
+
+// `messages` has a line for each file that's refused.
+pub fn refusal(messages: Str) -> CommandResult {
+  stderr = messages.lines().map(message => "reachable: {message}\n").join("")
+  CommandResult { exit_code: 2, stderr }
 }
 
 test "graph prints where each key leads" with scenarios {
@@ -27,11 +51,8 @@ test "graph prints where each key leads" with scenarios {
     keep_watching  0        .   .     .              stop       @close:pause  @close:pause
     stop           1        .   .     keep_watching  .          @close:pause  @leave
     `
-  with_tool(() => {
-    expect run_command("graph player.tv --when 'idle and not in_intro'")
-      == CommandResult { stdout: "{expected}\n" }
-    expect run_command("graph player.tv").stdout.count("player starts on") == 4
-  })
+  expect run_tool("graph player.tv --when 'idle and not in_intro'") == success(expected)
+  expect run_tool("graph player.tv").stdout.count("player starts on") == 4
 }
 
 test "graph marks a misaimed key and an unreachable button, and omits a hidden one" with scenarios {
@@ -49,34 +70,24 @@ test "graph marks a misaimed key and an unreachable button, and omits a hidden o
     a       0        !   .     .     .      .     .
     b       -        .   .     .     .      .     .
     `
-  with_tool(() => {
-    write_file("a.tv", layout)
-    expect run_command("graph a.tv --when 'not on'") == CommandResult { stdout: "{expected}\n" }
-  })
+  expect run_graph("a.tv", layout, "--when 'not on'") == success(expected)
 }
 
 test "a file may have a byte-order mark and Windows line endings" with scenarios {
-  with_tool(() => {
-    write_file("a.tv", "\u{feff}screen s \{ # é\r\n}\r\n")
-    expect run_command("graph a.tv") == CommandResult {
-      stdout: "s starts on (nothing)\nbutton  presses  up  down  left  right  back  ok\n",
-    }
-  })
+  expect run_graph("a.tv", "\u{feff}screen s \{ # é\r\n}\r\n")
+    == success("s starts on (nothing)\nbutton  presses  up  down  left  right  back  ok")
 }
 
 test "bad input is refused with its place" with scenarios {
-  with_tool(() => {
-    write_file("typo.tv", "screen s \{\n  button b at 1 2\n}")
-    write_file("never.tv", `screen s { condition a require a require not a }`)
-    expect run_command("graph gone.tv") == refusal("gone.tv: no such file or folder")
-    expect run_command("graph typo.tv") == refusal("typo.tv:2:17: expected `,`")
-    expect run_command("graph never.tv")
-      == refusal("never.tv: no combination of conditions meets every `require`")
-    expect run_command("graph player.tv --when asleep")
-      == refusal("--when: column 1: no condition named asleep has been declared")
-    expect run_command("graph player.tv --when 'idle and not idle'")
-      == refusal("--when: no allowed combination matches")
-  })
+  expect run_tool("graph gone.tv") == refusal("gone.tv: no such file or folder")
+  expect run_graph("typo.tv", "screen s \{\n  button b at 1 2\n}")
+    == refusal("typo.tv:2:17: expected `,`")
+  expect run_graph("never.tv", `screen s { condition a require a require not a }`)
+    == refusal("never.tv: no combination of conditions meets every `require`")
+  expect run_tool("graph player.tv --when asleep")
+    == refusal("--when: column 1: no condition named asleep has been declared")
+  expect run_tool("graph player.tv --when 'idle and not idle'")
+    == refusal("--when: no allowed combination matches")
 }
 
 test "check reports the mistakes in the home screen" with scenarios {
@@ -105,21 +116,17 @@ test "check reports the mistakes in the home screen" with scenarios {
       presses: right ok up left, starting on pay
     home.tv: 5 problems in 23 buttons and 5 combinations
     `
-  with_tool(() => {
-    expect run_command("check home.tv") == CommandResult { exit_code: 1, stdout: "{expected}\n" }
-  })
+  expect run_tool("check home.tv") == problems(expected)
 }
 
 test "check goes through every file, and exits with the worst code" with scenarios {
-  with_tool(() => {
-    clean = run_command("check player.tv")
-    expect clean.exit_code == 0
-      and clean.stdout.ends_with("player.tv: 0 problems in 7 buttons and 4 combinations\n")
-    expect run_command("check home.tv player.tv").exit_code == 1
-    expect run_command("check gone.tv player.tv")
-      == CommandResult { ..refusal("gone.tv: no such file or folder"), stdout: clean.stdout }
-    expect run_command("check").exit_code == 2
-  })
+  clean = run_tool("check player.tv")
+  expect clean.exit_code == 0
+    and clean.stdout.ends_with("player.tv: 0 problems in 7 buttons and 4 combinations\n")
+  expect run_tool("check home.tv player.tv").exit_code == 1
+  expect run_tool("check gone.tv player.tv")
+    == CommandResult { ..refusal("gone.tv: no such file or folder"), stdout: clean.stdout }
+  expect run_tool("check").exit_code == 2
 }
 
 test "each copy of a button has its budget" with scenarios {
@@ -139,10 +146,7 @@ test "each copy of a button has its budget" with scenarios {
       presses: right right, starting on tile1
     tiles.tv: 1 problem in 3 buttons and 1 combination
     `
-  with_tool(() => {
-    write_file("tiles.tv", layout)
-    expect run_command("check tiles.tv") == CommandResult { exit_code: 1, stdout: "{expected}\n" }
-  })
+  expect run_check("tiles.tv", layout) == problems(expected)
 }
 
 test "each copy of a button has its fallback" with scenarios {
@@ -152,11 +156,8 @@ test "each copy of a button has its fallback" with scenarios {
       row actions at 0,0 size 100x50 { button play button extra repeat 2 when extras fallback play }
     }
     `
-  with_tool(() => {
-    write_file("extras.tv", layout)
-    expect run_command("check extras.tv")
-      == CommandResult { stdout: "extras.tv: 0 problems in 3 buttons and 2 combinations\n" }
-  })
+  expect run_check("extras.tv", layout)
+    == success("extras.tv: 0 problems in 3 buttons and 2 combinations")
 }
 
 test "each copy of a button has its size, and not its group's" with scenarios {
@@ -176,10 +177,7 @@ test "each copy of a button has its size, and not its group's" with scenarios {
     key3    2        wide2  .     key2   key4   .     .
     key4    3        wide2  .     key3   .      .     .
     `
-  with_tool(() => {
-    write_file("keys.tv", layout)
-    expect run_command("graph keys.tv") == CommandResult { stdout: "{expected}\n" }
-  })
+  expect run_graph("keys.tv", layout) == success(expected)
 }
 
 // Up doesn't lead from the films back to the menu. Their grid also has the given options.
@@ -199,11 +197,8 @@ test "opening a film is no way out of a trap" with scenarios {
       region: film1, film2, film3, film4, film5, film6
     films.tv: 1 problem in 8 buttons and 1 combination
     `
-  with_tool(() => {
-    write_file("films.tv", films_with("ok @leave"))
-    expect run_command("check films.tv") == CommandResult { exit_code: 1, stdout: "{expected}\n" }
-    expect run_command("graph films.tv").stdout.count("@leave\n") == 6
-  })
+  expect run_check("films.tv", films_with("ok @leave")) == problems(expected)
+  expect run_graph("films.tv", films_with("ok @leave")).stdout.count("@leave\n") == 6
 }
 
 test "back or an arrow is a way out of the films" with scenarios {
@@ -212,12 +207,11 @@ test "back or an arrow is a way out of the films" with scenarios {
     back.tv: 0 problems in 8 buttons and 1 combination
     left.tv: 0 problems in 8 buttons and 1 combination
     `
-  with_tool(() => {
-    write_file("menu.tv", films_with("ok @leave back menu"))
-    write_file("back.tv", films_with("ok @leave back @leave"))
-    write_file("left.tv", films_with("ok @leave left @leave"))
-    expect run_command("check menu.tv back.tv left.tv") == CommandResult { stdout: "{expected}\n" }
-  })
+  expect run_check_all([
+    ("menu.tv", films_with("ok @leave back menu")),
+    ("back.tv", films_with("ok @leave back @leave")),
+    ("left.tv", films_with("ok @leave left @leave")),
+  ]) == success(expected)
 }
 
 test "in a dialog, OK is only a way out of the region where it starts" with scenarios {
@@ -239,10 +233,7 @@ test "in a dialog, OK is only a way out of the region where it starts" with scen
       region: terms, privacy
     billing.tv: 1 problem in 5 buttons and 2 combinations
     `
-  with_tool(() => {
-    write_file("billing.tv", layout)
-    expect run_command("check billing.tv") == CommandResult { exit_code: 1, stdout: "{expected}\n" }
-  })
+  expect run_check("billing.tv", layout) == problems(expected)
 }
 
 test "whether OK is a way out goes by the dialog's start in each combination" with scenarios {
@@ -267,10 +258,7 @@ test "whether OK is a way out goes by the dialog's start in each combination" wi
       region: pay
     offer.tv: 1 problem in 3 buttons and 4 combinations
     `
-  with_tool(() => {
-    write_file("offer.tv", layout)
-    expect run_command("check offer.tv") == CommandResult { exit_code: 1, stdout: "{expected}\n" }
-  })
+  expect run_check("offer.tv", layout) == problems(expected)
 }
 
 test "a dialog behind another has a start of its own" with scenarios {
@@ -290,11 +278,8 @@ test "a dialog behind another has a start of its own" with scenarios {
       }
     }
     `
-  with_tool(() => {
-    write_file("stack.tv", layout)
-    expect run_command("check stack.tv")
-      == CommandResult { stdout: "stack.tv: 0 problems in 5 buttons and 4 combinations\n" }
-  })
+  expect run_check("stack.tv", layout)
+    == success("stack.tv: 0 problems in 5 buttons and 4 combinations")
 }
 
 test "a press count includes the presses that open a dialog" with scenarios {
@@ -319,10 +304,7 @@ test "a press count includes the presses that open a dialog" with scenarios {
       presses: down down down down ok right, starting on profile
     account.tv: 1 problem in 7 buttons and 1 combination
     `
-  with_tool(() => {
-    write_file("account.tv", layout)
-    expect run_command("check account.tv") == CommandResult { exit_code: 1, stdout: "{expected}\n" }
-  })
+  expect run_check("account.tv", layout) == problems(expected)
 }
 
 test "graph shows the keys that open a dialog, and those that go back to its opener"
@@ -350,10 +332,7 @@ test "graph shows the keys that open a dialog, and those that go back to its ope
     french   2        english  .             @close:(opener)  .      @close:(opener)  .
     got_it   0        .        .             .                .      @close:pause     @close:pause
     `
-  with_tool(() => {
-    write_file("player.tv", layout)
-    expect run_command("graph player.tv") == CommandResult { stdout: "{expected}\n" }
-  })
+  expect run_graph("player.tv", layout) == success(expected)
 }
 
 test "a closed dialog is checked where it can be opened, and reported if it never can"
@@ -384,33 +363,24 @@ test "a closed dialog is checked where it can be opened, and reported if it neve
     title.tv:12: unreachable: every combination hides or covers lost
     title.tv: 3 problems in 6 buttons and 4 combinations
     `
-  with_tool(() => {
-    write_file("title.tv", layout)
-    expect run_command("check title.tv") == CommandResult { exit_code: 1, stdout: "{expected}\n" }
-  })
+  expect run_check("title.tv", layout) == problems(expected)
+}
+
+// The films can't get back to the hero row, but open its dialog too. `send` has the given options.
+fn sharing_with(options: Str) -> Text {
+  """
+    screen films \{
+      row hero at 60,40 size 200x60 gap 20 \{ button play button info ok @open details }
+      row all at 60,200 size 200x170 gap 20 up @stay ok @open details \{ button film repeat 3 }
+      dialog details closed \{
+        row actions at 650,540 size 300x80 gap 20 \{ button watch ok @leave button share ok @open sharing }
+      }
+      dialog sharing closed \{ button send at 650,540 size 300x80 {options} }
+    }
+    """
 }
 
 test "a shared dialog is no way out, unless back or an arrow leaves from it" with scenarios {
-  films = `
-    screen films {
-      row hero at 60,40 size 200x60 gap 20 { button play button info ok @open details }
-      row all at 60,200 size 200x170 gap 20 up @stay ok @open details { button film repeat 3 }
-      dialog details closed {
-        row actions at 650,540 size 300x80 gap 20 { button watch ok @leave button share ok @open sharing }
-      }
-      dialog sharing closed { button send at 650,540 size 300x80 }
-    }
-    `
-  away = `
-    screen films {
-      row hero at 60,40 size 200x60 gap 20 { button play button info ok @open details }
-      row all at 60,200 size 200x170 gap 20 up @stay ok @open details { button film repeat 3 }
-      dialog details closed {
-        row actions at 650,540 size 300x80 gap 20 { button watch ok @leave button share ok @open sharing }
-      }
-      dialog sharing closed { button send at 650,540 size 300x80 right @leave }
-    }
-    `
   expected = `
     films.tv:3: trap: the region around film1 has no exit
       presses: down, starting on play
@@ -418,12 +388,8 @@ test "a shared dialog is no way out, unless back or an arrow leaves from it" wit
     films.tv: 1 problem in 8 buttons and 1 combination
     away.tv: 0 problems in 8 buttons and 1 combination
     `
-  with_tool(() => {
-    write_file("films.tv", films)
-    write_file("away.tv", away)
-    expect run_command("check films.tv away.tv")
-      == CommandResult { exit_code: 1, stdout: "{expected}\n" }
-  })
+  expect run_check_all([("films.tv", sharing_with("")), ("away.tv", sharing_with("right @leave"))])
+    == problems(expected)
 }
 
 test "a trap among the openers and one in their dialog are both reported" with scenarios {
@@ -446,37 +412,26 @@ test "a trap among the openers and one in their dialog are both reported" with s
       region: digit1, digit2, digit3
     store.tv: 2 problems in 7 buttons and 1 combination
     `
-  with_tool(() => {
-    write_file("store.tv", layout)
-    expect run_command("check store.tv") == CommandResult { exit_code: 1, stdout: "{expected}\n" }
-  })
+  expect run_check("store.tv", layout) == problems(expected)
+}
+
+// A dialog that can't be closed opens another, where OK on `yes` has the given target.
+fn billing_where_yes_does(target: Str) -> Text {
+  """
+    screen home \{
+      condition due fixed
+      button play at 60,300 size 200x80
+      dialog billing when due back @stay \{
+        row choices at 650,500 size 300x80 gap 20 \{ button why button pay ok @open sure }
+      }
+      dialog sure closed \{
+        row answers at 650,500 size 300x80 gap 20 \{ button no ok @close button yes ok {target} }
+      }
+    }
+    """
 }
 
 test "OK in an opened dialog is a way out where its opener's dialog starts" with scenarios {
-  paid = `
-    screen home {
-      condition due fixed
-      button play at 60,300 size 200x80
-      dialog billing when due back @stay {
-        row choices at 650,500 size 300x80 gap 20 { button why button pay ok @open sure }
-      }
-      dialog sure closed {
-        row answers at 650,500 size 300x80 gap 20 { button no ok @close button yes ok @leave }
-      }
-    }
-    `
-  stuck = `
-    screen home {
-      condition due fixed
-      button play at 60,300 size 200x80
-      dialog billing when due back @stay {
-        row choices at 650,500 size 300x80 gap 20 { button why button pay ok @open sure }
-      }
-      dialog sure closed {
-        row answers at 650,500 size 300x80 gap 20 { button no ok @close button yes ok @close }
-      }
-    }
-    `
   expected = `
     paid.tv: 0 problems in 5 buttons and 2 combinations
     stuck.tv:5: trap: the region around why has no exit
@@ -486,12 +441,10 @@ test "OK in an opened dialog is a way out where its opener's dialog starts" with
       region: why, pay
     stuck.tv: 1 problem in 5 buttons and 2 combinations
     `
-  with_tool(() => {
-    write_file("paid.tv", paid)
-    write_file("stuck.tv", stuck)
-    expect run_command("check paid.tv stuck.tv")
-      == CommandResult { exit_code: 1, stdout: "{expected}\n" }
-  })
+  expect run_check_all([
+    ("paid.tv", billing_where_yes_does("@leave")),
+    ("stuck.tv", billing_where_yes_does("@close")),
+  ]) == problems(expected)
 }
 
 test "a wrong use of closed or @open is refused with its place" with scenarios {
@@ -530,23 +483,21 @@ test "a wrong use of closed or @open is refused with its place" with scenarios {
     }
     `
   expected = """
-    reachable: unmarked.tv:2:40: options isn't a `closed` dialog
-    reachable: itself.tv:3:64: a dialog can only open those written after it
-    reachable: earlier.tv:4:63: a dialog can only open those written after it
-    reachable: button.tv:2:40: a isn't a `closed` dialog
-    reachable: unknown.tv:2:40: nothing is named nowhere
-    reachable: row.tv:2:9: a row can't have `closed`
+    unmarked.tv:2:40: options isn't a `closed` dialog
+    itself.tv:3:64: a dialog can only open those written after it
+    earlier.tv:4:63: a dialog can only open those written after it
+    button.tv:2:40: a isn't a `closed` dialog
+    unknown.tv:2:40: nothing is named nowhere
+    row.tv:2:9: a row can't have `closed`
     """
-  with_tool(() => {
-    write_file("unmarked.tv", unmarked)
-    write_file("itself.tv", itself)
-    write_file("earlier.tv", earlier)
-    write_file("button.tv", button)
-    write_file("unknown.tv", unknown)
-    write_file("row.tv", row)
-    expect run_command("check unmarked.tv itself.tv earlier.tv button.tv unknown.tv row.tv")
-      == CommandResult { exit_code: 2, stderr: "{expected}\n" }
-  })
+  expect run_check_all([
+    ("unmarked.tv", unmarked),
+    ("itself.tv", itself),
+    ("earlier.tv", earlier),
+    ("button.tv", button),
+    ("unknown.tv", unknown),
+    ("row.tv", row),
+  ]) == refusal(expected)
 }
 
 test "graph shows the button that a key closes a dialog to" with scenarios {
@@ -568,10 +519,7 @@ test "graph shows the button that a key closes a dialog to" with scenarios {
     show_me    0        .   .     .        skip       @close:play  @close:subtitles
     skip       1        .   .     show_me  .          @close:play  @close:play
     `
-  with_tool(() => {
-    write_file("tip.tv", layout)
-    expect run_command("graph tip.tv") == CommandResult { stdout: "{expected}\n" }
-  })
+  expect run_graph("tip.tv", layout) == success(expected)
 }
 
 test "counts and budgets go on from the button that a dialog closes to" with scenarios {
@@ -594,10 +542,7 @@ test "counts and budgets go on from the button that a dialog closes to" with sce
       presses: ok, starting on show_me
     counts.tv: 1 problem in 6 buttons and 1 combination
     `
-  with_tool(() => {
-    write_file("counts.tv", layout)
-    expect run_command("check counts.tv") == CommandResult { exit_code: 1, stdout: "{expected}\n" }
-  })
+  expect run_check("counts.tv", layout) == problems(expected)
 }
 
 test "a dialog closes to its first available target in each combination" with scenarios {
@@ -638,10 +583,7 @@ test "a dialog closes to its first available target in each combination" with sc
     film2   2        .             .              film1   .      .              .
     go      0        @close:film1  @close:resume  .       .      @close:search  @close:resume
     `
-  with_tool(() => {
-    write_file("list.tv", layout)
-    expect run_command("graph list.tv") == CommandResult { stdout: "{expected}\n" }
-  })
+  expect run_graph("list.tv", layout) == success(expected)
 }
 
 test "a dialog stays open if the button that it closes to is hidden" with scenarios {
@@ -664,10 +606,7 @@ test "a dialog stays open if the button that it closes to is hidden" with scenar
       region: go
     hidden.tv: 2 problems in 3 buttons and 2 combinations
     `
-  with_tool(() => {
-    write_file("hidden.tv", layout)
-    expect run_command("check hidden.tv") == CommandResult { exit_code: 1, stdout: "{expected}\n" }
-  })
+  expect run_check("hidden.tv", layout) == problems(expected)
 }
 
 test "a trap that a dialog closes into is reported" with scenarios {
@@ -686,10 +625,7 @@ test "a trap that a dialog closes into is reported" with scenarios {
       region: terms, privacy
     trap.tv: 1 problem in 5 buttons and 1 combination
     `
-  with_tool(() => {
-    write_file("trap.tv", layout)
-    expect run_command("check trap.tv") == CommandResult { exit_code: 1, stdout: "{expected}\n" }
-  })
+  expect run_check("trap.tv", layout) == problems(expected)
 }
 
 test "a dialog closes to a button of an earlier one, even if that's named to" with scenarios {
@@ -710,10 +646,7 @@ test "a dialog closes to a button of an earlier one, even if that's named to" wi
     to      1        .   .     from  .      @close:send  .
     fix     0        .   .     .     .      @close:to    @close:from
     `
-  with_tool(() => {
-    write_file("names.tv", layout)
-    expect run_command("graph names.tv") == CommandResult { stdout: "{expected}\n" }
-  })
+  expect run_graph("names.tv", layout) == success(expected)
 }
 
 fn closing_to(name: Str) -> Text {
@@ -733,23 +666,21 @@ test "a wrong use of @close to is refused with its place" with scenarios {
     }
     `
   expected = `
-    reachable: own.tv:3:59: b isn't on the screen or in an earlier dialog
-    reachable: later.tv:3:59: c isn't on the screen or in an earlier dialog
-    reachable: unknown.tv:3:59: nothing is named nowhere
-    reachable: screen.tv:3:59: s isn't a button, a row, a column or a grid
-    reachable: missing.tv:3:60: expected the name of a button, a row, a column or a grid
-    reachable: outside.tv:2:35: there's no dialog to close here
+    own.tv:3:59: b isn't on the screen or in an earlier dialog
+    later.tv:3:59: c isn't on the screen or in an earlier dialog
+    unknown.tv:3:59: nothing is named nowhere
+    screen.tv:3:59: s isn't a button, a row, a column or a grid
+    missing.tv:3:60: expected the name of a button, a row, a column or a grid
+    outside.tv:2:35: there's no dialog to close here
     `
-  with_tool(() => {
-    write_file("own.tv", closing_to("b"))
-    write_file("later.tv", closing_to("c"))
-    write_file("unknown.tv", closing_to("nowhere"))
-    write_file("screen.tv", closing_to("s"))
-    write_file("missing.tv", closing_to(""))
-    write_file("outside.tv", outside)
-    expect run_command("check own.tv later.tv unknown.tv screen.tv missing.tv outside.tv")
-      == CommandResult { exit_code: 2, stderr: "{expected}\n" }
-  })
+  expect run_check_all([
+    ("own.tv", closing_to("b")),
+    ("later.tv", closing_to("c")),
+    ("unknown.tv", closing_to("nowhere")),
+    ("screen.tv", closing_to("s")),
+    ("missing.tv", closing_to("")),
+    ("outside.tv", outside),
+  ]) == refusal(expected)
 }
 
 test "closing to a button doesn't move its dialog's start, so OK is no way out there"
@@ -771,10 +702,7 @@ test "closing to a button doesn't move its dialog's start, so OK is no way out t
       region: pay
     pay.tv: 3 problems in 4 buttons and 1 combination
     `
-  with_tool(() => {
-    write_file("pay.tv", layout)
-    expect run_command("check pay.tv") == CommandResult { exit_code: 1, stdout: "{expected}\n" }
-  })
+  expect run_check("pay.tv", layout) == problems(expected)
 }
 
 test "a shared dialog is neither a shortcut nor an escape" with scenarios {
@@ -801,11 +729,8 @@ test "a shared dialog is neither a shortcut nor an escape" with scenarios {
       region: film
     menu.tv: 1 problem in 6 buttons and 1 combination
     `
-  with_tool(() => {
-    write_file("menu.tv", layout)
-    expect run_command("graph menu.tv") == CommandResult { stdout: "{graph}\n" }
-    expect run_command("check menu.tv") == CommandResult { exit_code: 1, stdout: "{report}\n" }
-  })
+  expect run_graph("menu.tv", layout) == success(graph)
+  expect run_check("menu.tv", layout) == problems(report)
 }
 
 test "a closed dialog can't jump to a button, and is refused with the reason" with scenarios {
@@ -818,10 +743,8 @@ test "a closed dialog can't jump to a button, and is refused with the reason" wi
     }
     `
   reason = "a `closed` dialog always goes back to its opener, so it can't have `@close to`"
-  with_tool(() => {
-    write_file("jump.tv", layout)
-    expect run_command("{each("check", "graph")} jump.tv") == refusal("jump.tv:5:73: {reason}")
-  })
+  expect run_tool("{each("check", "graph")} jump.tv", [("jump.tv", layout)])
+    == refusal("jump.tv:5:73: {reason}")
 }
 
 // Declares the features and then the deciders, with a `require` line for each kind of viewer. Each
@@ -863,24 +786,27 @@ test "a table of features is answered at once, though its deciders come last" wi
     flags.tv: 0 problems in 1 button and 4 combinations
     mixed.tv: 0 problems in 1 button and 8 combinations
     `
-  with_tool(() => {
-    write_file("flags.tv", table_of_features(["member", "kids"], [off, on, off, off]))
-    write_file("mixed.tv", table_of_features(["member", "kids", "abroad"], mixed))
-    expect run_command("check flags.tv mixed.tv") == CommandResult { stdout: "{expected}\n" }
-  })
+  expect run_check_all([
+    ("flags.tv", table_of_features(["member", "kids"], [off, on, off, off])),
+    ("mixed.tv", table_of_features(["member", "kids", "abroad"], mixed)),
+  ]) == success(expected)
 }
 
-test "a trap is reported in a dialog that's left open as the conditions change" with scenarios {
-  layout = `
-    screen store {
-      condition online
-      row hero at 0,0 size 100x50 gap 10 { button play button buy when online fallback play ok @open shop }
-      dialog shop closed back @stay {
+// Only `cancel` closes the shop, and it's hidden offline, as is the button that opens the shop.
+fn store_with(condition_options: Str = "", shop_options: Str = "") -> Text {
+  """
+    screen store \{
+      condition online {condition_options}
+      row hero at 0,0 size 100x50 gap 10 \{ button play button buy when online fallback play ok @open shop }
+      dialog shop closed {shop_options} back @stay \{
         button info at 0,200 size 100x50
         button cancel at 110,200 size 100x50 when online fallback info ok @close
       }
     }
-    `
+    """
+}
+
+test "a trap is reported in a dialog that's left open as the conditions change" with scenarios {
   expected = `
     stuck.tv:5: trap: the region around info has no exit
       when: not online (1 of 2 combinations)
@@ -890,10 +816,7 @@ test "a trap is reported in a dialog that's left open as the conditions change" 
       region: info
     stuck.tv: 1 problem in 4 buttons and 2 combinations
     `
-  with_tool(() => {
-    write_file("stuck.tv", layout)
-    expect run_command("check stuck.tv") == CommandResult { exit_code: 1, stdout: "{expected}\n" }
-  })
+  expect run_check("stuck.tv", store_with()) == problems(expected)
 }
 
 test "a selection that can vanish is reported in a dialog that's left open" with scenarios {
@@ -919,10 +842,7 @@ test "a selection that can vanish is reported in a dialog that's left open" with
       then: online turns on
     lost.tv: 1 problem in 4 buttons and 4 combinations
     `
-  with_tool(() => {
-    write_file("lost.tv", layout)
-    expect run_command("check lost.tv") == CommandResult { exit_code: 1, stdout: "{expected}\n" }
-  })
+  expect run_check("lost.tv", layout) == problems(expected)
 }
 
 test "a button that only a dialog that's left open shows isn't reported, and counts are as before"
@@ -947,43 +867,18 @@ test "a button that only a dialog that's left open shows isn't reported, and cou
       presses: right ok right, starting on play
     retry.tv: 0 problems in 5 buttons and 2 combinations
     `
-  with_tool(() => {
-    write_file("retry.tv", layout)
-    expect run_command("check retry.tv") == CommandResult { stdout: "{expected}\n" }
-  })
+  expect run_check("retry.tv", layout) == success(expected)
 }
 
 test "a dialog isn't left open if its own `when` closes it, or if only a fixed condition would"
     with scenarios {
-  closes = `
-    screen store {
-      condition online
-      row hero at 0,0 size 100x50 gap 10 { button play button buy when online fallback play ok @open shop }
-      dialog shop closed when online back @stay {
-        button info at 0,200 size 100x50
-        button cancel at 110,200 size 100x50 when online fallback info ok @close
-      }
-    }
-    `
-  fixed = `
-    screen store {
-      condition online fixed
-      row hero at 0,0 size 100x50 gap 10 { button play button buy when online fallback play ok @open shop }
-      dialog shop closed back @stay {
-        button info at 0,200 size 100x50
-        button cancel at 110,200 size 100x50 when online fallback info ok @close
-      }
-    }
-    `
+  closes = store_with(shop_options: "when online")
+  fixed = store_with(condition_options: "fixed")
   expected = `
     closes.tv: 0 problems in 4 buttons and 2 combinations
     fixed.tv: 0 problems in 4 buttons and 2 combinations
     `
-  with_tool(() => {
-    write_file("closes.tv", closes)
-    write_file("fixed.tv", fixed)
-    expect run_command("check closes.tv fixed.tv") == CommandResult { stdout: "{expected}\n" }
-  })
+  expect run_check_all([("closes.tv", closes), ("fixed.tv", fixed)]) == success(expected)
 }
 
 test "a finding's example is one where its dialog isn't left open, if it has any" with scenarios {
@@ -1015,10 +910,7 @@ test "a finding's example is one where its dialog isn't left open, if it has any
       region: terms
     both.tv: 3 problems in 6 buttons and 2 combinations
     `
-  with_tool(() => {
-    write_file("both.tv", layout)
-    expect run_command("check both.tv") == CommandResult { exit_code: 1, stdout: "{expected}\n" }
-  })
+  expect run_check("both.tv", layout) == problems(expected)
 }
 
 test "a dialog is left open too if it's opened from one that's left open" with scenarios {
@@ -1047,8 +939,5 @@ test "a dialog is left open too if it's opened from one that's left open" with s
       region: advice
     chain.tv: 1 problem in 6 buttons and 2 combinations
     `
-  with_tool(() => {
-    write_file("chain.tv", layout)
-    expect run_command("check chain.tv") == CommandResult { exit_code: 1, stdout: "{expected}\n" }
-  })
+  expect run_check("chain.tv", layout) == problems(expected)
 }
