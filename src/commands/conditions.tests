@@ -1,0 +1,59 @@
+// Conditions and fallbacks, through the real command.
+import server/scenarios
+import ../main { run_check, run_check_all, success }
+
+test "each copy of a button has its fallback" with scenarios {
+  layout = `
+    screen details {
+      condition extras
+      row actions at 0,0 size 100x50 { button play button extra repeat 2 when extras fallback play }
+    }
+    `
+  expect run_check("extras.tv", layout)
+    == success("extras.tv: 0 problems in 3 buttons and 2 combinations")
+}
+
+// Declares the features and then the deciders, with a `require` line for each kind of viewer. Each
+// row has a + or a - for each feature, and the first is for the viewer whose deciders are all on.
+fn table_of_features(deciders: [Text], rows: [Text]) -> Text {
+  features = List.filled_by(rows[0].size, index => "f{index + 1}")
+  var lines = (features + deciders).map(name => "condition {name}")
+  for kind, row in rows {
+    viewer = List.filled_by(deciders.size, index => {
+      is_on = ((kind >> (deciders.size - 1 - index)) & 1) == 0
+      if is_on { deciders[index] } else { "not {deciders[index]}" }
+    })
+
+    settings = List.filled_by(row.size, at => if row[at] == '+' {
+      features[at]
+    } else {
+      "not {features[at]}"
+    })
+
+    lines.push("require {viewer.join(" and ")} implies {settings.join(" and ")}")
+  }
+
+  "screen plans \{ button play at 0,0 size 100x50 {lines.join("\n")} }"
+}
+
+test "a table of features is answered at once, though its deciders come last" with scenarios {
+  (on, off) = ("+".repeat(30), "-".repeat(30))
+  mixed: List<Text> = [
+    "+++-+----+-+-++--+-+-+---+--+-+-+-+-++-+",
+    "+---+---+-+--+-++++-+-++--+-+--+-----+--",
+    "---+-+-++--+++-+++++++--+-+++-++++++++++",
+    "+---+--+-++++----+++--++++-+--+---+----+",
+    "+++-++--+-++----++--++++++---+--++--+-+-",
+    "+---+-+--++-++-+++--++-----++-+--+--+-++",
+    "-++-+-+-++-+--++++--+++-++++---+++----+-",
+    "++++---+---------+-----+-+-++-+++--+-+++",
+  ]
+  expected = `
+    flags.tv: 0 problems in 1 button and 4 combinations
+    mixed.tv: 0 problems in 1 button and 8 combinations
+    `
+  expect run_check_all([
+    ("flags.tv", table_of_features(["member", "kids"], [off, on, off, off])),
+    ("mixed.tv", table_of_features(["member", "kids", "abroad"], mixed)),
+  ]) == success(expected)
+}
