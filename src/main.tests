@@ -84,3 +84,25 @@ test "check goes through every file, and exits with the worst code" with scenari
     == CommandResult { ..refusal("gone.tv: no such file or folder"), stdout: clean.stdout }
   expect run_tool("check").exit_code == 2
 }
+
+test "check goes on past a file that allows no combination" with scenarios {
+  impossible = `
+    screen s {
+      condition kids
+      require kids and not kids
+      button play at 0,0 size 100x50
+    }
+    `
+  messages = """
+    gone.tv: no such file or folder
+    never.tv: no combination of conditions meets every `require`
+    """
+  files: List<File> = [
+    ("never.tv", impossible),
+    ("fine.tv", `screen s { button play at 0,0 size 100x50 }`),
+  ]
+  expect run_tool("check gone.tv never.tv fine.tv", files) == CommandResult {
+    ..refusal(messages),
+    stdout: "fine.tv: 0 problems in 1 button and 1 combination\n",
+  }
+}

@@ -222,3 +222,21 @@ test "@close to is refused anywhere in a closed dialog, and nowhere in another" 
     expect answer == "accepted"
   }
 }
+
+test "of several wrong names, an @open's comes first, then a @close to's, and then any other" {
+  plain = `row a at 0,0 up typo {}`
+  closing = `dialog d ok @close to b { row b at 0,0 {} }`
+  opening = `row c at 0,0 ok @open a {}`
+  expect refusal("{plain}\n{closing}\n{opening}") == "4:23: a isn't a `closed` dialog"
+  expect refusal("{plain}\n{closing}") == "3:23: b isn't on the screen or in an earlier dialog"
+  expect refusal(`row r at 0,0 up @open r down @open s {}`) == "2:23: r isn't a `closed` dialog"
+}
+
+test "of names that aren't of buttons, the first to appear anywhere is refused at its first use" {
+  expect refusal(`row r at 0,0 up typo down s left s {}`)
+    == "2:27: s isn't a button, a row, a column or a grid"
+  expect refusal(`row r at 0,0 ok @open d up typo down d {} dialog d closed {}`)
+    == "2:38: d isn't a button, a row, a column or a grid"
+  expect refusal(`row r at 0,0 up typo {} dialog d ok @close to nowhere {}`)
+    == "2:17: nothing is named typo"
+}

@@ -54,3 +54,45 @@ test "each copy of a button has its size, and not its group's" with scenarios {
     `
   expect run_graph("keys.tv", layout) == success(expected)
 }
+
+test "graph prints a table for each allowed combination that --when matches" with scenarios {
+  layout = `
+    screen plans {
+      condition free fixed
+      condition basic fixed
+      condition gold fixed
+      require one_of(free, basic, gold)
+      button play at 60,0 size 100x50
+      row offers at 0,100 size 100x50 gap 20 { button upgrade when free button help button legal when not free }
+    }
+    `
+  expected = `
+    plans starts on play when not free and basic and not gold
+    button  presses  up    down  left  right  back  ok
+    play    0        .     help  .     .      .     .
+    help    1        play  .     .     legal  .     .
+    legal   2        play  .     help  .      .     .
+
+    plans starts on play when free and not basic and not gold
+    button   presses  up    down     left     right  back  ok
+    play     0        .     upgrade  .        .      .     .
+    upgrade  1        play  .        .        help   .     .
+    help     2        play  .        upgrade  .      .     .
+    `
+  expect run_graph("plans.tv", layout, "--when 'not gold'") == success(expected)
+}
+
+test "of two --when options, the last is used" with scenarios {
+  layout = `
+    screen home {
+      condition kids fixed
+      row menu at 0,0 size 100x50 gap 10 { button play button store when not kids }
+    }
+    `
+  expected = `
+    home starts on play when kids
+    button  presses  up  down  left  right  back  ok
+    play    0        .   .     .     .      .     .
+    `
+  expect run_graph("two.tv", layout, "--when 'not kids' --when kids") == success(expected)
+}

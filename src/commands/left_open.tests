@@ -151,3 +151,28 @@ test "a dialog is left open too if it's opened from one that's left open" with s
     `
   expect run_check("chain.tv", layout) == problems(expected)
 }
+
+test "a dialog is left open even where one that can't be closed is in the way of its opener"
+    with scenarios {
+  layout = `
+    screen store {
+      condition due
+      row hero at 0,0 size 100x50 gap 10 { button play button buy ok @open shop }
+      dialog shop closed back @stay {
+        button info at 0,200 size 100x50
+        button cancel at 110,200 size 100x50 when not due fallback info ok @close
+      }
+      dialog billing when due back @stay { button pay at 0,400 size 100x50 ok @leave }
+    }
+    `
+  expected = `
+    due.tv:5: trap: the region around info has no exit
+      when: due (1 of 2 combinations)
+      example: due
+      left open: shop
+      presses: none, since the highlight starts on info
+      region: info
+    due.tv: 1 problem in 5 buttons and 2 combinations
+    `
+  expect run_check("due.tv", layout) == problems(expected)
+}

@@ -1,6 +1,6 @@
 // Press counts and budgets, through the real command.
 import server/scenarios
-import ../main { problems, run_check }
+import ../main { problems, run_check, success }
 
 test "each copy of a button has its budget" with scenarios {
   layout = `
@@ -68,4 +68,28 @@ test "counts and budgets go on from the button that a dialog closes to" with sce
     counts.tv: 1 problem in 6 buttons and 1 combination
     `
   expect run_check("counts.tv", layout) == problems(expected)
+}
+
+test "a budget passes where nothing opens its button's dialog" with scenarios {
+  layout = `
+    screen store {
+      condition online
+      row hero at 0,0 size 100x50 gap 10 { button play button buy when online fallback play ok @open shop }
+      dialog shop closed fallback cancel {
+        row choices at 0,200 size 100x50 gap 10 {
+          button cancel important within 2 ok @close
+          button retry when not online important within 1
+        }
+      }
+    }
+    `
+  expected = `
+    budget.tv:6: press count: cancel takes 2 presses
+      reached: online (1 of 2 combinations)
+      worst case: online
+      presses: right ok, starting on play
+    budget.tv:7: press count: retry is never reached
+    budget.tv: 0 problems in 4 buttons and 2 combinations
+    `
+  expect run_check("budget.tv", layout) == success(expected)
 }

@@ -1,6 +1,6 @@
 // Files and options that the real command refuses.
 import server/scenarios
-import ../main { refusal, run_check_all, run_graph, run_tool }
+import ../main { refusal, run_check, run_check_all, run_graph, run_tool }
 
 test "bad input is refused with its place" with scenarios {
   expect run_tool("graph gone.tv") == refusal("gone.tv: no such file or folder")
@@ -113,4 +113,16 @@ test "a closed dialog can't jump to a button, and is refused with the reason" wi
   reason = "a `closed` dialog always goes back to its opener, so it can't have `@close to`"
   expect run_tool("{each("check", "graph")} jump.tv", [("jump.tv", layout)])
     == refusal("jump.tv:5:73: {reason}")
+}
+
+test "a file with several mistakes is refused for one of them" with scenarios {
+  layout = `
+    screen s {
+      button play at 0,0 size 100x50 up typo
+      dialog tip { button got_it at 0,200 size 100x50 ok @close to got_it }
+      button more at 110,0 size 100x50 ok @open tip
+    }
+    `
+  expect run_check("mistakes.tv", layout)
+    == refusal("mistakes.tv:4:45: tip isn't a `closed` dialog")
 }
