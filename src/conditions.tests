@@ -1,5 +1,7 @@
 import random { Rng }
+import ./feature_tables { FeatureTable, Viewer, numbered, viewers_by }
 import ./formula_parser
+import ./settings { write_all_of }
 
 fn first_conditions(count: Size) -> List<Formula> {
   List.filled_by(count, index => Formula.condition(index))
@@ -57,53 +59,31 @@ test "conditions that follow from others cost little, in whatever order they com
   expect found.size == 3 and found.is_sorted()
 }
 
-// Conditions, each with its value.
-type Settings = List<(Text, Bool)>
-
-fn write_all_of(settings: Settings) -> Text {
-  settings.map(((name, is_on)) => if is_on { name } else { "not {name}" }).join(" and ")
-}
-
-// A kind of viewer has a value for every decider. `named` has those that its line mentions.
-data Kind { deciders: Settings = [], named: Settings = [] }
-
-// Splits each kind of viewer by one condition, or by a choice of one among several.
-fn split_kinds(kinds: [Kind], choices: [Text]) -> List<Kind> {
-  answers: List<Kind> = if choices is [only] {
-    [false, true].map(is_on => Kind { deciders: [(only, is_on)], named: [(only, is_on)] })
-  } else {
-    choices.map(chosen => Kind {
-      deciders: choices.map(name => (name, name == chosen)),
-      named: [(chosen, true)],
-    })
-  }
-
-  kinds.flat_map(kind => answers.map(answer => Kind {
-    deciders: kind.deciders + answer.deciders,
-    named: kind.named + answer.named,
-  }))
+// Each feature is on for about `percent` of the viewers.
+fn random_table(
+  edit rng: Rng,
+  viewers: [Viewer],
+  features: [Text],
+  percent: Int = 50,
+) -> FeatureTable {
+  FeatureTable(viewers, features, (_, _) => rng.below(100) < percent)
 }
 
 // Features may be on for half the viewers, for a few or for none. Some have rules of their own too.
 test "a table of features gives just its rows, at once, in whatever order it's declared" (
   seed: u64,
 ) {
-  var rng = random.new(seed), kinds: List<Kind> = [Kind {}], rules = List<Text>()
+  var rng = random.new(seed), questions = List<List<Text>>(), rules = List<Text>()
   for question in 0..=rng.below(3) {
-    choices = List.filled_by([1, 1, 2, 3][rng.below(4)], choice => "decider{question}_{choice}")
+    choices = numbered("decider{question}_", [1, 1, 2, 3][rng.below(4)])
     if choices.size > 1 { rules.push("one_of({choices.join(", ")})") }
-    kinds = split_kinds(kinds, choices)
+    questions.push(choices)
   }
 
   (count, percent) = ([3, 30, 60, 200][rng.below(4)], each(0, 5, 50, 95))
-  var rows = List<Settings>()
-  for kind in kinds {
-    features: Settings =
-      List.filled_by(count, index => ("feature{index}", rng.below(100) < percent))
-    rules.push("({write_all_of(kind.named)} implies {write_all_of(features)})")
-    rows.push(features + kind.deciders)
-  }
-
+  plans = random_table(edit rng, viewers_by(questions), numbered("feature", count), percent)
+  rows = plans.rows
+  rules += plans.rules
   for _ in 0..rng.below(2) * count {
     (one, other) = (rng.below(count), rng.below(count))
     if rows.all(row => not row[one].1 or row[other].1) {
@@ -118,22 +98,13 @@ test "a table of features gives just its rows, at once, in whatever order it's d
   expect allowed(rule, order.size) == rows.map(row => order.map(index => row[index].1)).sorted()
 }
 
-// The lines that give `features` the values in each row, for the viewer that its formula describes.
-fn table_lines(kinds: [Text], features: [Text], edit rng: Rng) -> List<Text> {
-  kinds.map(
-    viewer => "({viewer} implies {write_all_of(features.map(name => (name, rng.below(2) == 0)))})"
-  )
-}
-
-const viewers: List<Text> = ["a and b", "a and not b", "not a and b", "not a and not b"]
-
-fn numbered(prefix: Str, count: Size) -> List<Text> { List.filled_by(count, n => "{prefix}{n}") }
-
 test "a table is quick if its lines go by names for the kinds of viewer" (seed: u64) {
   var rng = random.new(seed)
   (features, kinds) = (numbered("feature", 60), numbered("kind", 4))
-  var rules = table_lines(kinds, features, edit rng)
-  for index, kind in kinds { rules.push(tie(edit rng, kind, "({viewers[index]})")) }
+  var rules = random_table(edit rng, viewers_by([kinds]), features).rules
+  for index, viewer in viewers_by([["a"], ["b"]]) {
+    rules.push(tie(edit rng, kinds[index], "({write_all_of(viewer.named)})"))
+  }
 
   names = features + kinds + ["a", "b"]
   expect allowed(formula_parser.parse(rules.join(" and "), names), names.size).size == 4
@@ -141,10 +112,10 @@ test "a table is quick if its lines go by names for the kinds of viewer" (seed: 
 
 test "a table is quick if each feature decides more conditions than its own deciders do" {
   var rng = random.new(1), names = numbered("feature", 24)
-  var rules = table_lines(viewers, names, edit rng)
+  var rules = random_table(edit rng, viewers_by([["a"], ["b"]]), names).rules
   for index in 0..24 {
     options = numbered("option{index}_", 30)
-    rules += table_lines(["feature{index}", "not feature{index}"], options, edit rng)
+    rules += random_table(edit rng, viewers_by([["feature{index}"]]), options).rules
     names += options
   }
 

@@ -1,5 +1,6 @@
 // Random layouts, on so coarse a lattice that ties and overlaps are common.
 import random { Rng }
+import ./settings { write_all_of }
 
 pub const keys: List<Text> = ["up", "down", "left", "right", "back", "ok"]
 
@@ -204,16 +205,11 @@ pub fn Sketch.with_passing_openers(self, seed: u64) -> Sketch {
   Sketch { ..self, parts }
 }
 
-fn write_all_of(literals: [Literal]) -> Text {
-  literals
-    .map(((condition, is_on)) => "{if is_on { "" } else { "not " }}c{condition}")
-    .join(" and ")
-}
-
 fn Part.options(self) -> Text {
   var text = ""
   if not @when.is_empty() {
-    text += " when {@when.map(all => write_all_of(all)).join(" or ")}"
+    choices = @when.map(all => write_all_of(all.map(((number, is_on)) => ("c{number}", is_on))))
+    text += " when {choices.join(" or ")}"
   }
 
   if @is_closed { text += " closed" }

@@ -1,5 +1,6 @@
 // Conditions and fallbacks, through the real command.
 import server/scenarios
+import ../feature_tables { FeatureTable, numbered, viewers_by }
 import ../main { problems, run_check, run_check_all, success }
 
 test "each copy of a button has its fallback" with scenarios {
@@ -16,23 +17,12 @@ test "each copy of a button has its fallback" with scenarios {
 // Declares the features and then the deciders, with a `require` line for each kind of viewer. Each
 // row has a + or a - for each feature, and the first is for the viewer whose deciders are all on.
 fn table_of_features(deciders: [Text], rows: [Text]) -> Text {
-  features = List.filled_by(rows[0].size, index => "f{index + 1}")
-  var lines = (features + deciders).map(name => "condition {name}")
-  for kind, row in rows {
-    viewer = List.filled_by(deciders.size, index => {
-      is_on = ((kind >> (deciders.size - 1 - index)) & 1) == 0
-      if is_on { deciders[index] } else { "not {deciders[index]}" }
-    })
-
-    settings = List.filled_by(row.size, at => if row[at] == '+' {
-      features[at]
-    } else {
-      "not {features[at]}"
-    })
-
-    lines.push("require {viewer.join(" and ")} implies {settings.join(" and ")}")
-  }
-
+  plans = FeatureTable(
+    viewers_by(deciders.map(name => [name])),
+    numbered("f", rows[0].size),
+    (viewer, feature) => rows[viewer][feature] == '+',
+  )
+  lines = plans.names().map(name => "condition {name}") + plans.rules.map(rule => "require {rule}")
   "screen plans \{ button play at 0,0 size 100x50 {lines.join("\n")} }"
 }
 
