@@ -2,11 +2,11 @@ import ./model
 import ./model_report { Paragraph }
 import ./parser
 import ./sketches { Sketch }
+import ./survey { Surveyed, survey_text }
 
 fn report_for(text: Str) -> Text {
-  layout = parser.parse(text)
-  allowed = conditions.allowed(layout.rule, layout.conditions.size)
-  render("f", layout, allowed, survey.survey(layout, allowed))
+  Surveyed { layout, allowed, found } = survey_text(text)
+  render("f", layout, allowed, found)
 }
 
 test "a target in another layer is explained" {

@@ -2,10 +2,16 @@ import ./model
 import ./parser
 import ./sketches { Sketch }
 
-fn problems(text: Str) -> List<(Problem, List<Size>)> {
+pub data Surveyed { layout: Screen, allowed: List<Combination>, found: Survey }
+
+pub fn survey_text(text: Str) -> Surveyed {
   layout = parser.parse(text)
-  survey(layout, conditions.allowed(layout.rule, layout.conditions.size)).findings
-    .map(finding => (finding.example.problem, finding.combinations))
+  allowed = conditions.allowed(layout.rule, layout.conditions.size)
+  Surveyed { layout, allowed, found: survey(layout, allowed) }
+}
+
+fn problems(text: Str) -> List<(Problem, List<Size>)> {
+  survey_text(text).found.findings.map(finding => (finding.example.problem, finding.combinations))
 }
 
 test "a row that's cut off is one finding, in just the combinations where it is" {
@@ -82,9 +88,7 @@ fn facts_of(layout: Screen, problem: Problem) -> List<Text> {
 test "findings and press counts match the model's on random layouts" (seed: u64) {
   set_time_limit(120s)
   sketch = Sketch(seed, has_openers: each(false, true), has_closers: each(false, true))
-  layout = parser.parse(sketch.text())
-  allowed = conditions.allowed(layout.rule, layout.conditions.size)
-  found = survey(layout, allowed)
+  Surveyed { layout, allowed, found } = survey_text(sketch.text())
 
   var facts = Set<Text>(), counts = List.filled(layout.buttons.size, List<Size>())
   for finding in found.findings {

@@ -1,11 +1,8 @@
 import ./findings { Route }
-import ./parser
-import ./survey
+import ./survey { survey_text }
 
 fn examples(text: Str) -> List<Sighting> {
-  layout = parser.parse(text)
-  allowed = conditions.allowed(layout.rule, layout.conditions.size)
-  survey.survey(layout, allowed).findings.map(finding => finding.example)
+  survey_text(text).found.findings.map(finding => finding.example)
 }
 
 fn examples_in_row(declarations: Str, buttons: Str) -> List<Sighting> {
