@@ -1,102 +1,16 @@
 // Looks for problems in one combination of conditions.
-import ./conditions { Combination }
 import ./dialog_exits { lists_exits }
 import ./findings { Route, Sighting }
 import ./misses
 import ./movement { Movement }
 import ./outlook { is_part_of }
 import ./routes { Routes }
-import ./scene { Scene, is_shown }
+import ./scene { Scene }
 import ./screen { Press, Screen }
+import ./statuses { Status, comes_to_front }
 import ./traps { Trap }
 
-// A button is covered if it's behind a dialog that the viewer can't get rid of.
-pub type Status = hidden | hidden_without_fallback | covered | unreachable | reached
-
-// A button's status in each combination.
-pub type History = List<Status>
-
-// The combinations in which a button is shown in a dialog that's left open, by whether presses from
-// that dialog's start lead to it. Its History has it as covered there.
-pub data LeftOpenHistory { reached_in: List<Size> = [], cut_off_in: List<Size> = [] }
-
-// For a combination in which the button was checked, its dialog if that was left open.
-pub fn left_open_at(
-  screen: Screen,
-  histories: [History],
-  button: Size,
-  combination: Size,
-) -> Size? {
-  if histories[button][combination] == :covered { screen.layer_of(button) } else { none }
-}
-
-pub fn combinations_where(history: History, wanted: Status) -> List<Size> {
-  claim every combination in result { history.get(combination) == wanted }
-  claim every combination, status in history {
-    if status == wanted { result.has(combination) }
-  }
-
-  var found = List<Size>()
-  for combination, status in history {
-    if status == wanted { found.push(combination) }
-  }
-
-  found
-}
-
 pub data Inspection { statuses: List<Status>, sightings: List<Sighting> }
-
-pub spec fn comes_to_front(screen: Screen, movement: Movement, layer: Size) -> Bool {
-  any button in 0..screen.buttons.size {
-    screen.layer_of(button) == layer and movement.reaches(button)
-  }
-}
-
-// A viewer can see the button, and can get to others of its screen or dialog, but not to it.
-pub spec fn is_cut_off(
-  screen: Screen,
-  combination: [Bool],
-  movement: Movement,
-  button: Size,
-) -> Bool {
-  opaque
-
-  is_shown(screen, combination, button)
-    and comes_to_front(screen, movement, screen.layer_of(button))
-    and not movement.reaches(button)
-}
-
-// The button is shown, but a viewer can't get to any of its screen or dialog.
-pub spec fn is_covered(
-  screen: Screen,
-  combination: [Bool],
-  movement: Movement,
-  button: Size,
-) -> Bool {
-  opaque
-
-  is_shown(screen, combination, button)
-    and not comes_to_front(screen, movement, screen.layer_of(button))
-}
-
-// A history has a status for each of these graphs.
-pub spec fn are_histories(
-  histories: [History],
-  screen: Screen,
-  combinations: [Combination],
-  graphs: [Movement],
-) -> Bool {
-  histories.size == screen.buttons.size
-    and graphs.size <= combinations.size
-    and every button in 0..screen.buttons.size {
-      histories[button].size == graphs.size and every index, status in histories[button] {
-        (status == :reached) == graphs[index].reaches(button)
-          and (status == :unreachable)
-            == is_cut_off(screen, combinations[index], graphs[index], button)
-          and (status == :covered) == is_covered(screen, combinations[index], graphs[index], button)
-      }
-    }
-}
 
 pub fn layers_in_front(screen: Screen, routes: Routes) -> List<Bool> {
   claim result.size == screen.layers.size
@@ -175,6 +89,31 @@ fn misaimed_keys(scene: Scene, movement: Movement, button: Size) -> List<Sightin
   })
 }
 
+// Finds the starts and the keys that are aimed at nothing available, in the layers that are
+// checked.
+fn hidden_targets(
+  scene: Scene,
+  movement: Movement,
+  is_checked: fn(Size) -> Bool,
+) -> List<Sighting> {
+  claim every sighting in result { sighting.is_met(movement, []) }
+
+  var sightings = List<Sighting>()
+  for layer in 0..scene.screen.layers.size {
+    if is_checked(layer) and is_start_misaimed(scene, layer) {
+      sightings.push(Sighting { problem: :misaimed_start(layer) })
+    }
+  }
+
+  for button, rect in scene.rects {
+    if rect is not none and is_checked(scene.screen.layer_of(button)) {
+      sightings.append(misaimed_keys(scene, movement, button))
+    }
+  }
+
+  sightings
+}
+
 fn key_that_loses_highlight(movement: Movement, button: Size) -> Press? {
   claim if result is some(press) {
     movement.loses_highlight(button, press)
@@ -221,11 +160,7 @@ pub fn inspect(scene: Scene, routes: Routes) -> Inspection {
   // Nor is a button with no route let off.
   claim result.statuses.size == scene.screen.buttons.size
   claim every button, status in result.statuses {
-    (status == :reached) == routes.movement.reaches(button)
-      and (status == :unreachable)
-        == is_cut_off(scene.screen, scene.combination, routes.movement, button)
-      and (status == :covered)
-        == is_covered(scene.screen, scene.combination, routes.movement, button)
+    status.describes(button, scene.screen, scene.combination, routes.movement, [])
   }
 
   // Every trap that's reported has presses that enter it, and no way out. And none is missed.
@@ -246,20 +181,8 @@ pub fn inspect(scene: Scene, routes: Routes) -> Inspection {
     sightings.push(Sighting { problem: :nothing_to_highlight(scene.front_layer()) })
   }
 
-  for layer, is_in_front in in_front {
-    if is_in_front and is_start_misaimed(scene, layer) {
-      sightings.push(Sighting { problem: :misaimed_start(layer) })
-    }
-  }
-
-  for button, status in statuses {
-    if status is :reached | :unreachable {
-      sightings.append(misaimed_keys(scene, routes.movement, button))
-    }
-  }
-
+  sightings.append(hidden_targets(scene, routes.movement, layer => in_front[layer]))
   if lost_highlight(scene, routes) is some(sighting) { sightings.push(sighting) }
-
   sightings.append(trap_sightings(routes, traps.find(routes)))
 
   Inspection { statuses, sightings }
@@ -278,56 +201,28 @@ pub spec fn shows_trap(sightings: [Sighting], region: [Size]) -> Bool {
   }
 }
 
-// The buttons that a dialog shows, by whether presses from its start lead to them.
-pub data DialogInspection { reached: List<Size>, cut_off: List<Size>, sightings: List<Sighting> }
-
 // Looks at one dialog that's left open, and not at those that it opens. The routes are from its
-// start.
+// start. It can't lose the highlight, since it shows a button and closes to its opener.
 pub fn inspect_left_open(
   scene: Scene,
   routes: Routes,
   inherited: [List<Press>],
   dialog: Size,
-) -> DialogInspection {
+) -> List<Sighting> {
   proved require lists_exits(inherited, routes.movement)
-  claim every button: Size {
-    if is_shown(scene.screen, scene.combination, button)
-        and scene.screen.layer_of(button) == dialog {
-      result.reached.has(button) == routes.movement.reaches(button)
-        and result.cut_off.has(button) != routes.movement.reaches(button)
-    } else {
-      not result.reached.has(button) and not result.cut_off.has(button)
-    }
-  }
-
-  claim every sighting in result.sightings {
+  claim every sighting in result {
     sighting.left_open == dialog and sighting.is_borne_out(routes.movement)
   }
 
   claim every region: List<Size> {
-    if strands_in(scene.screen, routes.movement, dialog, region) {
-      shows_trap(result.sightings, region)
-    }
-  }
-
-  var reached = List<Size>(), cut_off = List<Size>(), sightings = List<Sighting>()
-  if is_start_misaimed(scene, dialog) {
-    sightings.push(Sighting { problem: :misaimed_start(dialog) })
-  }
-
-  for button in 0..scene.rects.size {
-    invariant every sighting in sightings { sighting.is_borne_out(routes.movement) }
-
-    if not scene.can_focus(button, dialog) { continue }
-
-    if routes.count_to(button) is none { cut_off.push(button) } else { reached.push(button) }
-    sightings.append(misaimed_keys(scene, routes.movement, button))
+    if strands_in(scene.screen, routes.movement, dialog, region) { shows_trap(result, region) }
   }
 
   found = traps.find_among(routes, inherited, button => scene.screen.layer_of(button) == dialog)
-  sightings.append(trap_sightings(routes, found))
+  sightings =
+    hidden_targets(scene, routes.movement, layer => layer == dialog) + trap_sightings(routes, found)
   prove every sighting in sightings { sighting.is_borne_out(routes.movement) }
-  DialogInspection { reached, cut_off, sightings: as_left_open(sightings, dialog) }
+  as_left_open(sightings, dialog)
 }
 
 fn as_left_open(sightings: [Sighting], dialog: Size) -> List<Sighting> {

@@ -2,11 +2,12 @@
 // presses would open them any more.
 import ./conditions { Combination }
 import ./families { agree_on_fixed, are_families }
-import ./inspect { History, Status, are_histories, comes_to_front, is_covered }
+import ./inspect
 import ./movement { Movement, starts_closed }
 import ./routes { Routes }
 import ./scene { Scene }
 import ./screen { Screen }
+import ./statuses { History, Status, are_histories, comes_to_front, is_covered }
 
 part left_open_lemmas
 
@@ -192,7 +193,7 @@ pub fn find(
   graphs: ProofOnly<List<Movement>>,
 ) -> List<List<Size>> {
   proved require graphs.size == combinations.size and are_families(families, screen, combinations)
-  proved require are_histories(histories, screen, combinations, graphs)
+  proved require are_histories(histories, screen, combinations, graphs, [])
   proved require every index, combination in combinations {
     graphs[index] == movement.derive(Scene(screen, combination))
   }

@@ -4,10 +4,7 @@ import ./dialog_exits
 import ./families { number_families }
 import ./findings { Finding, Problem, Sighting }
 import ./gathering { Entry, Gathering, are_alike }
-import ./inspect {
-  DialogInspection, History, LeftOpenHistory, Status, are_histories, is_cut_off, shows_trap,
-  strands_in,
-}
+import ./inspect { shows_trap, strands_in }
 import ./left_open as left_open_dialogs
 import ./movement { Movement }
 import ./outlook { is_part_of }
@@ -15,6 +12,10 @@ import ./press_counts { PressCount, is_over_budget }
 import ./routes { Routes }
 import ./scene { Scene, is_shown }
 import ./screen { Screen }
+import ./statuses {
+  History, Status, are_histories, comes_to_front, is_cut_off, is_cut_off_inside, is_reached_inside,
+  is_shown_left_open, lists_unreachable, unreachable_in,
+}
 import ./traps
 import ./vanishing
 
@@ -28,32 +29,23 @@ pub data Survey {
 }
 
 // Buttons of one group that are out of reach in the same combinations share a finding.
-fn out_of_reach(
-  screen: Screen,
-  histories: [History],
-  open_histories: [LeftOpenHistory],
-) -> List<Finding> {
-  proved require open_histories.size == histories.size
-  claim every finding in result { agrees_with(finding, histories, open_histories) }
-  claim accounts_for(result, histories, open_histories)
+fn out_of_reach(screen: Screen, histories: [History]) -> List<Finding> {
+  claim every finding in result { agrees_with(finding, histories) }
+  claim accounts_for(result, histories)
 
   var alike = Map<(Size, List<Size>), List<Size>>()
   for button, history in histories {
     invariant every key, buttons in alike {
-      buttons.size > 0
-        and every member in buttons { belongs(histories, open_histories, member, key.1) }
+      buttons.size > 0 and every member in buttons { belongs(histories, member, key.1) }
     }
 
     invariant every earlier in 0..button {
-      (is_ever_reached(histories[earlier], open_histories[earlier])
-          and not histories[earlier].has(:unreachable)
-          and open_histories[earlier].cut_off_in.is_empty())
+      (is_ever_reached(histories[earlier]) and lists_unreachable([], histories[earlier]))
         or any _, buttons in alike { buttons.has(earlier) }
     }
 
-    combinations =
-      inspect.combinations_where(history, :unreachable) + open_histories[button].cut_off_in
-    is_reached = history.has(:reached) or not open_histories[button].reached_in.is_empty()
+    combinations = unreachable_in(history)
+    is_reached = history.any(status => status is :reached | :reached_left_open)
     if combinations.is_empty() and is_reached { continue }
 
     alike.get_or_insert((screen.buttons[button].group, combinations), []).push(button)
@@ -61,10 +53,8 @@ fn out_of_reach(
 
   alike.map(((_, combinations), buttons) => {
     example = if combinations.first() is some(first) {
-      Sighting {
-        problem: :unreachable(buttons),
-        left_open: inspect.left_open_at(screen, histories, buttons[0], first),
-      }
+      left_open = histories[buttons[0]][first].left_open_dialog(screen, buttons[0])
+      Sighting { problem: :unreachable(buttons), left_open }
     } else {
       Sighting { problem: :never_in_front(buttons) }
     }
@@ -157,7 +147,7 @@ pub fn survey(screen: Screen, combinations: [Combination]) -> Survey {
       graphs[earlier] == movement.derive(Scene(screen, combinations[earlier]))
     }
 
-    invariant are_histories(histories, screen, combinations, graphs)
+    invariant are_histories(histories, screen, combinations, graphs, [])
     invariant is_sound(seen.log, graphs, [])
     invariant has_every_trap(seen.log, graphs)
     invariant has_every_excess(seen.log, counts, graphs)
@@ -175,18 +165,22 @@ pub fn survey(screen: Screen, combinations: [Combination]) -> Survey {
   families = number_families(screen, combinations)
   left_open = left_open_dialogs.find(screen, combinations, families, histories, proof_only(graphs))
   spec first_log = seen.log
-  open_histories =
-    check_all_left_open(screen, combinations, left_open, edit seen, proof_only(graphs))
+  check_all_left_open(
+    screen,
+    combinations,
+    left_open,
+    edit histories,
+    edit seen,
+    proof_only(graphs),
+  )
 
-  cut_off = out_of_reach(screen, histories, open_histories)
+  cut_off = out_of_reach(screen, histories)
   sighted = seen.findings()
-  lost = vanishing.find(screen, combinations, families, histories, open_histories)
+  lost = vanishing.find(screen, combinations, families, histories)
   found = merge_by_line(screen, cut_off, sighted, lost)
 
   proof log_carries_over(first_log, seen.log, counts, graphs)
-  proof histories_carry_over(
-    found, cut_off, histories, open_histories, screen, combinations, graphs, left_open,
-  )
+  proof histories_carry_over(found, cut_off, histories, screen, combinations, graphs, left_open)
   proof sightings_carry_over(found, sighted, seen.log, screen, combinations, graphs, left_open)
   proof traps_left_open_carry_over(found, sighted, seen.log, screen, graphs, left_open)
   proof excesses_carry_over(found, sighted, seen.log, counts, graphs)

@@ -16,38 +16,6 @@ pub spec fn is_witnessed(finding: Finding, graphs: [Movement], left_open: [List<
     }
 }
 
-pub spec fn is_shown_left_open(
-  screen: Screen,
-  combination: [Bool],
-  dialogs: [Size],
-  button: Size,
-) -> Bool {
-  is_shown(screen, combination, button) and dialogs.has(screen.layer_of(button))
-}
-
-pub spec fn is_reached_inside(
-  screen: Screen,
-  combination: [Bool],
-  graph: Movement,
-  dialogs: [Size],
-  button: Size,
-) -> Bool {
-  is_shown_left_open(screen, combination, dialogs, button)
-    and graph.inside(screen.layer_of(button)).reaches(button)
-}
-
-// The button is shown in one of these dialogs, and no presses from its start lead to it.
-pub spec fn is_cut_off_inside(
-  screen: Screen,
-  combination: [Bool],
-  graph: Movement,
-  dialogs: [Size],
-  button: Size,
-) -> Bool {
-  is_shown_left_open(screen, combination, dialogs, button)
-    and not graph.inside(screen.layer_of(button)).reaches(button)
-}
-
 // Nothing is reported that a viewer wouldn't meet. This says nothing of a button that vanishes.
 pub spec fn is_true(
   finding: Finding,

@@ -86,122 +86,44 @@ spec fn has_excess(
   }
 }
 
-// `after` has the combinations of `before`, and also this one if `is_new`.
-spec fn gains(before: [Size], after: [Size], combination: Size, is_new: Bool) -> Bool {
-  every index: Size {
-    after.has(index) == (before.has(index) or (is_new and index == combination))
-  }
-}
-
-spec fn gain_all(
-  before: [LeftOpenHistory],
-  after: [LeftOpenHistory],
-  combination: Size,
-  reached: [Size],
-  cut_off: [Size],
-) -> Bool {
+spec fn differ_only_at(before: [History], after: [History], combination: Size) -> Bool {
   after.size == before.size and every button, history in after {
-    gains(before[button].reached_in, history.reached_in, combination, reached.has(button))
-      and gains(before[button].cut_off_in, history.cut_off_in, combination, cut_off.has(button))
-  }
-}
-
-spec fn is_added(
-  before: [LeftOpenHistory],
-  open_histories: [LeftOpenHistory],
-  screen: Screen,
-  combination: [Bool],
-  index: Size,
-  graph: Movement,
-  dialogs: [Size],
-) -> Bool {
-  open_histories.size == before.size and every button in 0..open_histories.size {
-    gains(
-      before[button].reached_in,
-      open_histories[button].reached_in,
-      index,
-      is_reached_inside(screen, combination, graph, dialogs, button),
-    )
-      and gains(
-        before[button].cut_off_in,
-        open_histories[button].cut_off_in,
-        index,
-        is_cut_off_inside(screen, combination, graph, dialogs, button),
-      )
-  }
-}
-
-spec fn are_left_open_histories(
-  open_histories: [LeftOpenHistory],
-  screen: Screen,
-  combinations: [Combination],
-  graphs: [Movement],
-  left_open: [List<Size>],
-  done: Int,
-) -> Bool {
-  open_histories.size == screen.buttons.size
-    and done <= graphs.size
-    and graphs.size == left_open.size == combinations.size
-    and every button in 0..open_histories.size {
-      every index: Size {
-        open_histories[button].reached_in.has(index)
-            == (index < done
-              and is_reached_inside(
-                screen,
-                combinations[index],
-                graphs[index],
-                left_open[index],
-                button,
-              ))
-          and open_histories[button].cut_off_in.has(index)
-            == (index < done
-              and is_cut_off_inside(
-                screen,
-                combinations[index],
-                graphs[index],
-                left_open[index],
-                button,
-              ))
-      }
+    history.size == before[button].size and every index, status in history {
+      if index != combination { status == before[button][index] }
     }
+  }
 }
 
-spec fn is_ever_reached(history: History, inside: LeftOpenHistory) -> Bool {
-  history.has(:reached) or inside.reached_in.size > 0
+// Each history has the right status for the scene, whose combination has this index.
+spec fn are_statuses_at(
+  histories: [History],
+  index: Size,
+  scene: Scene,
+  graph: Movement,
+  left_open: [Size],
+) -> Bool {
+  every button, history in histories {
+    history.get(index) is some(status)
+      and status.describes(button, scene.screen, scene.combination, graph, left_open)
+  }
+}
+
+spec fn is_ever_reached(history: History) -> Bool {
+  any status in history { status is :reached | :reached_left_open }
 }
 
 // The button is unreachable in just these combinations. If there are none, it's never reached.
-spec fn belongs(
-  histories: [History],
-  open_histories: [LeftOpenHistory],
-  button: Size,
-  combinations: [Size],
-) -> Bool {
+spec fn belongs(histories: [History], button: Size, combinations: [Size]) -> Bool {
   histories.get(button) is some(history)
-    and open_histories.get(button) is some(inside)
-    and (every index in combinations {
-      history.get(index) == :unreachable or inside.cut_off_in.has(index)
-    })
-    and (every index, status in history {
-      if status == :unreachable {
-        any listed in combinations { listed == index }
-      }
-    })
-    and (every index in inside.cut_off_in { combinations.has(index) })
-    and (combinations.size > 0 or not is_ever_reached(history, inside))
+    and lists_unreachable(combinations, history)
+    and (combinations.size > 0 or not is_ever_reached(history))
 }
 
-spec fn agrees_with(
-  finding: Finding,
-  histories: [History],
-  open_histories: [LeftOpenHistory],
-) -> Bool {
+spec fn agrees_with(finding: Finding, histories: [History]) -> Bool {
   finding.example.problem is :unreachable(buttons) | :never_in_front(buttons)
     and (finding.example.problem is :unreachable(_)) == (finding.combinations.size > 0)
     and buttons.size > 0
-    and every button in buttons {
-      belongs(histories, open_histories, button, finding.combinations)
-    }
+    and every button in buttons { belongs(histories, button, finding.combinations) }
 }
 
 spec fn has_every_trap(log: [Entry], graphs: [Movement]) -> Bool {
@@ -214,19 +136,13 @@ spec fn has_every_excess(log: [Entry], counts: [PressCount], graphs: [Movement])
   }
 }
 
-spec fn accounts_for(
-  found: [Finding],
-  histories: [History],
-  open_histories: [LeftOpenHistory],
-) -> Bool {
-  open_histories.size == histories.size and every button in 0..histories.size {
-    (is_ever_reached(histories[button], open_histories[button])
-        or reports_out_of_reach(found, button))
-      and (every index in open_histories[button].cut_off_in {
-        reports_unreachable(found, index, button)
-      })
+spec fn accounts_for(found: [Finding], histories: [History]) -> Bool {
+  every button in 0..histories.size {
+    (is_ever_reached(histories[button]) or reports_out_of_reach(found, button))
       and every index, status in histories[button] {
-        if status == :unreachable { reports_unreachable(found, index, button) }
+        if status is :unreachable | :unreachable_left_open {
+          reports_unreachable(found, index, button)
+        }
       }
   }
 }
@@ -239,19 +155,15 @@ proof fn histories_carry_over(
   found: [Finding],
   cut_off: [Finding],
   histories: [History],
-  open_histories: [LeftOpenHistory],
   screen: Screen,
   combinations: [Combination],
   graphs: [Movement],
   left_open: [List<Size>],
 ) {
-  require includes(found, cut_off) and graphs.size == combinations.size
-  require are_histories(histories, screen, combinations, graphs)
-    and are_left_open_histories(
-      open_histories, screen, combinations, graphs, left_open, graphs.size,
-    )
-    and accounts_for(cut_off, histories, open_histories)
-  require every finding in cut_off { agrees_with(finding, histories, open_histories) }
+  require includes(found, cut_off) and graphs.size == left_open.size == combinations.size
+  require are_histories(histories, screen, combinations, graphs, left_open)
+    and accounts_for(cut_off, histories)
+  require every finding in cut_off { agrees_with(finding, histories) }
   claim every finding in cut_off { is_true(finding, screen, combinations, graphs, left_open) }
   claim reports_every_unreachable(found, screen, combinations, graphs, left_open)
 }

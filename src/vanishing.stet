@@ -1,11 +1,12 @@
 // Buttons that can be hidden while they're highlighted, with nowhere for the highlight to go.
 import ./conditions { Combination }
 import ./findings { Finding, Sighting }
-import ./inspect { History, LeftOpenHistory }
+import ./inspect
 import ./movement
 import ./routes { Routes }
 import ./scene { Scene }
 import ./screen { Screen }
+import ./statuses { History, combinations_where, reached_in }
 
 fn count_changes(before: [Bool], after: [Bool]) -> Int {
   var changes = 0
@@ -20,18 +21,10 @@ fn count_changes(before: [Bool], after: [Bool]) -> Int {
 // the smallest change that loses it is to `after`. Buttons with equal risks share a finding.
 data Risk { group: Size, combinations: List<Size>, after: Size }
 
-fn risk_of(
-  group: Size,
-  history: History,
-  inside: LeftOpenHistory,
-  combinations: [Combination],
-  families: [Size],
-) -> Risk? {
-  lost_in = inspect.combinations_where(history, :hidden_without_fallback)
+fn risk_of(group: Size, history: History, combinations: [Combination], families: [Size]) -> Risk? {
+  lost_in = combinations_where(history, :hidden_without_fallback)
   risky_families = Set.of(lost_in.map(index => families[index]))
-  exposed_in = (inspect.combinations_where(history, :reached) + inside.reached_in).filter(
-    index => risky_families.has(families[index])
-  )
+  exposed_in = reached_in(history).filter(index => risky_families.has(families[index]))
 
   before = try exposed_in.first()
   related = lost_in.filter(index => families[index] == families[before])
@@ -46,19 +39,12 @@ pub fn find(
   combinations: [Combination],
   families: [Size],
   histories: [History],
-  open_histories: [LeftOpenHistory],
 ) -> List<Finding> {
   claim every finding in result { finding.example.problem is :vanishes(_, _) }
 
   var alike = Map<Risk, List<Size>>()
   for button, history in histories {
-    risk = risk_of(
-      screen.buttons[button].group,
-      history,
-      open_histories[button],
-      combinations,
-      families,
-    ) else continue
+    risk = risk_of(screen.buttons[button].group, history, combinations, families) else continue
     alike.get_or_insert(risk, []).push(button)
   }
 
@@ -67,8 +53,11 @@ pub fn find(
   for before, entries in alike.entry_list().group_by(entry => entry.key.combinations[0]) {
     var graph = movement.derive(Scene(screen, combinations[before]))
     start = graph.start
-    by_dialog =
-      entries.group_by(entry => inspect.left_open_at(screen, histories, entry.value[0], before))
+    by_dialog = entries.group_by(entry => {
+      button = entry.value[0]
+      histories[button][before].left_open_dialog(screen, button)
+    })
+
     for left_open, members in by_dialog {
       graph.start = if left_open is some(dialog) { graph.starts[dialog] } else { start }
       routes = Routes(graph)
