@@ -15,7 +15,7 @@ pub spec fn reaches_exit(movement: Movement, key: Press) -> Bool {
 // The button opens a dialog, in which a viewer can get to such a key without closing it.
 pub spec fn inherits_exit(movement: Movement, from: Size, key: Press) -> Bool {
   movement.moves.get(from) is some(moves) and any move in moves {
-    move is :open(start) and reaches_exit(Movement { ..movement, start }, key)
+    move is :open(start) and reaches_exit(movement.starting_on(start), key)
   }
 }
 
@@ -26,7 +26,7 @@ pub spec fn lists_exits(exits: [List<Press>], movement: Movement) -> Bool {
 }
 
 fn can_leave_by(routes: Routes, key: Press) -> Bool {
-  claim result == reaches_exit(routes.movement, key)
+  claim result == reaches_exit(routes.searched(), key)
 
   for button in 0..routes.movement.moves.size {
     if routes.count_to(button) is not none and routes.movement.move(button, key) is :leave {
@@ -37,10 +37,12 @@ fn can_leave_by(routes: Routes, key: Press) -> Bool {
   false
 }
 
-fn exits_in_reach(movement: Movement) -> List<Press> {
-  claim every key: Press { result.has(key) == reaches_exit(movement, key) }
+fn exits_in_reach(movement: Movement, start: Size) -> List<Press> {
+  claim every key: Press {
+    result.has(key) == reaches_exit(movement.starting_on(start), key)
+  }
 
-  routes = Routes(movement)
+  routes = Routes.starting_on(movement, start)
   Press.all.filter(key => can_leave_by(routes, key))
 }
 
@@ -58,16 +60,13 @@ fn exits_by_start(movement: Movement, starts: [Size]) -> Map<Size, List<Press>> 
   claim every start in starts { result.has(start) }
   claim every start, keys in result {
     every key: Press {
-      keys.has(key) == reaches_exit(Movement { ..movement, start }, key)
+      keys.has(key) == reaches_exit(movement.starting_on(start), key)
     }
   }
 
-  var inside = copy movement, found = Map<Size, List<Press>>()
+  var found = Map<Size, List<Press>>()
   for start in starts {
-    if found.has(start) { continue }
-
-    inside.start = start
-    found[start] = exits_in_reach(inside)
+    if not found.has(start) { found[start] = exits_in_reach(movement, start) }
   }
 
   found

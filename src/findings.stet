@@ -79,6 +79,11 @@ pub spec fn Sighting.is_met(self, graph: Movement, left_open: [Size]) -> Bool {
   }
 }
 
+// It takes no presses to show, so it's borne out from any start.
+pub spec fn Sighting.is_hidden_target(self) -> Bool {
+  @problem is :misaimed(_) | :misaimed_start(_) and @route is none and @left_open is none
+}
+
 pub fn Problem.line(self, screen: Screen) -> Int {
   match self {
     :unreachable(buttons) | :never_in_front(buttons) | :trap(buttons) =>

@@ -15,7 +15,7 @@ pub data Inspection { statuses: List<Status>, sightings: List<Sighting> }
 pub fn layers_in_front(screen: Screen, routes: Routes) -> List<Bool> {
   claim result.size == screen.layers.size
   claim every layer, is_in_front in result {
-    is_in_front == comes_to_front(screen, routes.movement, layer)
+    is_in_front == comes_to_front(screen, routes.searched(), layer)
   }
 
   var in_front = List.filled(screen.layers.size, false)
@@ -50,18 +50,18 @@ fn status_of(scene: Scene, routes: Routes, button: Size, is_in_front: Bool) -> S
 }
 
 fn from_start(routes: Routes, presses: [Press]) -> Route {
-  Route { start: routes.movement.start else panic("presses only lead from a start"), presses }
+  Route { start: routes.start else panic("presses only lead from a start"), presses }
 }
 
 pub fn route_to(routes: Routes, button: Size) -> Route {
-  claim result.is_shortest_to(button, routes.movement)
+  claim result.is_shortest_to(button, routes.searched())
 
   from_start(routes, routes.presses_to(button) else panic("the caller saw that it's reached"))
 }
 
 fn trap_sightings(routes: Routes, found: [Trap]) -> List<Sighting> {
-  proved require every trap in found { traps.is_real(trap, routes.movement) }
-  claim every sighting in result { sighting.is_met(routes.movement, []) }
+  proved require every trap in found { traps.is_real(trap, routes.searched()) }
+  claim every sighting in result { sighting.is_met(routes.searched(), []) }
   claim every trap in found {
     any sighting in result { sighting.problem == :trap(trap.buttons) }
   }
@@ -79,7 +79,7 @@ fn is_start_misaimed(scene: Scene, layer: Size) -> Bool {
 
 // Finds the keys on a button that are aimed at nothing available.
 fn misaimed_keys(scene: Scene, movement: Movement, button: Size) -> List<Sighting> {
-  claim every sighting in result { sighting.is_met(movement, []) }
+  claim every sighting in result { sighting.is_hidden_target() }
 
   Press.all.filter_map(press => if movement.move(button, press) is :misaimed(override) {
     key = misses.of_override(scene, scene.screen.layer_of(button), override)
@@ -96,7 +96,7 @@ fn hidden_targets(
   movement: Movement,
   is_checked: fn(Size) -> Bool,
 ) -> List<Sighting> {
-  claim every sighting in result { sighting.is_met(movement, []) }
+  claim every sighting in result { sighting.is_hidden_target() }
 
   var sightings = List<Sighting>()
   for layer in 0..scene.screen.layers.size {
@@ -127,7 +127,7 @@ fn key_that_loses_highlight(movement: Movement, button: Size) -> Press? {
 // Finds the shortest way to close a dialog over an empty layer. Since a viewer can't get past such
 // a layer, there's at most one to meet.
 fn lost_highlight(scene: Scene, routes: Routes) -> Sighting? {
-  claim if result is some(sighting) { sighting.is_met(routes.movement, []) }
+  claim if result is some(sighting) { sighting.is_met(routes.searched(), []) }
 
   movement = routes.movement
   var closers = List<Size>()
@@ -153,20 +153,20 @@ pub fn inspect(scene: Scene, routes: Routes) -> Inspection {
   // No presses lead to a button that's called unreachable, or covered, or hidden.
   claim every button, status in result.statuses {
     if status != :reached {
-      every presses: List<Press> { routes.movement.follow(presses) != button }
+      every presses: List<Press> { routes.searched().follow(presses) != button }
     }
   }
 
   // Nor is a button with no route let off.
   claim result.statuses.size == scene.screen.buttons.size
   claim every button, status in result.statuses {
-    status.describes(button, scene.screen, scene.combination, routes.movement, [])
+    status.describes(button, scene.screen, scene.combination, routes.searched(), [])
   }
 
   // Every trap that's reported has presses that enter it, and no way out. And none is missed.
-  claim every sighting in result.sightings { sighting.is_met(routes.movement, []) }
+  claim every sighting in result.sightings { sighting.is_met(routes.searched(), []) }
   claim every region: List<Size> {
-    if traps.strands(routes.movement, region) { shows_trap(result.sightings, region) }
+    if traps.strands(routes.searched(), region) { shows_trap(result.sightings, region) }
   }
 
   screen = scene.screen
@@ -177,7 +177,7 @@ pub fn inspect(scene: Scene, routes: Routes) -> Inspection {
   )
 
   var sightings = List<Sighting>()
-  if routes.movement.start is none {
+  if routes.start is none {
     sightings.push(Sighting { problem: :nothing_to_highlight(scene.front_layer()) })
   }
 
@@ -211,17 +211,17 @@ pub fn inspect_left_open(
 ) -> List<Sighting> {
   proved require lists_exits(inherited, routes.movement)
   claim every sighting in result {
-    sighting.left_open == dialog and sighting.is_borne_out(routes.movement)
+    sighting.left_open == dialog and sighting.is_borne_out(routes.searched())
   }
 
   claim every region: List<Size> {
-    if strands_in(scene.screen, routes.movement, dialog, region) { shows_trap(result, region) }
+    if strands_in(scene.screen, routes.searched(), dialog, region) { shows_trap(result, region) }
   }
 
   found = traps.find_among(routes, inherited, button => scene.screen.layer_of(button) == dialog)
   sightings =
     hidden_targets(scene, routes.movement, layer => layer == dialog) + trap_sightings(routes, found)
-  prove every sighting in sightings { sighting.is_borne_out(routes.movement) }
+  prove every sighting in sightings { sighting.is_borne_out(routes.searched()) }
   as_left_open(sightings, dialog)
 }
 

@@ -114,7 +114,7 @@ fn mark(edit row: List<Bool>, history: History, wanted: Status) {
 // The later layers that these routes lead into.
 fn opened_from(screen: Screen, routes: Routes, layer: Size) -> List<Size> {
   claim every later in 0..screen.layers.size {
-    result.has(later) == (layer < later and comes_to_front(screen, routes.movement, later))
+    result.has(later) == (layer < later and comes_to_front(screen, routes.searched(), later))
   }
 
   var opened = List<Size>()
@@ -129,9 +129,9 @@ fn opened_from(screen: Screen, routes: Routes, layer: Size) -> List<Size> {
 fn find_links(screen: Screen, graph: Movement) -> List<List<Size>> {
   claim are_links(result, screen, graph)
 
-  var inside = copy graph, links = List<List<Size>>()
+  var links = List<List<Size>>()
   for layer in 0..screen.layers.size {
-    invariant inside == Movement { ..graph, start: inside.start } and links.size == layer
+    invariant links.size == layer
     invariant every done in 0..layer {
       every later in 0..screen.layers.size {
         links[done].has(later)
@@ -139,8 +139,7 @@ fn find_links(screen: Screen, graph: Movement) -> List<List<Size>> {
       }
     }
 
-    inside.start = graph.starts[layer]
-    links.push(opened_from(screen, Routes(inside), layer))
+    links.push(opened_from(screen, Routes.inside(graph, layer), layer))
   }
 
   links

@@ -24,9 +24,13 @@ pub data Movement {
 
 pub fn Movement.move(self, from: Size, press: Press) -> Move { @moves[from][Int(press)] }
 
+// The same moves, for a viewer who begins somewhere else. Claims say this to describe a search that
+// has a start of its own, such as `Routes.inside`.
+pub spec fn Movement.starting_on(self, start: Size?) -> Movement { Movement { ..self, start } }
+
 // The same moves, from the start of a dialog that has just been opened.
 pub spec fn Movement.inside(self, dialog: Size) -> Movement {
-  Movement { ..self, start: if @starts.get(dialog) is some(start) { start } else { none } }
+  @starting_on(if @starts.get(dialog) is some(start) { start } else { none })
 }
 
 pub spec fn Movement.move_at(self, from: Size, press: Press) -> Move? {

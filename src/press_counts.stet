@@ -52,17 +52,17 @@ pub spec fn is_over_budget(graph: Movement, button: Size, budget: Int) -> Bool {
 pub fn PressCount.measure(edit self, routes: Routes, combination: Size) -> Sighting? {
   proved require combination == @graphs.size
   claim @button == old @button and @budget == old @budget
-  claim @graphs == old @graphs + [routes.movement]
+  claim @graphs == old @graphs + [routes.searched()]
   claim (result is not none)
-    == (@budget is some(budget) and is_over_budget(routes.movement, @button, budget))
+    == (@budget is some(budget) and is_over_budget(routes.searched(), @button, budget))
   claim if result is some(sighting) {
     sighting.problem is :too_far(button, budget)
       and button == @button
       and budget == @budget
-      and sighting.is_met(routes.movement, [])
+      and sighting.is_met(routes.searched(), [])
   }
 
-  @graphs = proof_only(@graphs + [routes.movement])
+  @graphs = proof_only(@graphs + [routes.searched()])
   count = try routes.count_to(@button)
   route = inspect.route_to(routes, @button)
   @reached_in.push(combination)

@@ -20,7 +20,7 @@ spec fn only_adds(
 proof fn route_arrives(routes: Routes, button: Size, count: Int) {
   require count_at(routes.arrivals, button) == count
   claim route(routes.arrivals, button, count).size == count
-  claim routes.movement.follow(route(routes.arrivals, button, count)) == button
+  claim routes.searched().follow(route(routes.arrivals, button, count)) == button
   decreases count
 
   if routes.arrivals[button] is some(arrival) and arrival.last is some((from, _)) {
@@ -29,10 +29,10 @@ proof fn route_arrives(routes: Routes, button: Size, count: Int) {
 }
 
 proof fn nothing_is_shorter(routes: Routes, presses: [Press]) {
-  claim is_within(routes.arrivals, routes.movement.follow(presses), presses.size)
+  claim is_within(routes.arrivals, routes.searched().follow(presses), presses.size)
 
   // Closing a dialog is no shortcut, since its opener had been reached already.
-  claim every button in routes.movement.trail(presses) {
+  claim every button in routes.searched().trail(presses) {
     is_within(routes.arrivals, button, presses.size)
   }
 

@@ -1,4 +1,4 @@
-// The shortest route from the start to each button, by breadth-first search. It needn't know which
+// The shortest route from a start to each button, by breadth-first search. It needn't know which
 // button opened a dialog, since going back to that one is never part of a shortest route.
 import ./movement { Movement, Walk }
 import ./screen { Press }
@@ -12,13 +12,13 @@ data Arrival { count: Size, last: (Size, Press)? }
 spec fn count_at(arrivals: [Arrival?], button: Int) -> Int? { (try try arrivals.get(button)).count }
 
 // Each arrival is the start, or one real press on from another.
-spec fn are_real(movement: Movement, arrivals: [Arrival?]) -> Bool {
+spec fn are_real(movement: Movement, start: Size?, arrivals: [Arrival?]) -> Bool {
   every button, found in arrivals {
     if found is some(arrival) {
       if arrival.last is some((from, press)) {
         movement.step_into(from, press) == button and count_at(arrivals, from) == arrival.count - 1
       } else {
-        movement.start == button and arrival.count == 0
+        start == button and arrival.count == 0
       }
     }
   }
@@ -37,20 +37,43 @@ spec fn is_explored(movement: Movement, arrivals: [Arrival?], from: Size) -> Boo
   }
 }
 
-pub type Routes { pub readonly movement: read Movement, arrivals: List<Arrival?> }
+// `start` is where the search began, which needn't be where the movement starts.
+pub type Routes {
+  pub readonly movement: read Movement,
+  pub readonly start: Size?,
+  arrivals: List<Arrival?>,
+}
   claim @arrivals.size == @movement.moves.size
-  claim are_real(@movement, @arrivals)
-  claim is_within(@arrivals, @movement.start, 0)
+  claim are_real(@movement, @start, @arrivals)
+  claim is_within(@arrivals, @start, 0)
   claim every from in 0..@arrivals.size { is_explored(@movement, @arrivals, from) }
 
+// The movement as the search saw it, from its own start.
+pub spec fn Routes.searched(self) -> Movement { @movement.starting_on(@start) }
+
+// Searches from where the highlight starts in this combination.
 pub fn Routes.new(movement: Movement) -> Routes {
-  claim result.movement == movement
+  claim result.movement == movement and result.searched() == movement
+
+  Routes.starting_on(movement, movement.start)
+}
+
+// Searches a dialog as if it had just been opened. The search stays in that dialog and those that
+// it opens, since no move says which opener a `closed` dialog goes back to.
+pub fn Routes.inside(movement: Movement, dialog: Size) -> Routes {
+  claim result.movement == movement and result.searched() == movement.inside(dialog)
+
+  Routes.starting_on(movement, movement.starts[dialog])
+}
+
+pub fn Routes.starting_on(movement: Movement, start: Size?) -> Routes {
+  claim result.movement == movement and result.start == start
 
   var arrivals: List<Arrival?> = List.filled(movement.moves.size, none)
-  start = movement.start else return Routes { movement, arrivals }
-  arrivals[start] = Arrival { count: 0, last: none }
+  first = start else return Routes { movement, start, arrivals }
+  arrivals[first] = Arrival { count: 0, last: none }
 
-  var frontier: List<Size> = [start], count: Size = 0
+  var frontier: List<Size> = [first], count: Size = 0
   while not frontier.is_empty() {
     // The search goes out in rings, and only the outermost still has keys to try.
     invariant every button in 0..arrivals.size {
@@ -65,31 +88,32 @@ pub fn Routes.new(movement: Movement) -> Routes {
         is_explored(movement, arrivals, button) or frontier[done..].has(button) or next.has(button)
       }
 
-      explore(movement, edit arrivals, edit next, from, count + 1)
+      explore(movement, proof_only(start), edit arrivals, edit next, from, count + 1)
     }
 
     frontier = next
     count += 1
   }
 
-  Routes { movement, arrivals }
+  Routes { movement, start, arrivals }
 }
 
 // Tries every key on `from`, and adds the buttons that are new to `next`, as `count` presses away.
 fn explore(
   movement: Movement,
+  start: ProofOnly<Size?>,
   edit arrivals: List<Arrival?>,
   edit next: List<Size>,
   from: Size,
   count: Size,
 ) {
-  proved require are_real(movement, arrivals) and count_at(arrivals, from) == count - 1
+  proved require are_real(movement, start, arrivals) and count_at(arrivals, from) == count - 1
   proved require every found in arrivals {
     if found is some(arrival) { arrival.count <= count }
   }
 
   proved require every button in next { count_at(arrivals, button) == count }
-  claim are_real(movement, arrivals) and is_explored(movement, arrivals, from)
+  claim are_real(movement, start, arrivals) and is_explored(movement, arrivals, from)
   claim only_adds(old arrivals, arrivals, old next, next, count)
 
   for tried, press in Press.all {
@@ -124,7 +148,7 @@ spec fn route(arrivals: [Arrival?], button: Size, count: Int) -> [Press] {
 // The fewest presses that reach a button, or none if it can't be reached.
 pub fn Routes.count_to(self, button: Size) -> Size? {
   claim if result is some(count) {
-    @movement.follow(route(@arrivals, button, count)) == button
+    @searched().follow(route(@arrivals, button, count)) == button
       and route(@arrivals, button, count).size == count
   } by {
     if result is some(count) { route_arrives(self, button, count) }
@@ -132,19 +156,19 @@ pub fn Routes.count_to(self, button: Size) -> Size? {
 
   // If a viewer can get there at all, there's a count, and they can't beat it.
   claim every theirs: List<Press> {
-    if @movement.follow(theirs) == button { result is some(count) and count <= theirs.size }
+    if @searched().follow(theirs) == button { result is some(count) and count <= theirs.size }
   } by {
     // This is an induction on their presses.
     nothing_is_shorter(self, theirs)
   }
 
-  claim (result is not none) == @movement.reaches(button)
+  claim (result is not none) == @searched().reaches(button)
 
-  claim every count: Size { @movement.takes(count, button) == (result == count) }
+  claim every count: Size { @searched().takes(count, button) == (result == count) }
 
   // The last two claims are about walks of any length, and a search seldom finds this step itself.
   prove every walk: Walk {
-    is_within(@arrivals, @movement.follow(walk.presses), walk.presses.size)
+    is_within(@arrivals, @searched().follow(walk.presses), walk.presses.size)
   } by {
     nothing_is_shorter(self, walk.presses)
   }
@@ -154,11 +178,11 @@ pub fn Routes.count_to(self, button: Size) -> Size? {
 
 pub fn Routes.presses_to(self, button: Size) -> List<Press>? {
   claim result?.size == @count_to(button)
-  claim if result is some(presses) { @movement.follow(presses) == button }
+  claim if result is some(presses) { @searched().follow(presses) == button }
 
   // If a viewer can get there at all, there's a route, and theirs is no shorter.
   claim every theirs: List<Press> {
-    if @movement.follow(theirs) == button {
+    if @searched().follow(theirs) == button {
       result is some(presses) and presses.size <= theirs.size
     }
   }
@@ -183,11 +207,11 @@ pub data Way { to: Size, presses: List<Press> }
 
 // The fewest presses that lead to any of the buttons, and of those the ones with the earliest keys.
 pub fn Routes.way_to_any(self, buttons: [Size]) -> Way? {
-  claim (result is not none) == any button in buttons { @movement.reaches(button) }
+  claim (result is not none) == any button in buttons { @searched().reaches(button) }
   claim if result is some(way) {
     buttons.has(way.to)
-      and @movement.follow(way.presses) == way.to
-      and @movement.needs(way.presses.size, buttons)
+      and @searched().follow(way.presses) == way.to
+      and @searched().needs(way.presses.size, buttons)
   }
 
   fewest = try buttons.filter_map(button => @count_to(button)).min()

@@ -28,3 +28,10 @@ test "with no start, nothing is reached" {
   movement = Movement { ..movement_of(1, []), start: none }
   expect Routes(movement).presses_to(0) is none
 }
+
+test "a search from a dialog's start doesn't go back to its opener" {
+  movement =
+    movement_of(3, [(0, :ok, :open(1)), (1, :right, :focus(2)), (2, :back, :close_to_opener)])
+  routes = Routes.starting_on(movement, 1)
+  expect routes.presses_to(2) == [:right] and routes.presses_to(0) is none
+}

@@ -89,10 +89,10 @@ fn measure_all(edit counts: List<PressCount>, routes: Routes, combination: Size)
   proved require every count in counts { count.graphs.size == combination }
   claim counts.size == (old counts).size
   claim every at, count in counts {
-    is_measured((old counts)[at], count, routes.movement, result)
+    is_measured((old counts)[at], count, routes.searched(), result)
   }
 
-  claim every sighting in result { sighting.is_met(routes.movement, []) }
+  claim every sighting in result { sighting.is_met(routes.searched(), []) }
 
   var sightings = List<Sighting>()
   for edit count in counts {

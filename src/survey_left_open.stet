@@ -16,7 +16,7 @@ fn mark_left_open(
     history.get(combination)
       == if scene.can_focus(button, dialog) {
         some(
-          if routes.movement.reaches(button) {
+          if routes.searched().reaches(button) {
             Status.reached_left_open
           } else {
             :unreachable_left_open
@@ -55,17 +55,15 @@ fn check_left_open(
   claim every sighting in result { sighting.is_met(graph, dialogs) }
   claim shows_every_trap(result, scene.screen, graph, dialogs)
 
-  var inside = copy graph, sightings = List<Sighting>()
+  var sightings = List<Sighting>()
   inherited = dialog_exits.find(graph)
   for done, dialog in dialogs {
-    invariant inside == Movement { ..graph, start: inside.start }
     invariant differ_only_at(old histories, histories, combination)
     invariant are_statuses_at(histories, combination, scene, graph, dialogs[..done])
     invariant every sighting in sightings { sighting.is_met(graph, dialogs) }
     invariant shows_every_trap(sightings, scene.screen, graph, dialogs[..done])
 
-    inside.start = graph.starts[dialog]
-    routes = Routes(inside)
+    routes = Routes.inside(graph, dialog)
     mark_left_open(edit histories, combination, scene, routes, dialog)
     sightings += inspect.inspect_left_open(scene, routes, inherited, dialog)
   }

@@ -28,14 +28,32 @@ spec fn has_ok_exit(movement: Movement, buttons: [Size]) -> Bool {
   }
 }
 
+// These buttons have neither a way out nor a way home.
+pub spec fn is_sealed(movement: Movement, buttons: [Size]) -> Bool {
+  opaque
+
+  has_no_exit(movement, buttons)
+    and not has_home(movement, buttons)
+    and not has_ok_exit(movement, buttons)
+    and every button in buttons { not opens_way_out(movement, button) }
+}
+
+// A search's start decides which buttons it gets to, but not whether they have a way out.
+proof fn sealed_from_any_start(movement: Movement, start: Size?, buttons: [Size]) {
+  claim is_sealed(movement.starting_on(start), buttons) == is_sealed(movement, buttons)
+
+  prove every from: Size {
+    every key: Press {
+      inherits_exit(movement.starting_on(start), from, key) == inherits_exit(movement, from, key)
+    }
+  }
+}
+
 pub spec fn is_real(trap: Trap, movement: Movement) -> Bool {
   movement.follow(trap.presses) is some(entrance)
     and trap.buttons.has(entrance)
     and movement.needs(trap.presses.size, trap.buttons)
-    and has_no_exit(movement, trap.buttons)
-    and not has_home(movement, trap.buttons)
-    and not has_ok_exit(movement, trap.buttons)
-    and every button in trap.buttons { not opens_way_out(movement, button) }
+    and is_sealed(movement, trap.buttons)
 }
 
 // Whatever a viewer presses in a trap, they're only ever on one of its buttons, or in dialogs that
@@ -52,13 +70,9 @@ pub proof fn no_dialog_is_an_escape(trap: Trap, movement: Movement, more: [Press
   }
 }
 
-// A viewer can get in among these buttons, and then has neither a way out nor a way home.
+// A viewer can get in among these buttons, and then can't get out.
 pub spec fn strands(movement: Movement, buttons: [Size]) -> Bool {
-  has_no_exit(movement, buttons)
-    and not has_home(movement, buttons)
-    and not has_ok_exit(movement, buttons)
-    and (every button in buttons { not opens_way_out(movement, button) })
-    and any button in buttons { movement.reaches(button) }
+  is_sealed(movement, buttons) and any button in buttons { movement.reaches(button) }
 }
 
 // The button isn't home, and isn't a way out for whichever region it's in.
@@ -76,7 +90,7 @@ fn settle_ways_out(movement: Movement, inherited: [List<Press>]) -> Outlook {
   claim every from, is_settled in result.is_settled { is_settled or is_confined(movement, from) }
 
   claim every region: List<Size> {
-    if strands(movement, region) {
+    if is_sealed(movement, region) {
       every button in region { not result.is_settled[button] }
     }
   }
@@ -107,6 +121,24 @@ fn deepest_first(movement: Movement, buttons: [Size]) -> List<Size> {
   buttons.sorted_by(button => depths[button])
 }
 
+fn unsettled_in_reach(routes: Routes, settled: [Bool], is_wanted: fn(Size) -> Bool) -> List<Size> {
+  claim every button in result { button < settled.size and routes.searched().reaches(button) }
+  claim every button, is_settled in settled {
+    if not is_settled and is_wanted(button) and routes.searched().reaches(button) {
+      result.has(button)
+    }
+  }
+
+  var found = List<Size>()
+  for button, is_settled in settled {
+    if not is_settled and is_wanted(button) and routes.count_to(button) is not none {
+      found.push(button)
+    }
+  }
+
+  found
+}
+
 fn can_leave_by_ok(movement: Movement, inherited: [List<Press>], buttons: [Size]) -> Bool {
   proved require lists_exits(inherited, movement)
   claim result == has_ok_exit(movement, buttons)
@@ -123,11 +155,11 @@ fn can_leave_by_ok(movement: Movement, inherited: [List<Press>], buttons: [Size]
 // home button is where a viewer belongs, and isn't a trap. Nor is one where a dialog starts, if OK
 // leads from it to another screen. Opening a dialog leads nowhere, since the viewer comes back.
 pub fn find(routes: Routes) -> List<Trap> {
-  claim every trap in result { is_real(trap, routes.movement) }
+  claim every trap in result { is_real(trap, routes.searched()) }
 
   // Wherever a viewer can be stranded, a trap is found.
   claim every region: List<Size> {
-    if strands(routes.movement, region) {
+    if strands(routes.searched(), region) {
       any trap in result { is_part_of(trap.buttons, region) }
     }
   }
@@ -142,30 +174,30 @@ pub fn find_among(
   is_wanted: fn(Size) -> Bool,
 ) -> List<Trap> {
   proved require lists_exits(inherited, routes.movement)
-  claim every trap in result { is_real(trap, routes.movement) }
+  claim every trap in result { is_real(trap, routes.searched()) }
   claim every region: List<Size> {
-    if strands(routes.movement, region) and region.all(button => is_wanted(button)) {
+    if strands(routes.searched(), region) and region.all(button => is_wanted(button)) {
       any trap in result { is_part_of(trap.buttons, region) }
     }
   }
 
   movement = routes.movement
-  var outlook = settle_ways_out(movement, inherited), suspects = List<Size>()
-  for button, is_settled in outlook.is_settled {
-    if not is_settled and is_wanted(button) and routes.count_to(button) is not none {
-      suspects.push(button)
-    }
+  spec searched = routes.searched()
+  prove every region: List<Size> { is_sealed(searched, region) == is_sealed(movement, region) } by {
+    sealed_from_any_start(movement, routes.start, region)
   }
 
+  var outlook = settle_ways_out(movement, inherited)
+  suspects = unsettled_in_reach(routes, outlook.is_settled, is_wanted)
   if suspects.is_empty() { return [] }
 
   // The claims hold in any order. This one keeps the buttons on the way to a trap out of it.
   var traps = List<Trap>()
   order = deepest_first(movement, suspects)
   for done, suspect in order {
-    invariant every button in order { movement.reaches(button) }
+    invariant every button in order { searched.reaches(button) }
     invariant every button, is_settled in outlook.is_settled {
-      if movement.reaches(button) and is_wanted(button) { is_settled or order[done..].has(button) }
+      if searched.reaches(button) and is_wanted(button) { is_settled or order[done..].has(button) }
     }
 
     invariant every from, is_settled in outlook.is_settled {
@@ -173,7 +205,7 @@ pub fn find_among(
     }
 
     invariant every region: List<Size> {
-      if strands(movement, region) {
+      if is_sealed(movement, region) {
         (every button in region { not outlook.is_settled[button] })
           or any trap in traps { is_part_of(trap.buttons, region) }
       }
@@ -185,6 +217,7 @@ pub fn find_among(
     outlook.settle(suspect)
     if can_leave_by_ok(movement, inherited, buttons) { continue }
 
+    prove is_sealed(movement, buttons)
     way_in = routes.way_to_any(buttons)
     prove way_in is not none  // So the claims don't lean on the panic below.
     traps.push(Trap { buttons, presses: way_in?.presses else panic("a suspect is reached") })
@@ -192,7 +225,7 @@ pub fn find_among(
 
   // A region that strands a viewer has a reached button, and only a trap inside it can settle that.
   prove every button, is_settled in outlook.is_settled {
-    if movement.reaches(button) and is_wanted(button) { is_settled }
+    if searched.reaches(button) and is_wanted(button) { is_settled }
   }
 
   traps

@@ -51,16 +51,14 @@ pub fn find(
   // Keeping every combination's graph would take too much memory, so the examples' are made again.
   var found = List<Finding>()
   for before, entries in alike.entry_list().group_by(entry => entry.key.combinations[0]) {
-    var graph = movement.derive(Scene(screen, combinations[before]))
-    start = graph.start
+    graph = movement.derive(Scene(screen, combinations[before]))
     by_dialog = entries.group_by(entry => {
       button = entry.value[0]
       histories[button][before].left_open_dialog(screen, button)
     })
 
     for left_open, members in by_dialog {
-      graph.start = if left_open is some(dialog) { graph.starts[dialog] } else { start }
-      routes = Routes(graph)
+      routes = if left_open is some(dialog) { Routes.inside(graph, dialog) } else { Routes(graph) }
       for entry in members {
         route = inspect.route_to(routes, entry.value[0])
         example = Sighting { problem: :vanishes(entry.value, entry.key.after), route, left_open }
