@@ -18,20 +18,25 @@ pub data Movement {
   start: Size?,             // This is none if the front layer has nothing to highlight.
   home: Size?,              // Where the screen itself starts, once no dialog is over it.
   starts: List<Size?>,      // Where each layer starts, if it shows a button.
-  entries: List<Size?>,     // For each button, where its own screen or dialog starts.
+  layers: List<Size>,       // Which layer each button is in.
   moves: List<List<Move>>,  // These are indexed by button, and then by press.
 }
 
 pub fn Movement.move(self, from: Size, press: Press) -> Move { @moves[from][Int(press)] }
+
+pub spec fn Movement.start_of(self, layer: Size) -> Size? { try @starts.get(layer) }
+
+// Where the button's own screen or dialog starts.
+pub spec fn Movement.start_around(self, button: Size) -> Size? {
+  @start_of(try @layers.get(button))
+}
 
 // The same moves, for a viewer who begins somewhere else. Claims say this to describe a search that
 // has a start of its own, such as `Routes.inside`.
 pub spec fn Movement.starting_on(self, start: Size?) -> Movement { Movement { ..self, start } }
 
 // The same moves, from the start of a dialog that has just been opened.
-pub spec fn Movement.inside(self, dialog: Size) -> Movement {
-  @starting_on(if @starts.get(dialog) is some(start) { start } else { none })
-}
+pub spec fn Movement.inside(self, dialog: Size) -> Movement { @starting_on(@start_of(dialog)) }
 
 pub spec fn Movement.move_at(self, from: Size, press: Press) -> Move? {
   (try @moves.get(from)).get(Int(press))
@@ -102,7 +107,8 @@ pub spec fn Movement.loses_highlight(self, from: Size, press: Press) -> Bool {
   @moves.get(from) is some(moves) and moves.get(Int(press)) is some(:close(none))
 }
 
-pub fn Movement.after(self, from: Size, press: Press) -> Size? {
+// Where a press leaves the highlight, once any dialog that it opens has been closed again.
+pub fn Movement.next_skipping_dialogs(self, from: Size, press: Press) -> Size? {
   claim result == @step(from, press)
 
   match @move(from, press) {
@@ -114,10 +120,11 @@ pub fn Movement.after(self, from: Size, press: Press) -> Size? {
   }
 }
 
-pub fn Movement.onward(self, from: Size, press: Press) -> Size? {
+// Where a press puts the highlight at once, even if that's in a dialog that it opens.
+pub fn Movement.next_entering_dialogs(self, from: Size, press: Press) -> Size? {
   claim result == @step_into(from, press)
 
-  if @move(from, press) is :open(to) { to } else { @after(from, press) }
+  if @move(from, press) is :open(to) { to } else { @next_skipping_dialogs(from, press) }
 }
 
 // Whether a viewer can see the button, with no dialog over it, once the layers from `closed` on
@@ -412,19 +419,17 @@ pub fn derive(scene: Scene) -> Movement {
   claim if result.start is none { is_bare(scene, scene.screen.layers.size) }
   claim if result.home is none { is_bare(scene, 1) }
 
-  // Buttons have the entry of their own layer, and that's where the highlight comes into it.
-  claim result.entries.size == scene.screen.buttons.size
-  claim every button, found in result.entries {
-    found == entry(scene, scene.screen.layer_of(button))
-  }
+  claim result.layers.size == scene.screen.buttons.size
+  claim every button, layer in result.layers { layer == scene.screen.layer_of(button) }
 
+  // Each layer starts on its entry, and that's where the highlight comes into it.
   claim result.starts.size == scene.screen.layers.size
   claim every layer, found in result.starts { found == entry(scene, layer) }
-  claim if result.start is some(button) { result.entries[button] == button }
-  claim if result.home is some(button) { result.entries[button] == button }
+  claim if result.start is some(button) { result.start_around(button) == button }
+  claim if result.home is some(button) { result.start_around(button) == button }
   claim every moves in result.moves {
     every move in moves {
-      if move is :open(to) { result.entries[to] == to }
+      if move is :open(to) { result.start_around(to) == to }
     }
   }
 
@@ -432,7 +437,7 @@ pub fn derive(scene: Scene) -> Movement {
   claim every from, moves in result.moves {
     every press: Press {
       if moves[Int(press)] is :close(some(to)) {
-        result.entries[to] == to or may_close_to(scene, from, press, to)
+        result.start_around(to) == to or may_close_to(scene, from, press, to)
       }
     }
   }
@@ -441,7 +446,7 @@ pub fn derive(scene: Scene) -> Movement {
   Movement {
     start: by_layer[scene.front_layer()],
     home: by_layer[scene.layer_behind(1)],
-    entries: List.filled_by(scene.rects.size, button => by_layer[scene.screen.layer_of(button)]),
+    layers: List.filled_by(scene.rects.size, button => scene.screen.layer_of(button)),
     moves: List.filled_by(scene.rects.size, from => moves_from(scene, from)),
     starts: by_layer,
   }

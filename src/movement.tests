@@ -118,8 +118,9 @@ test "each button has the start of its own screen or dialog, in this combination
       button last at 20,0 size 9x9
     }
     `)
-  expect derive(Scene(layout, [true])).entries == [4, 2, 2, 3, 4]
-  expect derive(Scene(layout, [false])).entries == [4, 1, 1, none, 4]
+  (on, off) = (derive(Scene(layout, [true])), derive(Scene(layout, [false])))
+  expect on.layers.map(layer => on.starts[layer]) == [4, 2, 2, 3, 4]
+  expect off.layers.map(layer => off.starts[layer]) == [4, 1, 1, none, 4]
 }
 
 test "the highlight doesn't start in a closed dialog, or fall into one when another closes" {

@@ -45,7 +45,9 @@ fn find_sources(movement: Movement) -> List<List<Size>> {
         if Int(earlier) < tried { is_listed(sources, from, movement.step(from, earlier)) }
       }
 
-      if movement.after(from, press) is some(to) and to != from { sources[to].push(from) }
+      if movement.next_skipping_dialogs(from, press) is some(to) and to != from {
+        sources[to].push(from)
+      }
     }
   }
 
@@ -168,7 +170,7 @@ pub fn Outlook.region_from(self, first: Size) -> List<Size> {
           or leads_inside(@movement, button, inside, Press.all.size)
       }
 
-      to = @movement.after(from, press) else continue
+      to = @movement.next_skipping_dialogs(from, press) else continue
       if inside.has(to) { continue }
 
       inside.add(to)

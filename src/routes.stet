@@ -124,7 +124,7 @@ fn explore(
       }
     }
 
-    to = movement.onward(from, press) else continue
+    to = movement.next_entering_dialogs(from, press) else continue
     if arrivals[to] is none {
       arrivals[to] = Arrival { count, last: (from, press) }
       next.push(to)

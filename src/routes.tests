@@ -1,4 +1,4 @@
-import ./graphs { movement_of }
+import ./graphs { layered_movement, movement_of }
 
 test "a shortcut by the back key beats the arrows" {
   movement = movement_of(5, [
@@ -30,8 +30,10 @@ test "with no start, nothing is reached" {
 }
 
 test "a search from a dialog's start doesn't go back to its opener" {
-  movement =
-    movement_of(3, [(0, :ok, :open(1)), (1, :right, :focus(2)), (2, :back, :close_to_opener)])
-  routes = Routes.starting_on(movement, 1)
+  movement = layered_movement(
+    [0, 1, 1],
+    [(0, :ok, :open(1)), (1, :right, :focus(2)), (2, :back, :close_to_opener)],
+  )
+  routes = Routes.inside(movement, 1)
   expect routes.presses_to(2) == [:right] and routes.presses_to(0) is none
 }

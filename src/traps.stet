@@ -23,7 +23,7 @@ spec fn opens_way_out(movement: Movement, from: Size) -> Bool {
 spec fn has_ok_exit(movement: Movement, buttons: [Size]) -> Bool {
   any from in buttons {
     (movement.move_at(from, :ok) is some(:leave) or inherits_exit(movement, from, :ok))
-      and movement.entries.get(from) is some(some(entry))
+      and movement.start_around(from) is some(entry)
       and buttons.has(entry)
   }
 }
@@ -98,7 +98,7 @@ fn settle_ways_out(movement: Movement, inherited: [List<Press>]) -> Outlook {
   var outlook = Outlook(movement)
   for from in 0..movement.moves.size {
     if from == movement.home
-        or Press.all.any(press => movement.after(from, press) is none)
+        or Press.all.any(press => movement.next_skipping_dialogs(from, press) is none)
         or inherited[from].any(key => key != :ok) {
       outlook.settle(from)
     }
@@ -113,7 +113,7 @@ fn deepest_first(movement: Movement, buttons: [Size]) -> List<Size> {
 
   links = Graph.filled_by(movement.moves.size, (edges, from) => {
     for press in Press.all {
-      if movement.after(from, press) is some(to) { edges.add(to) }
+      if movement.next_skipping_dialogs(from, press) is some(to) { edges.add(to) }
     }
   })
 
@@ -146,7 +146,7 @@ fn can_leave_by_ok(movement: Movement, inherited: [List<Press>], buttons: [Size]
   inside = Set.of(buttons)
   buttons.any(
     from => (movement.move(from, :ok) is :leave or inherited[from].has(:ok))
-      and movement.entries[from] is some(entry)
+      and movement.starts[movement.layers[from]] is some(entry)
       and inside.has(entry)
   )
 }

@@ -1,4 +1,4 @@
-import ./graphs { movement_of }
+import ./graphs { Edges, layered_movement, movement_of }
 import ./movement { Move }
 
 // 0 leads one way to 1, and 1 to a pair of buttons. Back on the far one makes the given move.
@@ -51,7 +51,7 @@ test "going home, or off the screen, is a way out" {
 }
 
 test "a dialog that can't be closed is a trap that takes no presses" {
-  movement = Movement { ..movement_of(2, []), home: 1 }
+  movement = layered_movement([1, 0], [])
   expect find(Routes(movement)) == [Trap { buttons: [0], presses: [] }]
 }
 
@@ -63,9 +63,7 @@ test "going to another screen is a way out by any key but OK" {
 }
 
 // Buttons 0 to 2 are in a dialog that starts on 0, and 3 is on the screen behind it.
-fn dialog(edges: [(Size, Press, Move)]) -> Movement {
-  Movement { ..movement_of(4, edges), home: 3, entries: [0, 0, 0, 3] }
-}
+fn dialog(edges: Edges) -> Movement { layered_movement([1, 1, 1, 0], edges) }
 
 test "closing a dialog is a way out by any key, even over an empty screen" {
   close = each(Move.close(3), Move.close(none))
@@ -74,7 +72,7 @@ test "closing a dialog is a way out by any key, even over an empty screen" {
 }
 
 test "OK to another screen is a way out of a dialog only if keys lead back to its start" {
-  edges: List<(Size, Press, Move)> = [(0, :down, :focus(1)), (1, :ok, :leave)]
+  edges: Edges = [(0, :down, :focus(1)), (1, :ok, :leave)]
   one_way = dialog(edges)
   expect find(Routes(one_way)) == [Trap { buttons: [1], presses: [:down] }]
 
@@ -89,27 +87,24 @@ test "a way out at a dialog's start doesn't hide the traps beyond it" {
     == [Trap { buttons: [1], presses: [:up] }, Trap { buttons: [2], presses: [:down] }]
 }
 
-// Home leads one way to 1, whose right key opens a dialog that starts on 2.
-fn opener(edges: [(Size, Press, Move)]) -> Movement {
-  movement_of(
-    5,
+// Home leads one way to 1, whose right key opens a dialog that starts on 2. Buttons 3 and 4
+// are in the given layers.
+fn opener(layers: [Size], edges: Edges) -> Movement {
+  layered_movement(
+    [0, 0, 1] + layers,
     edges + [(0, :down, :focus(1)), (1, :right, :open(2)), (2, :back, :close_to_opener)],
   )
 }
 
 test "an opener has the keys to another screen from each dialog below it, and OK is no way out" {
   press = each(Press.all)
-  movement = Movement {
-    ..opener([(2, :up, :open(3)), (3, press, :leave)]),
-    entries: [0, 0, 2, 3, none],
-  }
-
+  movement = opener([2, 2], [(2, :up, :open(3)), (3, press, :leave)])
   expected: List<Trap> = if press == :ok { [Trap { buttons: [1], presses: [:down] }] } else { [] }
   expect find(Routes(movement)) == expected
 }
 
 test "a key in a dialog only counts for its opener if presses there lead to it" {
   movement =
-    opener([(3, :left, :leave), (0, :up, :open(4)), (4, :left, :leave), (4, :ok, :open(2))])
+    opener([1, 2], [(3, :left, :leave), (0, :up, :open(4)), (4, :left, :leave), (4, :ok, :open(2))])
   expect find(Routes(movement)) == [Trap { buttons: [1], presses: [:down] }]
 }
