@@ -150,14 +150,7 @@ fn lost_highlight(scene: Scene, routes: Routes) -> Sighting? {
 }
 
 pub fn inspect(scene: Scene, routes: Routes) -> Inspection {
-  // No presses lead to a button that's called unreachable, or covered, or hidden.
-  claim every button, status in result.statuses {
-    if status != :reached {
-      every presses: List<Press> { routes.searched().follow(presses) != button }
-    }
-  }
-
-  // Nor is a button with no route let off.
+  // Presses lead to just the buttons that are called reached, and none with no route is let off.
   claim result.statuses.size == scene.screen.buttons.size
   claim every button, status in result.statuses {
     status.describes(button, scene.screen, scene.combination, routes.searched(), [])

@@ -71,6 +71,20 @@ pub spec fn lists_left_open(
   }
 }
 
+// No presses from the start lead into a dialog that's left open, so its buttons were covered.
+pub proof fn none_is_in_front(
+  found: [List<Size>],
+  screen: Screen,
+  combinations: [Combination],
+  graphs: [Movement],
+) {
+  require found.size == graphs.size
+  require lists_left_open(found, screen, combinations, graphs, screen.layers.size)
+  claim every index, dialogs in found {
+    every dialog in dialogs { not comes_to_front(screen, graphs[index], dialog) }
+  }
+}
+
 // For each layer and each of `count` combinations, whether one of its buttons has the status there.
 fn layers_where(
   screen: Screen,

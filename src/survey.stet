@@ -1,4 +1,10 @@
 // Inspects every combination, and sums up what it finds.
+//
+// Two passes, in survey_first_pass and survey_left_open, fill in a history for each button and a
+// log of sightings. The proof follows the same path. Each pass claims that the histories are right
+// (`are_histories`), and that the log has nothing made up and nothing missing (survey_log). Then
+// one lemma carries the histories over to the findings (survey_reach), and another the log. The
+// terms of the final claims are in survey_claims.
 import ./conditions { Combination }
 import ./dialog_exits
 import ./families { number_families }
@@ -19,87 +25,16 @@ import ./statuses {
 import ./traps
 import ./vanishing
 
-part survey_claims, survey_left_open, survey_lemmas
+part survey_claims, survey_first_pass, survey_left_open, survey_log, survey_reach
 
 pub data Survey {
   findings: List<Finding>,
   press_counts: List<PressCount>,
-  graphs: ProofOnly<List<Movement>>,       // There's one for each combination.
-  left_open: ProofOnly<List<List<Size>>>,  // The dialogs that are left open in each.
+  behavior: ProofOnly<Behavior>,
 }
 
-// Buttons of one group that are out of reach in the same combinations share a finding.
-fn out_of_reach(screen: Screen, histories: [History]) -> List<Finding> {
-  claim every finding in result { agrees_with(finding, histories) }
-  claim accounts_for(result, histories)
-
-  var alike = Map<(Size, List<Size>), List<Size>>()
-  for button, history in histories {
-    invariant every key, buttons in alike {
-      buttons.size > 0 and every member in buttons { belongs(histories, member, key.1) }
-    }
-
-    invariant every earlier in 0..button {
-      (is_ever_reached(histories[earlier]) and lists_unreachable([], histories[earlier]))
-        or any _, buttons in alike { buttons.has(earlier) }
-    }
-
-    combinations = unreachable_in(history)
-    is_reached = history.any(status => status is :reached | :reached_left_open)
-    if combinations.is_empty() and is_reached { continue }
-
-    alike.get_or_insert((screen.buttons[button].group, combinations), []).push(button)
-  }
-
-  alike.map(((_, combinations), buttons) => {
-    example = if combinations.first() is some(first) {
-      left_open = histories[buttons[0]][first].left_open_dialog(screen, buttons[0])
-      Sighting { problem: :unreachable(buttons), left_open }
-    } else {
-      Sighting { problem: :never_in_front(buttons) }
-    }
-
-    Finding { example, combinations }
-  })
-}
-
-fn important_buttons(screen: Screen) -> List<PressCount> {
-  claim counts_all(screen, result, [])
-
-  var counts = List<PressCount>()
-  for index, button in screen.buttons {
-    if button.importance is :important(budget) { counts.push(PressCount(index, budget)) }
-  }
-
-  counts
-}
-
-fn add_statuses(edit histories: List<History>, statuses: [Status]) {
-  proved require histories.size == statuses.size
-  claim histories.size == statuses.size
-  claim every button, history in histories {
-    history == (old histories)[button] + [statuses[button]]
-  }
-
-  for button, status in statuses { histories[button].push(status) }
-}
-
-// Adds a combination to every count, and returns a sighting for each that's over its budget.
-fn measure_all(edit counts: List<PressCount>, routes: Routes, combination: Size) -> List<Sighting> {
-  proved require every count in counts { count.graphs.size == combination }
-  claim counts.size == (old counts).size
-  claim every at, count in counts {
-    is_measured((old counts)[at], count, routes.searched(), result)
-  }
-
-  claim every sighting in result { sighting.is_met(routes.searched(), []) }
-
-  var sightings = List<Sighting>()
-  for edit count in counts {
-    if count.measure(routes, combination) is some(sighting) { sightings.push(sighting) }
-  }
-
-  sightings
+spec fn includes(found: [Finding], others: [Finding]) -> Bool {
+  every finding in others { found.has(finding) }
 }
 
 fn merge_by_line(
@@ -116,81 +51,67 @@ fn merge_by_line(
   (first + second + third).sorted_by(finding => finding.example.problem.line(screen))
 }
 
+// This is a lemma because the same step takes too long a search inside `survey`.
+proof fn merged_findings_hold(
+  found: [Finding],
+  cut_off: [Finding],
+  sighted: [Finding],
+  lost: [Finding],
+  behavior: Behavior,
+) {
+  require every finding in found {
+    cut_off.has(finding) or sighted.has(finding) or lost.has(finding)
+  }
+
+  require every finding in cut_off { is_true(finding, behavior) }
+  require every finding in sighted { is_true(finding, behavior) }
+  require every finding in lost { finding.example.problem is :vanishes(_, _) }
+  claim every finding in found { is_true(finding, behavior) }
+}
+
 pub fn survey(screen: Screen, combinations: [Combination]) -> Survey {
-  claim result.graphs.size == combinations.size
+  claim identical(result.behavior.screen, screen) and result.behavior.combinations == combinations
   claim every index, combination in combinations {
-    result.graphs[index] == movement.derive(Scene(screen, combination))
+    result.behavior.graphs[index] == movement.derive(Scene(screen, combination))
   }
 
   claim left_open_dialogs.lists_left_open(
-    result.left_open, screen, combinations, result.graphs, screen.layers.size,
+    result.behavior.left_open, screen, combinations, result.behavior.graphs, screen.layers.size,
   )
-  claim counts_all(screen, result.press_counts, result.graphs)
-  claim every finding in result.findings {
-    is_true(finding, screen, combinations, result.graphs, result.left_open)
-  }
+  claim counts_all(screen, result.press_counts, result.behavior.graphs)
+  claim every finding in result.findings { is_true(finding, result.behavior) }
 
   // Nothing of these kinds is missed, so a clean report rules them out.
-  claim reports_every_unreachable(
-    result.findings, screen, combinations, result.graphs, result.left_open,
-  )
-  claim reports_every_trap(result.findings, result.graphs)
-  claim reports_every_trap_left_open(result.findings, screen, result.graphs, result.left_open)
-  claim reports_every_excess(result.findings, result.press_counts, result.graphs)
+  claim reports_every_unreachable(result.findings, result.behavior)
+  claim reports_every_trap(result.findings, result.behavior.graphs)
+  claim reports_every_trap_left_open(result.findings, result.behavior)
+  claim reports_every_excess(result.findings, result.press_counts, result.behavior.graphs)
 
-  var seen = Gathering(), counts = important_buttons(screen)
-  var histories = List.filled(screen.buttons.size, List<Status>())
-  spec var graphs: List<Movement> = []
-  for index, combination in combinations {
-    invariant graphs.size == index and counts_all(screen, counts, graphs)
-    invariant every earlier in 0..index {
-      graphs[earlier] == movement.derive(Scene(screen, combinations[earlier]))
-    }
-
-    invariant are_histories(histories, screen, combinations, graphs, [])
-    invariant is_sound(seen.log, graphs, [])
-    invariant has_every_trap(seen.log, graphs)
-    invariant has_every_excess(seen.log, counts, graphs)
-
-    scene = Scene(screen, combination)
-    graph = movement.derive(scene)
-    routes = Routes(graph)
-    inspection = inspect.inspect(scene, routes)
-    add_statuses(edit histories, inspection.statuses)
-    seen.record_all(inspection.sightings + measure_all(edit counts, routes, index), index)
-    spec graphs = graphs + [graph]
-  }
+  var tally = inspect_all(screen, combinations)
+  spec first_pass = tally
 
   // Which dialogs are left open depends on the other combinations, so they take a second pass.
   families = number_families(screen, combinations)
-  left_open = left_open_dialogs.find(screen, combinations, families, histories, proof_only(graphs))
-  spec first_log = seen.log
+  left_open = left_open_dialogs.find(screen, combinations, families, tally.histories, tally.graphs)
+  proof left_open_dialogs.none_is_in_front(left_open, screen, combinations, tally.graphs)
   check_all_left_open(
     screen,
     combinations,
     left_open,
-    edit histories,
-    edit seen,
-    proof_only(graphs),
+    edit tally.histories,
+    edit tally.seen,
+    tally.graphs,
   )
+  proof first_pass_is_kept(first_pass, tally.seen.log)
 
-  cut_off = out_of_reach(screen, histories)
-  sighted = seen.findings()
-  lost = vanishing.find(screen, combinations, families, histories)
+  cut_off = out_of_reach(screen, tally.histories)
+  sighted = tally.seen.findings()
+  lost = vanishing.find(screen, combinations, families, tally.histories)
   found = merge_by_line(screen, cut_off, sighted, lost)
 
-  proof log_carries_over(first_log, seen.log, counts, graphs)
-  proof histories_carry_over(found, cut_off, histories, screen, combinations, graphs, left_open)
-  proof sightings_carry_over(found, sighted, seen.log, screen, combinations, graphs, left_open)
-  proof traps_left_open_carry_over(found, sighted, seen.log, screen, graphs, left_open)
-  proof excesses_carry_over(found, sighted, seen.log, counts, graphs)
-
-  // Without this step, the claim that every finding is true takes a long search.
-  proof truth_carries_over(found, cut_off, sighted, lost, screen, combinations, graphs, left_open)
-  Survey {
-    findings: found,
-    press_counts: counts,
-    graphs: proof_only(graphs),
-    left_open: proof_only(left_open),
-  }
+  spec behavior = Behavior { screen, combinations, graphs: tally.graphs, left_open }
+  proof reach_findings_hold(cut_off, found, tally.histories, behavior)
+  proof logged_findings_hold(sighted, found, tally, behavior)
+  proof merged_findings_hold(found, cut_off, sighted, lost, behavior)
+  Survey { findings: found, press_counts: tally.counts, behavior: proof_only(behavior) }
 }

@@ -1,6 +1,14 @@
-// The terms of the claims on `survey`. `graphs` has the movement graph of each combination, and
-// `left_open` the dialogs that are left open in each.
+// The terms of the claims on `survey`.
 part of survey
+
+// How a screen really behaves, which is what its findings are judged against. Each combination has
+// a movement graph, and a list of the dialogs that are left open in it.
+pub spec data Behavior {
+  screen: Screen,
+  combinations: List<Combination>,
+  graphs: List<Movement>,
+  left_open: List<List<Size>>,
+} where graphs.size == left_open.size == combinations.size
 
 // The example's presses show the problem in the first combination, and it occurs in all the others.
 pub spec fn is_witnessed(finding: Finding, graphs: [Movement], left_open: [List<Size>]) -> Bool {
@@ -17,26 +25,20 @@ pub spec fn is_witnessed(finding: Finding, graphs: [Movement], left_open: [List<
 }
 
 // Nothing is reported that a viewer wouldn't meet. This says nothing of a button that vanishes.
-pub spec fn is_true(
-  finding: Finding,
-  screen: Screen,
-  combinations: [Combination],
-  graphs: [Movement],
-  left_open: [List<Size>],
-) -> Bool {
+pub spec fn is_true(finding: Finding, behavior: Behavior) -> Bool {
   opaque
 
-  left_open.size == graphs.size and match finding.example.problem {
+  Behavior { screen, combinations, graphs, left_open } = behavior
+  match finding.example.problem {
     :unreachable(buttons) => finding.combinations.size > 0 and every index in finding.combinations {
-      index < combinations.size and index < graphs.size and every button in buttons {
+      index < graphs.size and every button in buttons {
         is_cut_off(screen, combinations[index], graphs[index], button)
           or is_cut_off_inside(screen, combinations[index], graphs[index], left_open[index], button)
       }
     }
     :never_in_front(buttons) => every button in buttons {
       every index, graph in graphs {
-        index < combinations.size
-          and not graph.reaches(button)
+        not graph.reaches(button)
           and not is_cut_off(screen, combinations[index], graph, button)
           and not is_shown_left_open(screen, combinations[index], left_open[index], button)
       }
@@ -47,14 +49,9 @@ pub spec fn is_true(
   }
 }
 
-pub spec fn is_never_reached(
-  screen: Screen,
-  combinations: [Combination],
-  graphs: [Movement],
-  left_open: [List<Size>],
-  button: Size,
-) -> Bool {
-  graphs.size == left_open.size == combinations.size and every index, graph in graphs {
+pub spec fn is_never_reached(behavior: Behavior, button: Size) -> Bool {
+  Behavior { screen, combinations, graphs, left_open } = behavior
+  every index, graph in graphs {
     not graph.reaches(button)
       and not is_reached_inside(screen, combinations[index], graph, left_open[index], button)
   }
@@ -91,19 +88,12 @@ pub spec fn reports_too_far(found: [Finding], combination: Int, button: Size, bu
 }
 
 // A button is reported in each combination where it's cut off, and if it's never reached at all.
-pub spec fn reports_every_unreachable(
-  found: [Finding],
-  screen: Screen,
-  combinations: [Combination],
-  graphs: [Movement],
-  left_open: [List<Size>],
-) -> Bool {
+pub spec fn reports_every_unreachable(found: [Finding], behavior: Behavior) -> Bool {
   opaque
 
-  graphs.size == left_open.size == combinations.size and every button in 0..screen.buttons.size {
-    (if is_never_reached(screen, combinations, graphs, left_open, button) {
-      reports_out_of_reach(found, button)
-    })
+  Behavior { screen, combinations, graphs, left_open } = behavior
+  every button in 0..screen.buttons.size {
+    (if is_never_reached(behavior, button) { reports_out_of_reach(found, button) })
       and every index, graph in graphs {
         if is_cut_off(screen, combinations[index], graph, button)
             or is_cut_off_inside(screen, combinations[index], graph, left_open[index], button) {
@@ -123,15 +113,11 @@ pub spec fn reports_every_trap(found: [Finding], graphs: [Movement]) -> Bool {
   }
 }
 
-pub spec fn reports_every_trap_left_open(
-  found: [Finding],
-  screen: Screen,
-  graphs: [Movement],
-  left_open: [List<Size>],
-) -> Bool {
+pub spec fn reports_every_trap_left_open(found: [Finding], behavior: Behavior) -> Bool {
   opaque
 
-  left_open.size == graphs.size and every index, graph in graphs {
+  Behavior { screen, graphs, left_open, .. } = behavior
+  every index, graph in graphs {
     every dialog in left_open[index] {
       every region: List<Size> {
         if strands_in(screen, graph.inside(dialog), dialog, region) {

@@ -1,6 +1,18 @@
 // The second pass of a survey, which checks the dialogs that are left open.
 part of survey
 
+spec fn differ_only_at(before: [History], after: [History], combination: Size) -> Bool {
+  after.size == before.size and every button, history in after {
+    history.size == before[button].size and every index, status in history {
+      if index != combination { status == before[button][index] }
+    }
+  }
+}
+
+fn left_open_status(is_reached: Bool) -> Status {
+  if is_reached { :reached_left_open } else { :unreachable_left_open }
+}
+
 // Gives the buttons that the dialog shows their statuses in one combination. The routes are from
 // its start.
 fn mark_left_open(
@@ -13,28 +25,46 @@ fn mark_left_open(
   proved require histories.size == scene.screen.buttons.size
   claim differ_only_at(old histories, histories, combination)
   claim every button, history in histories {
-    history.get(combination)
-      == if scene.can_focus(button, dialog) {
-        some(
-          if routes.searched().reaches(button) {
-            Status.reached_left_open
-          } else {
-            :unreachable_left_open
-          }
-        )
-      } else {
-        (old histories)[button].get(combination)
-      }
+    if is_shown_left_open(scene.screen, scene.combination, [dialog], button) {
+      history.get(combination) is some(status)
+        and status is :reached_left_open | :unreachable_left_open
+        and (status == :reached_left_open) == routes.searched().reaches(button)
+    } else {
+      history.get(combination) == (old histories)[button].get(combination)
+    }
   }
 
   for button in 0..histories.size {
     if not scene.can_focus(button, dialog) { continue }
 
-    is_reached = routes.count_to(button) is not none
-    histories[button][combination] = if is_reached {
-      :reached_left_open
-    } else {
-      :unreachable_left_open
+    histories[button][combination] = left_open_status(routes.count_to(button) is not none)
+  }
+}
+
+// Each history has the right status for the scene, whose combination has this index.
+spec fn are_statuses_at(
+  histories: [History],
+  index: Size,
+  scene: Scene,
+  graph: Movement,
+  left_open: [Size],
+) -> Bool {
+  every button, history in histories {
+    history.get(index) is some(status)
+      and status.describes(button, scene.screen, scene.combination, graph, left_open)
+  }
+}
+
+// Wherever a viewer can be stranded in one of these dialogs, there's a sighting of a trap.
+spec fn shows_every_trap(
+  sightings: [Sighting],
+  screen: Screen,
+  graph: Movement,
+  dialogs: [Size],
+) -> Bool {
+  every dialog in dialogs {
+    every region: List<Size> {
+      if strands_in(screen, graph.inside(dialog), dialog, region) { shows_trap(sightings, region) }
     }
   }
 }
@@ -91,14 +121,16 @@ fn check_all_left_open(
   }
 
   proved require are_histories(histories, screen, combinations, graphs, [])
-  proved require is_sound(seen.log, graphs, [])
-  claim is_sound(seen.log, graphs, left_open) and keeps_entries(old seen.log, seen.log)
-  claim has_traps_left_open(seen.log, screen, graphs, left_open, left_open.size)
+  proved require logs_only_real_problems(seen.log, graphs, [])
+  claim logs_only_real_problems(seen.log, graphs, left_open)
+    and keeps_entries(old seen.log, seen.log)
+  claim logs_every_trap_left_open(seen.log, screen, graphs, left_open)
   claim are_histories(histories, screen, combinations, graphs, left_open)
 
   for index, dialogs in left_open {
-    invariant is_sound(seen.log, graphs, left_open) and keeps_entries(old seen.log, seen.log)
-    invariant has_traps_left_open(seen.log, screen, graphs, left_open, index)
+    invariant logs_only_real_problems(seen.log, graphs, left_open)
+      and keeps_entries(old seen.log, seen.log)
+    invariant logs_every_trap_left_open(seen.log, screen, graphs, left_open[..index])
     invariant are_histories(histories, screen, combinations, graphs, left_open[..index])
 
     if dialogs.is_empty() { continue }
