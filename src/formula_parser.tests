@@ -1,3 +1,5 @@
+import ./combination_search
+
 const names: List<Text> = ["a", "b", "c", "notice"]
 
 fn refusal(text: Str) -> Text {
@@ -89,6 +91,6 @@ fn nested(wrappers: [Wrapper], depth: Size) -> Text {
 
 test "any formula may nest 1,000 deep, and no deeper" (first: Wrapper, more: List<Wrapper>) {
   wrappers = [first] + more
-  expect conditions.allowed(parse(nested(wrappers, 1000), names), 3).size > 0
+  expect combination_search.allowed(parse(nested(wrappers, 1000), names), 3).size > 0
   expect refusal(nested(wrappers, 1001)).ends_with(": a formula may only nest 1,000 deep")
 }

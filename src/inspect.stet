@@ -106,7 +106,7 @@ fn hidden_targets(
   }
 
   for button, rect in scene.rects {
-    if rect is not none and is_checked(scene.screen.layer_of(button)) {
+    if rect is not none and is_checked(movement.layers[button]) {
       sightings.append(misaimed_keys(scene, movement, button))
     }
   }

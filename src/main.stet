@@ -3,6 +3,7 @@ import cli
 import io
 import system { Stdout }
 import ./check_report
+import ./combination_search
 import ./conditions { Combination }
 import ./formula_parser
 import ./graph_report
@@ -35,7 +36,9 @@ data Layout { screen: Screen, combinations: List<Combination> }
 
 fn load(file: cli.File) -> Layout {
   claim if succeeds {
-    conditions.lists_allowed(result.combinations, result.screen.rule, result.screen.conditions.size)
+    combination_search.lists_allowed(
+      result.combinations, result.screen.rule, result.screen.conditions.size,
+    )
   }
 
   text = io.read_text(file.path()) catch e { fail BadInput { message: "{e.unquoted()}" } }
@@ -43,7 +46,7 @@ fn load(file: cli.File) -> Layout {
     fail BadInput { message: "{file.text()}:{e.line}:{e.column}: {e.message}" }
   }
 
-  combinations = conditions.allowed(screen.rule, screen.conditions.size)
+  combinations = combination_search.allowed(screen.rule, screen.conditions.size)
   if combinations.is_empty() {
     fail BadInput { message: "{file.text()}: no combination of conditions meets every `require`" }
   }
@@ -89,7 +92,7 @@ fn check_file(file: cli.File) -> u8 {
   // A file only passes if a survey of every combination that it allows has found nothing.
   claim if succeeds {
     any survey.survey(screen, combinations) returned found {
-      conditions.lists_allowed(combinations, screen.rule, screen.conditions.size)
+      combination_search.lists_allowed(combinations, screen.rule, screen.conditions.size)
         and result == if found.findings.is_empty() { exit_clean } else { exit_problems }
     }
   }

@@ -1,9 +1,10 @@
+import ./combination_search
 import ./formula_parser
 import ./parser
 
 fn summary_of(requirement: Str, formula_text: Str) -> Text {
   layout = parser.parse("screen s \{ condition a condition b condition c {requirement} }")
-  allowed = conditions.allowed(layout.rule, layout.conditions.size)
+  allowed = combination_search.allowed(layout.rule, layout.conditions.size)
   formula = formula_parser.parse(formula_text, layout.condition_names())
   indexes: List<Size> = List.filled_by(allowed.size, index => index)
   summarize(layout, allowed, indexes.filter(index => formula.holds(allowed[index]))).text
@@ -25,7 +26,7 @@ test "a summary that covers too much says so" {
 test "a summary covers all of its combinations, and is exact if it covers no more" {
   requirement = each("", "require a implies b", "require one_of(a, b, c)")
   layout = parser.parse("screen s \{ condition a condition b condition c {requirement} }")
-  allowed = conditions.allowed(layout.rule, 3)
+  allowed = combination_search.allowed(layout.rule, 3)
   indexes: List<Size> = List.filled_by(allowed.size, index => index)
   for mask in 1..2.pow(allowed.size) - 1 {
     chosen = indexes.filter(index => mask / 2.pow(index) % 2 == 1)

@@ -1,3 +1,4 @@
+import ./combination_search
 import ./model
 import ./parser
 import ./sketches { Sketch }
@@ -6,7 +7,7 @@ pub data Surveyed { layout: Screen, allowed: List<Combination>, found: Survey }
 
 pub fn survey_text(text: Str) -> Surveyed {
   layout = parser.parse(text)
-  allowed = conditions.allowed(layout.rule, layout.conditions.size)
+  allowed = combination_search.allowed(layout.rule, layout.conditions.size)
   Surveyed { layout, allowed, found: survey(layout, allowed) }
 }
 

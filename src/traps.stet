@@ -97,6 +97,8 @@ fn settle_ways_out(movement: Movement, inherited: [List<Press>]) -> Outlook {
 
   var outlook = Outlook(movement)
   for from in 0..movement.moves.size {
+    if outlook.is_settled[from] { continue }
+
     if from == movement.home
         or Press.all.any(press => movement.next_skipping_dialogs(from, press) is none)
         or inherited[from].any(key => key != :ok) {
