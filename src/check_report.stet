@@ -18,7 +18,7 @@ fn describe_miss(screen: Screen, miss: Miss) -> Text {
     :in_closed(dialog) => "in the closed dialog {screen.layers[dialog].item.name}"
   }
 
-  "{screen.regions[miss.region].name} ({reason})"
+  "{screen.names[miss.name].text} ({reason})"
 }
 
 fn misaimed(screen: Screen, key: Str, missed: [Miss]) -> Text {
@@ -35,7 +35,7 @@ fn headline(screen: Screen, problem: Problem) -> Text {
       "too far: {screen.name_of(button)} takes more than {budget.with_noun("press", "presses")}"
     :misaimed(key) => misaimed(screen, key.press.name, key.missed)
     :misaimed_start(layer) => {
-      missed = screen.layers[layer].start.map(region => misses.of_region(screen, layer, region))
+      missed = screen.layers[layer].start.map(name => misses.of_buttons(screen, layer, name))
       misaimed(screen, "start", missed)
     }
     :nothing_to_highlight(layer) =>

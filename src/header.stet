@@ -66,31 +66,35 @@ fn eat_press(edit input: Scanner) -> Press? {
   none
 }
 
-fn read_region_name(edit input: Scanner) -> Word {
-  words.read_word(edit input, "the name of a button, a row, a column or a grid")
+fn Parser.read_name(edit self, layer: Size, purpose: Purpose) -> Size {
+  expected = match purpose {
+    :open => "a dialog's name"
+    :highlight | :close_to => "the name of a button, a row, a column or a grid"
+  }
+
+  @names.mention(words.read_word(edit @input, expected), layer, purpose)
 }
 
-fn Parser.read_region(edit self) -> Size { @names.refer_to(read_region_name(edit @input)) }
-
-fn Parser.read_regions(edit self) -> List<Size> {
-  var regions: List<Size> = [@read_region()]
-  while words.eat_keyword(edit @input, "or") { regions.push(@read_region()) }
-  regions
+// Reads the list after `start` or `fallback`.
+fn Parser.read_names(edit self, layer: Size) -> List<Size> {
+  var listed: List<Size> = [@read_name(layer, :highlight)]
+  while words.eat_keyword(edit @input, "or") { listed.push(@read_name(layer, :highlight)) }
+  listed
 }
 
 // The special targets begin with @, so that a button can be named close.
 fn Parser.read_target(edit self, layer: Size) -> Target {
-  if not @input.eat_token("@") { return :region(@read_region()) }
+  if not @input.eat_token("@") { return :buttons(@read_name(layer, :highlight)) }
 
   expected = "open, nearest, stay, close or leave after `@`"
   word = words.read_word(edit @input, expected)
   match word.text {
-    "open" => :open(@names.refer_to_dialog(words.read_word(edit @input, "a dialog's name"), layer))
+    "open" => :open(@read_name(layer, :open))
     "nearest" => :nearest
     "stay" => :stay
     "close" if layer == 0 => fail @error_at(word, "there's no dialog to close here")
     "close" => if words.eat_keyword(edit @input, "to") {
-      :close_to(@names.refer_behind(read_region_name(edit @input), layer))
+      :close_to(@read_name(layer, :close_to))
     } else {
       :close
     }
@@ -103,7 +107,7 @@ fn Parser.read_override(edit self, press: Press, layer: Size) -> Override {
   line = @lines.line_at(@input.offset())
   var targets: List<Target> = [@read_target(layer)]
   while words.eat_keyword(edit @input, "or") {
-    if targets.last() is not some(:region(_) | :open(_) | :close_to(_)) {
+    if targets.last() is not some(:buttons(_) | :open(_) | :close_to(_)) {
       fail @input.error(
         "except for `@open` and `@close to`, a target with `@` is always available, so it has to come last"
       )
@@ -136,8 +140,8 @@ fn Parser.read_option(edit self, edit header: Header, layer: Size) -> Word? {
     :gap => header.gap = words.read_number(edit @input, 0, max_pixels)
     :columns => header.columns = words.read_number(edit @input, 1, max_count)
     :repeat => header.repeat = words.read_number(edit @input, 1, max_count)
-    :start => header.start = @read_regions()
-    :fallback => header.item.fallback = @read_regions()
+    :start => header.start = @read_names(layer)
+    :fallback => header.item.fallback = @read_names(layer)
     :important => header.importance = :important(read_budget(edit @input))
     :closed => header.starts_closed = true
   }
@@ -148,11 +152,11 @@ fn Parser.read_option(edit self, edit header: Header, layer: Size) -> Word? {
 fn Parser.read_header(edit self, kind: Kind, layer: Size) -> Header {
   line = @lines.line_at(@input.offset())
   name = words.read_word(edit @input, "a name for the {kind.name}")
-  if kind is :screen | :dialog {
-    @names.declare_layer(@input, name, layer)
-  } else {
-    @names.declare(@input, name, layer)
-  }
+  @names.declare(
+    @input,
+    name,
+    if kind is :screen | :dialog { :layer(layer) } else { :buttons(layer, []) },
+  )
 
   var header = Header { kind, name, item: Item { name: name.text, line } }, seen = List<Text>()
   while @read_option(edit header, layer) is some(keyword) {

@@ -226,7 +226,7 @@ pub spec fn follows_geometry(scene: Scene, from: Size, press: Press, move: Move)
 spec fn has_closing(scene: Scene, item: Item, press: Press, to: Size) -> Bool {
   any override in item.overrides {
     override.press == press and any target in override.targets {
-      target is :close_to(region) and is_first_shown(scene.screen, scene.combination, region, to)
+      target is :close_to(name) and is_first_shown(scene.screen, scene.combination, name, to)
     }
   }
 }
@@ -298,11 +298,11 @@ fn close(scene: Scene, layer: Size) -> Move {
   :close(entry(scene, scene.layer_behind(layer)))
 }
 
-// Returns none unless the region shows a button, which closing this one dialog would uncover.
-fn close_to(scene: Scene, layer: Size, region: Size) -> Move? {
+// Returns none unless the name shows a button, which closing this one dialog would uncover.
+fn close_to(scene: Scene, layer: Size, name: Size) -> Move? {
   claim every button: Size {
     (result == :close(button))
-      == (is_first_shown(scene.screen, scene.combination, region, button)
+      == (is_first_shown(scene.screen, scene.combination, name, button)
         and is_in_front(scene, button, layer))
   }
 
@@ -313,15 +313,15 @@ fn close_to(scene: Scene, layer: Size, region: Size) -> Move? {
     panic("the parser refuses `@close to` in a dialog that starts closed")
   }
 
-  to = try scene.first_shown(region)
+  to = try scene.first_shown(name)
   if scene.screen.layer_of(to) != scene.layer_behind(layer) { return none }
 
   :close(to)
 }
 
 // Returns none unless the dialog's `when` holds and it shows a button.
-fn open(scene: Scene, layer: Size, region: Size) -> Move? {
-  if scene.screen.regions[region].layer is some(dialog)
+fn open(scene: Scene, layer: Size, name: Size) -> Move? {
+  if scene.screen.names[name].meaning is :layer(dialog)
       and dialog > layer
       and scene.screen.layers[dialog].starts_closed {
     return :open(try entry(scene, dialog))
@@ -333,9 +333,9 @@ fn open(scene: Scene, layer: Size, region: Size) -> Move? {
 // Returns none if the target isn't available from this layer.
 fn aim(scene: Scene, layer: Size, target: Target, nearest: Size?) -> Move? {
   match target {
-    :region(region) => :focus(try scene.first_focusable([region], layer))
-    :open(region) => open(scene, layer, region)
-    :close_to(region) => close_to(scene, layer, region)
+    :buttons(name) => :focus(try scene.first_focusable([name], layer))
+    :open(name) => open(scene, layer, name)
+    :close_to(name) => close_to(scene, layer, name)
     :nearest => if nearest is some(to) { :focus(to) } else { :stay }
     :stay => :stay
     :close => close(scene, layer)

@@ -2,7 +2,7 @@
 import scan { LineIndex, ParseError, Scanner }
 import ./conditions { Formula }
 import ./formula_parser
-import ./names { Names }
+import ./names { Names, Purpose }
 import ./screen {
   Button, Condition, Extent, Group, Importance, Item, Layer, Override, Point, Press, Screen, Target,
 }
@@ -26,13 +26,8 @@ pub fn parse(text: Str) -> Screen {
 
   parser.read_layer(:screen)
   parser.input.expect_end()
-  parser.names.check_openings(parser.input, parser.screen.layers)
-  parser.names.check_closings(parser.input, parser.screen.layers)
-  Screen {
-    ..parser.screen,
-    rule: :all_of(parser.requirements),
-    regions: parser.names.regions(parser.input),
-  }
+  parser.names.check(parser.input, parser.screen.layers)
+  Screen { ..parser.screen, rule: :all_of(parser.requirements), names: parser.names.list() }
 }
 
 fn Parser.error_at(self, word: Word, message: Str) -> ParseError {
@@ -135,9 +130,10 @@ fn Parser.add_buttons(edit self, head: Header, group_extent: Extent?) {
   button = Button { item: head.item, group, extent, importance: head.importance }
   first = @screen.buttons.size
   if head.repeat is some(copies) {
+    layer = @screen.groups[group].layer
     for index in 0..copies {
       name = "{head.name.text}{index + 1}"
-      @names.declare(@input, Word { ..head.name, text: name }, @screen.groups[group].layer)
+      @names.declare(@input, Word { ..head.name, text: name }, :buttons(layer, []))
       @names.assign(name, first + index, first + index + 1)
       @screen.buttons.push(Button { ..button, item: Item { ..head.item, name } })
     }

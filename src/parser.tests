@@ -78,11 +78,11 @@ test "a target may name a button, its copies or a group, even further down" {
       row r at 0,9 size 1x1 { button first button tile repeat 2 }
     }
     `)
-  expect layout.layers[0].start.map(region => layout.regions[region].buttons) == [[3], [1, 2, 3]]
+  expect layout.layers[0].start.map(name => layout.buttons_named(name)) == [[3], [1, 2, 3]]
   expect layout.buttons[0].item.overrides is [Override { line: 3, press: :down, targets }]
-    and targets is [:region(tiles), :region(close), :nearest]
-    and layout.regions[tiles].buttons == [2, 3]
-    and layout.regions[close].buttons == [0]
+    and targets is [:buttons(tiles), :buttons(close), :nearest]
+    and layout.buttons_named(tiles) == [2, 3]
+    and layout.buttons_named(close) == [0]
 }
 
 test "a target that could never work is refused" {

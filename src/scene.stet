@@ -21,17 +21,14 @@ pub spec fn is_shown(screen: Screen, combination: [Bool], button: Size) -> Bool 
     and is_true(layer.item.when, combination)
 }
 
-pub spec fn is_first_shown(
-  screen: Screen,
-  combination: [Bool],
-  region: Size,
-  button: Size,
-) -> Bool {
-  screen.regions.get(region) is some(found) and any place, member in found.buttons {
-    member == button
-      and is_shown(screen, combination, button)
-      and every earlier in 0..place { not is_shown(screen, combination, found.buttons[earlier]) }
-  }
+pub spec fn is_first_shown(screen: Screen, combination: [Bool], name: Size, button: Size) -> Bool {
+  screen.names.get(name) is some(found)
+    and found.meaning is :buttons(_, members)
+    and any place, member in members {
+      member == button
+        and is_shown(screen, combination, button)
+        and every earlier in 0..place { not is_shown(screen, combination, members[earlier]) }
+    }
 }
 
 pub type Scene {
@@ -81,14 +78,14 @@ pub fn Scene.can_focus(self, button: Size, layer: Size) -> Bool {
   @rects[button] is not none and @screen.layer_of(button) == layer
 }
 
-// The first button of these regions that may be highlighted while `layer` is in front.
-pub fn Scene.first_focusable(self, regions: [Size], layer: Size) -> Size? {
+// The first button of these names that may be highlighted while `layer` is in front.
+pub fn Scene.first_focusable(self, names: [Size], layer: Size) -> Size? {
   claim if result is some(button) {
     is_shown(@screen, @combination, button) and @screen.layer_of(button) == layer
   }
 
-  for region in regions {
-    for button in @screen.regions[region].buttons {
+  for name in names {
+    for button in @screen.buttons_named(name) {
       if @can_focus(button, layer) { return button }
     }
   }
@@ -96,13 +93,13 @@ pub fn Scene.first_focusable(self, regions: [Size], layer: Size) -> Size? {
   none
 }
 
-// The first button of a region that's shown, whatever may cover it.
-pub fn Scene.first_shown(self, region: Size) -> Size? {
+// The first button of a name that's shown, whatever may cover it.
+pub fn Scene.first_shown(self, name: Size) -> Size? {
   claim every button: Size {
-    (result == button) == is_first_shown(@screen, @combination, region, button)
+    (result == button) == is_first_shown(@screen, @combination, name, button)
   }
 
-  @screen.regions[region].buttons.first_where(button => @rects[button] is not none)
+  @screen.buttons_named(name).first_where(button => @rects[button] is not none)
 }
 
 // The layer that comes to the front once this one, and any in front of it, have closed. It's never

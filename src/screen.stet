@@ -19,7 +19,7 @@ pub data Screen {
   layers: List<Layer> = [],  // The screen itself comes first, and then its dialogs, back to front.
   groups: List<Group> = [],
   buttons: List<Button> = [],
-  regions: List<Region> = [],
+  names: List<Name> = [],
 }
 
 // A fixed condition can't change while the screen is showing.
@@ -31,10 +31,10 @@ pub data Item {
   line: Int,
   when: Formula = :constant(true),
   overrides: List<Override> = [],
-  fallback: List<Size> = [],  // The regions that can take the highlight from a button that hides.
+  fallback: List<Size> = [],  // The names that can take the highlight from a button that hides.
 }
 
-// `start` lists the regions where the highlight may begin, best first. A dialog that starts closed
+// `start` lists the names where the highlight may begin, best first. A dialog that starts closed
 // is opened by a key, and its `when` says when it can be.
 pub data Layer { item: Item, start: List<Size>, starts_closed: Bool }
 
@@ -52,17 +52,19 @@ pub data Button { item: Item, group: Size, extent: Extent, importance: Importanc
 // An important button has its presses counted, and may have a budget for them.
 pub type Importance = ordinary | important(budget: Int?)
 
-// The buttons that a name stands for. Aiming at it means the first of them that's shown. The name
-// of a screen or a dialog has none, and stands for a layer.
-pub data Region { name: Text, buttons: List<Size>, layer: Size? }
+// Targets, starts and fallbacks refer to a name by its index.
+pub data Name { text: Text, meaning: Meaning }
+
+// Aiming at a name for buttons means the first of them that's shown. Only `@open` names a layer.
+pub type Meaning = buttons(layer: Size, members: List<Size>) | layer(Size)
 
 // A key goes to the first of its targets that's available.
 pub data Override { line: Int, press: Press, targets: List<Target> }
 
 pub type Target =
-  | region(Size)
-  | open(region: Size)
-  | close_to(region: Size)
+  | buttons(name: Size)
+  | open(name: Size)
+  | close_to(name: Size)
   | nearest
   | stay
   | close
@@ -78,6 +80,13 @@ pub fn Item.override_for(self, press: Press) -> Override? {
 pub fn Screen.condition_names(self) -> List<Text> { @conditions.map(condition => condition.name) }
 
 pub fn Screen.layer_of(self, button: Size) -> Size { @groups[@buttons[button].group].layer }
+
+pub fn Screen.buttons_named(self, name: Size) -> [Size] {
+  :buttons(_, members) =
+    @names[name].meaning else panic("the parser only lets `@open` name anything but buttons")
+
+  members
+}
 
 pub fn Screen.name_of(self, button: Size) -> Str { @buttons[button].item.name }
 
