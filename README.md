@@ -1,22 +1,52 @@
 # reachable
 
-Checks that a television screen can be used with a remote control. You describe the screen, and
-`reachable` works out where each key leads in every allowed combination of your conditions. It
-reports unreachable buttons, traps, overrides aimed at hidden buttons and vanishing selections, and
-counts the presses to the buttons that matter.
+`reachable` checks that a television screen can be used with a remote control. You describe the
+screen's buttons in a layout file, and it works out where each key leads. It reports the buttons
+that a viewer can't get to and the places where they'd be stuck, and it counts the presses to the
+buttons that matter.
+
+## A first check
+
+This layout, examples/films.tv, has a menu above a row of films. It has a mistake: `up @stay` stops
+the up key from going back to the menu.
+
+    screen films {
+      row menu at 60,40 size 200x60 gap 20 {
+        button search
+        button settings important
+      }
+      row posters at 60,200 size 300x170 gap 20 up @stay {
+        button film repeat 3
+      }
+    }
+
+Build the program in the project's folder, which takes about a minute:
 
     stet release -o out/reachable
-    out/reachable check examples/home.tv examples/player.tv
-    out/reachable graph examples/player.tv --when 'idle and not in_intro'
 
-`check` prints findings like this one. It exits with 0 if there are no problems, 1 if there are
-some, and 2 if a file can't be read or understood.
+Then check the layout:
 
-    examples/home.tv:33: trap: the region around terms has no exit
-      when: payment_due (2 of 5 combinations)
-      example: signed_in and not watching and payment_due
-      presses: down, starting on pay
-      region: terms, privacy
+    out/reachable check examples/films.tv
+
+It prints this report:
+
+    examples/films.tv:7: trap: the region around film1 has no exit
+      presses: down, starting on search
+      region: film1, film2, film3
+    examples/films.tv:4: press count: settings takes 1 press
+      presses: right, starting on search
+    examples/films.tv: 1 problem in 5 buttons and 1 combination
+
+A viewer who presses down gets among the films, and can't get out again. Remove `up @stay`, and the
+layout passes. The press count is there because `settings` is `important`, and isn't a problem.
+
+Much of a report is [proved](#whats-proved-and-whats-only-tested) to be right, and the rest is
+tested. A clean report doesn't rule out every way to get stuck, so read the [limits](#limits) too.
+
+## Reading a report
+
+`check` takes one or more files. It exits with 0 if there are no problems, 1 if there are some, and
+2 if a file can't be read or understood. There are five kinds of problem.
 
 | Finding | Meaning |
 |-|-|
@@ -26,11 +56,35 @@ some, and 2 if a file can't be read or understood.
 | vanishing selection | A change of conditions can hide the highlighted button with no `fallback` in view, or a screen or dialog has no button to highlight. |
 | too far | An important button takes more presses than its `within` allows. |
 
+A layout may have conditions, such as whether the viewer is signed in, and every allowed combination
+of them is checked. A finding then has a `when` line, which says where it occurs, and often an
+`example` of such a combination. examples/home.tv has conditions and a problem of every kind, and
+examples/player.tv has no problems.
+
+## Seeing where each key leads
+
 `graph` prints a table for each combination, with each button's press count and where each key
-leads. `.` is a key that does nothing, `!` an override with no available target, and `-` a button
-that can't be reached. `@open:BUTTON` opens a dialog on that button, `@close:BUTTON` closes one to
-that button, and `@close:(opener)` goes back to whichever opened it. Paste a finding's `example`
-after `--when` to see the graph behind it.
+leads.
+
+    out/reachable graph examples/films.tv
+
+It prints this table:
+
+    films starts on search
+    button    presses  up  down   left    right     back  ok
+    search    0        .   film1  .       settings  .     .
+    settings  1        .   film2  search  film3     .     .
+    film1     1        .   .      .       film2     .     .
+    film2     2        .   .      film1   film3     .     .
+    film3     2        .   .      film2   .         .     .
+
+In a table, `.` is a key that does nothing, `!` is an override with no available target, and `-` is
+a button that can't be reached. `@open:BUTTON` opens a dialog on that button, `@close:BUTTON` closes
+one to that button, and `@close:(opener)` goes back to whichever opened it.
+
+To see the graph behind a finding, paste its `example` after `--when`, which takes any formula:
+
+    out/reachable graph examples/player.tv --when 'idle and not in_intro'
 
 ## Describing a screen
 
@@ -73,8 +127,7 @@ ASCII letters, digits, `_` and `-`.
 | `KEY A or B` | anything | An override for `up`, `down`, `left`, `right`, `back` or `ok`. |
 
 A group is a `row`, a `column` or a `grid`. Formulas use conditions that are declared above them,
-with `not`, `and`, `or`, `implies`, `one_of(a, b, c)` and parentheses. They may nest 1,000 deep.
-Pixels go up to 2,147,483,647, and counts to 65,535.
+with `not`, `and`, `or`, `implies`, `one_of(a, b, c)` and parentheses.
 
 Of several targets, the first that's available is used, and a group stands for its first button
 that's shown. An override's last target may be `@nearest` (go by geometry), `@stay`, `@close` (the
@@ -121,19 +174,33 @@ never reached", which isn't a problem.
 A `closed` dialog is left open, and is checked, even where a dialog that can't be closed is in the
 way of its opener. Nothing else behind that dialog is checked.
 
-    stuck.tv:5: trap: the region around info has no exit
+In examples/stuck.tv, the only button that closes the shop is hidden offline:
+
+    screen store {
+      condition online
+      row hero at 0,0 size 100x50 gap 10 {
+        button play
+        button buy when online fallback play ok @open shop
+      }
+      dialog shop closed back @stay {
+        button info at 0,200 size 100x50
+        button cancel at 110,200 size 100x50 when online fallback info ok @close
+      }
+    }
+
+So `out/reachable check examples/stuck.tv` prints this report:
+
+    examples/stuck.tv:8: trap: the region around info has no exit
       when: not online (1 of 2 combinations)
       example: not online
       left open: shop
       presses: none, since the highlight starts on info
       region: info
+    examples/stuck.tv: 1 problem in 4 buttons and 2 combinations
 
 A finding's `when` includes these combinations. Its example is the first in which its dialog isn't
 left open. If there's none, it's the first of all, the finding says `left open`, and its presses are
 the fewest from that dialog's start.
-
-A layout can't say when a change will come, so **a dialog that's left open is checked from its
-start, wherever the change really left the highlight.**
 
 ## How the highlight moves
 
@@ -148,18 +215,6 @@ back only closes a dialog. Write `back @leave` if leaving the screen should coun
 later dialog is in front of an earlier one, and closing it goes to the start of what's open behind
 it, unless a key opened it or `@close to` names a button.
 
-The time taken grows with the number of combinations times the square of the number of buttons. 250
-buttons take about 2 seconds with 10 free conditions, and 30 with 14. Each free condition doubles
-the time and the memory for combinations, so use `require` to rule out those that can't happen. A
-combination in which a dialog is left open takes three to five times as long.
-
-Conditions that others decide cost little, in whatever order they're declared. A table of 200
-features, with a `require` line for each kind of viewer, takes a few hundredths of a second for 32
-kinds. Its time grows with the square of each: 256 kinds take about a second, and 2,000 features for
-four kinds a quarter of one. What can still take minutes or more is a tangle, where many `require`
-lines each tie a few conditions together and no small set decides the rest, however little it
-allows.
-
 ## What counts as a way out
 
 A region is a set of buttons, of the screen or of one dialog, that all lead to each other. A key
@@ -173,84 +228,144 @@ dialog that starts among buttons such as Pay or Quit passes. `graph` shows `@lea
 Opening a dialog is no way out, since the viewer comes back. But if presses in it, or in those that
 it opens, can reach a key that leads to `@leave`, the opening button counts as having that key.
 
-## What's proved, and what's tested
+## Limits
 
-These are proved for every screen, once it has been read, and for every run that finishes.
+### What a clean report can miss
 
-**Combinations.** `check` looks at each combination that the screen allows, once, and at no other.
-`one_of` holds when exactly one of its choices does. A file only passes if nothing was found.
+The checks follow presses from a start, while the conditions stay the same. So **a viewer can still
+get stuck after a clean report, if the conditions change.**
 
-**Output.** An exit code of 0, 1 or 2 means that nothing printed to standard output was lost.
+- A viewer who closed a dialog before a change can be trapped behind it. While a dialog can't be
+  closed, nothing behind it is checked, except for a dialog that's left open.
+- A layout can't say when a change will come, so a dialog that's left open is checked from its
+  start. A viewer isn't followed from wherever a change really leaves the highlight, or once they've
+  closed that dialog.
 
-**Movement.**
+Two more mistakes can pass even if nothing changes.
 
-- The highlight never starts on or moves to a hidden button.
+- A budget passes in a combination where nothing opens its button's dialog, since a budget only
+  applies where the button has a route. The press count's `reached` line says where that is.
+- A dialog that no key closes passes if it starts among tiles whose OK leaves. A layout can't tell a
+  film, which the viewer comes back from, from Pay or Quit.
+
+### Time and memory
+
+The time taken grows with the number of combinations times the square of the number of buttons. 250
+buttons take about 2 seconds with 10 free conditions, and 30 with 14. Each free condition doubles
+the time and the memory for combinations, so use `require` to rule out those that can't happen. A
+combination in which a dialog is left open takes three to five times as long.
+
+Conditions that others decide cost little, in whatever order they're declared. A table of 200
+features, with a `require` line for each kind of viewer, takes a few hundredths of a second for 32
+kinds. Its time grows with the square of each: 256 kinds take about a second, and 2,000 features for
+four kinds a quarter of one. What can still take minutes or more is a tangle, where many `require`
+lines each tie a few conditions together and no small set decides the rest, however little it
+allows.
+
+`graph --when` takes time and memory for every allowed combination, even if it names just one. With
+24 free conditions, that's about 8 seconds and 2 GB.
+
+### Files and options
+
+- Formulas may nest 1,000 deep. Pixels go up to 2,147,483,647, and counts to 65,535.
+- If `--when` is given twice, the last is used, with no warning.
+
+## What's proved, and what's only tested
+
+In short, it's proved that the unreachable buttons, traps and broken budgets in a report are real,
+that none is missed within the [limits](#limits), and that press counts are the shortest. Hidden
+targets and vanishing selections are only tested. So are reading a layout, following its overrides
+and wording the report, which the proofs take on trust.
+
+The proofs hold for every screen, once it has been read, and for every run that finishes.
+
+### Proved of a run
+
+- `check` looks at each combination that the screen allows, once, and at no other. `one_of` holds
+  when exactly one of its choices does.
+- A file only passes if nothing was found.
+- An exit code of 0, 1 or 2 means that nothing printed to standard output was lost.
+
+### Proved of the highlight
+
+- It never starts on or moves to a hidden button.
 - It only gets behind a dialog by closing it, and then never passes another that's open.
 - It starts somewhere if a button is in front. Closing a dialog only loses it if the screen or
   dialog that comes to the front shows no button.
+- Where no override applies, back closes a dialog, OK does nothing, and an arrow goes to the button
+  that [geometry prefers](#how-the-highlight-moves). An arrow only stays if it has none to consider.
+- A tie has one winner. Two buttons only rank equally if their top left corners coincide, and then
+  the first wins.
 - It comes into a screen or dialog on its start, unless it's going back to an opener or the key has
   a `@close to`. That key may land on the first shown button of the name that it gives.
 - `@close to NAME` is available just when closing the one dialog uncovers NAME's first shown button.
-  That the key then goes there is only tested.
-- The highlight only gets into a `closed` dialog by a key that opens it. Closing that dialog goes
-  back to the button that opened it, whatever was pressed in between. That `@open` names a later
-  `closed` dialog, and that `@close to` isn't in one, is checked each time they're used.
-- Where no override applies, back closes a dialog, OK does nothing, and an arrow goes to the button
-  that "How the highlight moves" prefers. It only stays if it has none to consider.
-- A tie has one winner. Two buttons only rank equally if their top left corners coincide, and then
-  the first wins.
+- It only gets into a `closed` dialog by a key that opens it. Closing that dialog goes back to the
+  button that opened it, whatever was pressed in between.
 
-**Findings and counts.** These hold in every combination, given the moves that were worked out for
-it. The presses may open and close any dialogs, to any depth. They're from the combination's start,
-except that problems in a dialog that's left open go by presses from that dialog's start.
+Two rules that those rely on are checked each time they're used: that `@open` names a later `closed`
+dialog, and that `@close to` isn't in one.
 
-- The dialogs that are taken to be left open are just those that
-  [the rule](#dialogs-that-are-left-open) gives.
+### Proved of the findings and counts
+
+These hold in every combination, given the moves that were worked out for it. The presses may open
+and close any dialogs, to any depth. They're from the combination's start, except that problems in a
+dialog that's left open go by presses from that dialog's start. The dialogs that are taken to be
+left open are just those that [the rule](#dialogs-that-are-left-open) gives.
+
+**What's reported is real.**
+
 - No presses lead to a button that's called unreachable, in any combination that its finding lists.
-  None leads, in any combination, to one that "every combination hides or covers", and no dialog
-  that's left open shows it.
-- A button that's shown and has no route is reported in each combination where a viewer can get to
-  another button of its screen or dialog, or its dialog is left open. One that has no route in any
-  combination, even in a dialog that's left open, is reported too.
-- A reported trap has no [way out](#what-counts-as-a-way-out), and doesn't hold the screen's own
-  start. Its presses are a shortest way into it, in its example.
+- If "every combination hides or covers" a button, no presses lead to it in any combination, and no
+  dialog that's left open shows it.
+- A trap has no [way out](#what-counts-as-a-way-out), and doesn't hold the screen's own start. Its
+  presses are a shortest way into it, in its example.
 - Whatever is pressed in a trap, the only buttons that are highlighted are its own, and those of
   dialogs opened from it.
-- No trap is missed. If a viewer can get among buttons that have no way out and don't include the
-  screen's start, a trap is reported around one of them, in that combination. So after a clean
-  report, they can't get stuck among buttons whose only way out is OK to another screen, unless
-  their screen or dialog starts among them.
-- Nor is a trap missed in a dialog that's left open. So after a clean report, such a dialog has no
-  trap and no unreachable button. That it has no selection that can vanish is only tested.
-- Every important button is counted. Its range goes from its shortest route in the best combination
-  to its shortest in the worst, and the presses shown are that worst case's route.
-- A button is "too far" in just the combinations where its shortest route is over its budget. Its
-  range and its budget both leave out the combinations where it has no route.
 - If a finding gives presses that close a dialog and leave nothing to highlight, they really do, and
   no fewer can.
 
-Those are about presses from a start, while the conditions stay the same. **A viewer can still get
-stuck after a clean report, if the conditions change.** Nothing is checked behind a dialog that
-can't be closed, unless it's a dialog that's left open, though a viewer may have got there before
-the change. Nor is a viewer followed from wherever a change leaves the highlight, or once they've
-closed a dialog that was left open.
+**No unreachable button or trap is missed.**
 
-The proofs stop at the findings and counts, before they're put into words. The rest is only tested:
+- A button that's shown and has no route is reported in each combination where a viewer can get to
+  another button of its screen or dialog, or where its dialog is left open.
+- A button that has no route in any combination, even in a dialog that's left open, is reported.
+- If a viewer can get among buttons that have no way out and don't include the screen's start, a
+  trap is reported around one of them, in that combination. That goes for the buttons of a dialog
+  that's left open too.
+
+So after a clean report, a dialog that's left open has no trap and no unreachable button. And from a
+combination's start, a viewer can't get stuck among buttons whose only way out is OK to another
+screen, unless their screen or dialog starts among them.
+
+**The counts are exact.**
+
+- Every important button is counted. Its range goes from its shortest route in the best combination
+  to its shortest in the worst, and the presses shown are that worst case's route.
+- A button is "too far" in just the combinations where its shortest route is over its budget.
+- The range and the budget both leave out the combinations where the button has no route.
+
+### Only tested
+
+The proofs stop at the findings and counts, before they're put into words. They don't cover these:
 
 - Reading the command line and the file, and placing the buttons.
-- What an override does where it applies, including which of its targets is tried and which dialog
-  it opens, and which button a screen or dialog starts on.
+- What an override does where it applies. That includes which of its targets is tried, which dialog
+  it opens, and that a `@close to` goes to its button once that's available.
+- Which button a screen or dialog starts on.
 - Hidden targets with their reasons, and vanishing selections with their presses, including that
-  none is missed.
-- That `graph` prints the moves that the counts and findings were worked out from.
+  none is missed, even in a dialog that's left open.
 - That a trap's region leaves out the buttons on the way to it, and lies in one screen or dialog.
 - Which of two equally short routes is given, and which buttons share a finding.
 - Which combination is a finding's example, and that just the right findings say `left open`.
-- The `when` summaries, the words that are printed, and the choice of combinations by
-  `graph --when`.
+- The `when` summaries, and the words that are printed.
+- That `graph` prints the moves that the counts and findings were worked out from, and which
+  combinations `--when` chooses.
 - How long it takes.
 
 The tests use examples, and compare the whole of `check`'s report with a separate, plain model's on
 random layouts. Those have every kind of group, buttons of many sizes and up to four dialogs, but
 only three conditions, and no `repeat`. The model tries every stack of opened dialogs. It borrows
 the `when` summaries, which are tested by themselves.
+
+To run the proofs, use `stet prove --thorough`. To run the tests, use
+`stet test --thorough --scripts`.
