@@ -41,12 +41,6 @@ pub spec fn is_sealed(movement: Movement, buttons: [Size]) -> Bool {
 // A search's start decides which buttons it gets to, but not whether they have a way out.
 proof fn sealed_from_any_start(movement: Movement, start: Size?, buttons: [Size]) {
   claim is_sealed(movement.starting_on(start), buttons) == is_sealed(movement, buttons)
-
-  prove every from: Size {
-    every key: Press {
-      inherits_exit(movement.starting_on(start), from, key) == inherits_exit(movement, from, key)
-    }
-  }
 }
 
 pub spec fn is_real(trap: Trap, movement: Movement) -> Bool {
